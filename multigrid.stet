@@ -5,7 +5,5 @@ pub module
 
 import ./src/direction
 
-pub type Component = direction.Component
-
 pub type Direction = direction.Direction
 pub type BadAngle = direction.BadAngle

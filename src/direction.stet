@@ -4,10 +4,9 @@
 // The length of a Direction's vector.
 pub const length = 1 << 62
 
-pub type Component = Int where -length <= it <= length
-
 // A cosine and a sine, each rounded to the nearest multiple of 1 / length.
-pub type Direction { pub readonly x: Component, pub readonly y: Component }
+pub type Direction { pub readonly x: Int, pub readonly y: Int }
+  where -length <= x <= length and -length <= y <= length
 
 pub Direction is Equal
 
@@ -61,7 +60,7 @@ fn in_first_quadrant(radians: i128) -> Direction {
   Direction { x: to_component(cosine), y: to_component(sine) }
 }
 
-fn to_component(fine: i128) -> Component {
+fn to_component(fine: i128) -> Int {
   step = fine_one / length
   Int((fine + step / 2).floor_div(step))
 }
