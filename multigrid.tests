@@ -1,0 +1,32 @@
+fn in_degrees(angles: [F64]) -> List<Direction> { angles.map(angle => Direction.degrees(angle)) }
+
+test "an odd order has that many families, and an even order half as many" {
+  expect Multigrid.symmetric(7).family_count() == 7
+  expect Multigrid.symmetric(12).directions() == in_degrees([0.0, 30.0, 60.0, 90.0, 120.0, 150.0])
+  expect Multigrid.symmetric(4).offsets() == [0.5, 0.5]
+}
+
+test "an order that makes no tiling is refused" {
+  expect Multigrid.symmetric(each(Int.min_value(), 0, 1, 2, 180_001)) fails :order_out_of_range
+}
+
+test "directions have to cross" {
+  expect Multigrid.new([], []) fails :too_few_directions
+  expect Multigrid.new(in_degrees([10.0]), [0.5]) fails :too_few_directions
+  expect Multigrid.new(in_degrees([10.0, 70.0, 190.0]), [0.1, 0.2, 0.3]) fails :parallel(0, 2)
+}
+
+test "each direction needs an offset that's in range" {
+  grid = Multigrid.symmetric(4)
+  expect grid.with_offsets([-1000.0, 0.25]).offsets() == [-1000.0, 0.25]
+  expect grid.with_offsets([0.5]) fails :wrong_offset_count
+  expect grid.with_offsets([0.5, 0.5, 0.5]) fails :wrong_offset_count
+
+  bad = each(1000.001, -1e300, F64.nan(), F64.infinity())
+  expect grid.with_offsets([0.5, bad]) fails :offset_out_of_range(1)
+}
+
+test "offsets that are read from a grid give the same grid again" (offset: F64) {
+  grid = Multigrid.symmetric(4).with_offsets([offset, 0.2]) catch _ { return }
+  expect grid.with_offsets(grid.offsets()).families == grid.families
+}
