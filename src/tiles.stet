@@ -1,0 +1,159 @@
+// The tile that a crossing becomes. It's worked out from its two lines alone, so it can't depend on
+// the window or the neighbor that led to it.
+
+part of multigrid
+
+pub data Line { family: Size, number: LineNumber }
+
+// A tile's identity is the two lines that cross to make it.
+pub data TileId { first: Line, second: Line } where first.family < second.family
+
+// A corner's identity has a whole number for each family. The corner stands for a gap among the
+// lines, and these are the numbers of the first lines to that gap's left.
+pub type Corner = List<Int>
+
+// A tile's corners and sides are numbered counterclockwise. Side i runs from corner i to the next.
+pub type Side = Int where 0 <= it < 4
+
+pub type Tile {
+  pub readonly id: TileId,
+
+  // Where its corners are. A corner is at exactly the same point in every tile that has it.
+  pub readonly outline: [Point; 4],
+
+  // Corner 0, which is to the right of both lines.
+  base: Corner,
+
+  // Whether the second line's direction is less than a half turn counterclockwise from the first's.
+  turns_left: Bool,
+}
+
+pub Tile is Equal
+
+// Three or more lines that meet, or come too close to call. They leave a hole in the tiling, with
+// two sides for each line, that could be filled in several ways.
+pub data Spot { lines: List<Line>, center: Point }
+
+pub type Refusal = too_close(Spot) | too_far | no_such_family(Int)
+
+Refusal is Shown {
+  fn text(self) -> Text {
+    match self {
+      :too_close(spot) => {
+        names = spot.lines.map(line => "line {line.number} of family {line.family}").join(", ")
+        place = "({spot.center.x.to_fixed(2)}, {spot.center.y.to_fixed(2)})"
+        "lines meet or come too close to call at {place}: {names}"
+      }
+      :too_far => "that's more than {lines.max_line.with_commas()} lines from the origin"
+      :no_such_family(family) => "the grid has no family {family}"
+    }
+  }
+}
+
+// The identity of the tile where two lines cross, in either order.
+pub fn TileId.new(a: Line, b: Line) -> TileId {
+  require a.family != b.family
+
+  if a.family < b.family { TileId { first: a, second: b } } else { TileId { first: b, second: a } }
+}
+
+// The line whose ribbon passes through a side, and the side opposite.
+pub fn Tile.line_through(self, side: Side) -> Line {
+  if (side % 2 == 0) == @turns_left { @id.first } else { @id.second }
+}
+
+pub fn Tile.corner(self, index: Side) -> Corner {
+  var corner = @base
+  if index is 1 | 2 { corner[@line_through(0).family] += 1 }
+  if index is 2 | 3 { corner[@line_through(1).family] += 1 }
+  corner
+}
+
+// The identities of the corners, in the same order as `outline`.
+pub fn Tile.corners(self) -> [Corner; 4] { [@corner(0), @corner(1), @corner(2), @corner(3)] }
+
+// The tile with this identity. It's refused if a third line is too close to its crossing.
+pub fn Multigrid.tile(self, id: TileId) -> Tile fails Refusal {
+  @check_family(id.second.family)
+  crossing = @survey(id)
+  if not crossing.too_close.is_empty() { fail :too_close(@spot(crossing)) }
+  @lay_tile(id, take crossing.base)
+}
+
+fn Multigrid.check_family(self, family: Int) fails Refusal {
+  if family < 0 or family >= @families.size { fail :no_such_family(family) }
+}
+
+// Where two lines cross among all the others. For a family with a line that's too close, `base` has
+// the number of the first line to the left as far as the arithmetic can tell.
+data Crossing { id: TileId, base: Corner, too_close: List<Line> }
+
+fn Multigrid.survey(self, id: TileId) -> Crossing fails Refusal {
+  (first, second) = (@placed(id.first), @placed(id.second))
+  var base = List.filled(@families.size, 0), too_close = List<Line>()
+  for family in 0..@families.size {
+    if family == id.first.family {
+      base[family] = id.first.number
+    } else if family == id.second.family {
+      base[family] = id.second.number
+    } else {
+      strip = lines.locate(first, second, @families[family]) else fail :too_far
+      base[family] = strip.next
+      if strip.too_close is some(number) { too_close.push(Line { family, number }) }
+    }
+  }
+
+  Crossing { id, base, too_close }
+}
+
+fn Multigrid.placed(self, line: Line) -> Placed { @families[line.family].line(line.number) }
+
+fn Multigrid.sine(self, from: Size, to: Size) -> Int {
+  lines.sine(@families[from].direction, @families[to].direction)
+}
+
+fn Multigrid.lay_tile(self, id: TileId, take base: Corner) -> Tile {
+  turns_left = @sine(id.first.family, id.second.family) > 0
+  (a, b) = if turns_left { (id.first, id.second) } else { (id.second, id.first) }
+  (along, up) = (@edge(a.family), @edge(b.family))
+  start = @position(base)
+  outline = [start, start.plus(along), start.plus(along).plus(up), start.plus(up)]
+  Tile { id, outline: arrays.map(outline, exact => exact.point()), base, turns_left }
+}
+
+fn Multigrid.spot(self, crossing: Crossing) -> Spot {
+  var meeting = crossing.too_close + [crossing.id.first, crossing.id.second]
+  meeting.sort_by(line => line.family)
+
+  var base = crossing.base
+  for line in meeting { base[line.family] = line.number }
+  var center = @position(base).point()
+  for line in meeting { center += @edge(line.family).point() / 2 }
+  Spot { lines: meeting, center }
+}
+
+// A sum of edges, in steps of 1 / direction.length. It's exact, so it doesn't matter which tile's
+// edges led to a corner.
+data ExactPoint { x: i128, y: i128 }
+
+fn ExactPoint.plus(self, other: ExactPoint) -> ExactPoint {
+  ExactPoint { x: @x + other.x, y: @y + other.y }
+}
+
+fn ExactPoint.point(self) -> Point { Point { x: F64(@x), y: F64(@y) } / F64(direction.length) }
+
+// The edge that crosses a family's lines from right to left.
+fn Multigrid.edge(self, family: Size) -> ExactPoint {
+  left = @families[family].direction.left()
+  ExactPoint { x: left.x, y: left.y }
+}
+
+fn Multigrid.position(self, corner: [Int]) -> ExactPoint {
+  var sum = ExactPoint { x: 0, y: 0 }
+  for family, count in corner {
+    edge = @edge(family)
+    sum = sum.plus(ExactPoint { x: edge.x * count, y: edge.y * count })
+  }
+
+  sum
+}
