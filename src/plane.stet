@@ -3,3 +3,62 @@
 pub data Point { x: F64, y: F64 }
 
 pub Point is vector
+
+pub fn Point.cross(self, other: Point) -> F64 { @x * other.y - @y * other.x }
+
+// The sum of the coordinates' sizes, which is what a rounding error scales with.
+pub fn Point.magnitude(self) -> F64 { @x.abs() + @y.abs() }
+
+// An upright rectangle.
+pub data Window { left: F64, bottom: F64, right: F64, top: F64 }
+
+pub fn Window.around(center: Point, width: F64, height: F64) -> Window {
+  Window {
+    left: center.x - width / 2.0,
+    bottom: center.y - height / 2.0,
+    right: center.x + width / 2.0,
+    top: center.y + height / 2.0,
+  }
+}
+
+pub fn Window.is_valid(self) -> Bool {
+  [@left, @bottom, @right, @top].all(side => side.is_finite())
+    and @left <= @right
+    and @bottom <= @top
+}
+
+// The least and greatest of `direction.cross(point - origin)`, over the window's points.
+internal fn Window.span_across(self, direction: Point, origin: Point) -> (F64, F64) {
+  (left, right) = (-direction.y * (@left - origin.x), -direction.y * (@right - origin.x))
+  (bottom, top) = (direction.x * (@bottom - origin.y), direction.x * (@top - origin.y))
+  (min(left, right) + min(bottom, top), max(left, right) + max(bottom, top))
+}
+
+// A polygon that has two opposite sides for each of some unit vectors, such as a tile or a spot.
+pub data Zonogon { center: Point, edges: [Point] }
+
+// Whether it's partly inside a window, by more than rounding could account for.
+pub fn Zonogon.overlaps(self, window: Window) -> Bool { @depth_in(window) > @rounding() }
+
+// Whether it overlaps a window or touches its border, or may do but for rounding.
+pub fn Zonogon.touches(self, window: Window) -> Bool { @depth_in(window) >= -@rounding() }
+
+fn Zonogon.rounding(self) -> F64 {
+  4.0 * F64.epsilon() * (@center.magnitude() + F64(@edges.size))
+}
+
+// How far it would have to move to be clear of a window, which is negative if it already is. Two
+// convex shapes that are apart have a side of one or the other between them.
+fn Zonogon.depth_in(self, window: Window) -> F64 {
+  var depth = @depth_across(Point { x: 1.0, y: 0.0 }, window)
+  depth = min(depth, @depth_across(Point { x: 0.0, y: 1.0 }, window))
+  for edge in @edges { depth = min(depth, @depth_across(edge, window)) }
+  depth
+}
+
+fn Zonogon.depth_across(self, side: Point, window: Window) -> F64 {
+  var half_width = 0.0
+  for edge in @edges { half_width += side.cross(edge).abs() / 2.0 }
+  (low, high) = window.span_across(side, @center)
+  half_width + min(high, -low)
+}
