@@ -3,17 +3,18 @@
 
 pub module
 
-part src/tiles
+part src/tiles, src/windows
 
 import arrays
 import ./src/direction
 import ./src/lines { Family, Offset, Placed }
-import ./src/plane
+import ./src/plane { Zonogon }
 
 pub type Direction = direction.Direction
 pub type BadAngle = direction.BadAngle
 pub type LineNumber = lines.LineNumber
 pub type Point = plane.Point
+pub type Window = plane.Window
 
 // Families of parallel lines, numbered from 0 in the order that their directions were given.
 // Looking along its direction, a family's line k passes k + offset to the left of the origin.

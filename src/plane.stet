@@ -27,8 +27,29 @@ pub fn Window.is_valid(self) -> Bool {
     and @bottom <= @top
 }
 
+pub fn Window.magnitude(self) -> F64 { max(-@left, @right) + max(-@bottom, @top) }
+
+// Moves each side outward.
+pub fn Window.widened(self, by: Point) -> Window {
+  Window { left: @left - by.x, bottom: @bottom - by.y, right: @right + by.x, top: @top + by.y }
+}
+
+// The least and greatest t for which `start + t * step` is in the window, if there are any.
+pub fn Window.clip(self, start: Point, step: Point) -> (F64, F64)? {
+  across = try clip_between(@left - start.x, @right - start.x, step.x)
+  up = try clip_between(@bottom - start.y, @top - start.y, step.y)
+  (low, high) = (max(across.0, up.0), min(across.1, up.1))
+  if low > high { none } else { (low, high) }
+}
+
+fn clip_between(low: F64, high: F64, step: F64) -> (F64, F64)? {
+  if step > 0.0 { return (low / step, high / step) }
+  if step < 0.0 { return (high / step, low / step) }
+  if low <= 0.0 <= high { (-F64.infinity(), F64.infinity()) } else { none }
+}
+
 // The least and greatest of `direction.cross(point - origin)`, over the window's points.
-internal fn Window.span_across(self, direction: Point, origin: Point) -> (F64, F64) {
+pub fn Window.span_across(self, direction: Point, origin: Point) -> (F64, F64) {
   (left, right) = (-direction.y * (@left - origin.x), -direction.y * (@right - origin.x))
   (bottom, top) = (direction.x * (@bottom - origin.y), direction.x * (@top - origin.y))
   (min(left, right) + min(bottom, top), max(left, right) + max(bottom, top))

@@ -34,7 +34,7 @@ pub Tile is Equal
 // two sides for each line, that could be filled in several ways.
 pub data Spot { lines: List<Line>, center: Point }
 
-pub type Refusal = too_close(Spot) | too_far | no_such_family(Int)
+pub type Refusal = too_close(Spot) | too_far | bad_window | no_such_family(Int)
 
 Refusal is Shown {
   fn text(self) -> Text {
@@ -45,6 +45,7 @@ Refusal is Shown {
         "lines meet or come too close to call at {place}: {names}"
       }
       :too_far => "that's more than {lines.max_line.with_commas()} lines from the origin"
+      :bad_window => "a window has to be finite, with left <= right and bottom <= top"
       :no_such_family(family) => "the grid has no family {family}"
     }
   }
@@ -71,6 +72,8 @@ pub fn Tile.corner(self, index: Side) -> Corner {
 
 // The identities of the corners, in the same order as `outline`.
 pub fn Tile.corners(self) -> [Corner; 4] { [@corner(0), @corner(1), @corner(2), @corner(3)] }
+
+pub fn Tile.center(self) -> Point { (@outline[0] + @outline[2]) / 2.0 }
 
 // The tile with this identity. It's refused if a third line is too close to its crossing.
 pub fn Multigrid.tile(self, id: TileId) -> Tile fails Refusal {

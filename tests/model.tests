@@ -1,6 +1,6 @@
 // De Bruijn's method in plain floats, for the package to be compared with. It calls none of the
 // package's code, and is only good near the origin, for lines that don't nearly meet.
-import multigrid { Corner, Line, Point, TileId }
+import multigrid { Corner, Line, Point, TileId, Window }
 
 pub data Model { degrees: List<F64>, offsets: List<F64> }
 
@@ -50,4 +50,42 @@ pub fn area(polygon: [Point]) -> F64 {
   }
 
   twice / 2.0
+}
+
+// How much of a convex polygon is inside a window, by cutting off what's past each side in turn.
+pub fn area_inside(polygon: [Point], window: Window) -> F64 {
+  var rest = cut(polygon, point => point.x - window.left)
+  rest = cut(rest, point => window.right - point.x)
+  rest = cut(rest, point => point.y - window.bottom)
+  area(cut(rest, point => window.top - point.y)).abs()
+}
+
+fn cut(polygon: [Point], height: fn(Point) -> F64) -> List<Point> {
+  var kept = List<Point>()
+  for i, from in polygon {
+    to = polygon[(i + 1) % polygon.size]
+    (start, end) = (height(from), height(to))
+    if start >= 0.0 { kept.push(from) }
+    if (start >= 0.0) != (end >= 0.0) { kept.push(from + (to - from) * (start / (start - end))) }
+  }
+
+  kept
+}
+
+// Tries every crossing of the lines numbered up to `reach`.
+pub fn Model.ids_in(self, window: Window, reach: Int) -> List<TileId> {
+  var all_lines = List<Line>(), ids = List<TileId>()
+  for family in 0..@degrees.size {
+    for number in -reach..=reach { all_lines.push(Line { family, number }) }
+  }
+
+  for first in all_lines {
+    for second in all_lines.filter(line => line.family > first.family) {
+      id = TileId { first, second }
+      outline = @corners(id).map(corner => @position(corner))
+      if area_inside(outline, window) > 0.0 { ids.push(id) }
+    }
+  }
+
+  ids
 }

@@ -1,5 +1,5 @@
 // Grids and names that the tests share.
-import multigrid { Direction, Line, Multigrid, TileId }
+import multigrid { Direction, Line, Multigrid, Point, TileId, Window }
 import random
 import ./model { Model }
 
@@ -26,3 +26,11 @@ pub fn random_id(edit rng: random.Rng, family_count: Int, reach: Int) -> TileId 
 
 // Five lines pass through the origin.
 pub fn singular_penrose() -> Multigrid { Multigrid.symmetric(5).with_offsets([0.0; 5]) }
+
+pub fn square(x: F64, y: F64, side: F64) -> Window { Window.around(Point { x, y }, side, side) }
+
+// A window that's up to 6 by 6, and centered within `reach` of the origin on each axis.
+pub fn random_window(edit rng: random.Rng, reach: F64) -> Window {
+  center = Point { x: 2.0 * rng.float() - 1.0, y: 2.0 * rng.float() - 1.0 } * reach
+  Window.around(center, 0.1 + 5.9 * rng.float(), 0.1 + 5.9 * rng.float())
+}

@@ -1,0 +1,119 @@
+import multigrid { Multigrid, Point, Tile, Window }
+import random
+import ./model { Model, area_inside }
+import ./samples { grid_of, random_model, random_window, singular_penrose, square }
+
+// The tiles' areas add up to the window's, and no edge has two tiles on the same side of it.
+fn expect_covered(tiles: [Tile], window: Window, tolerance: F64) {
+  var covered = 0.0, edges = Set<(List<Int>, List<Int>)>()
+  for tile in tiles {
+    covered += area_inside(tile.outline, window)
+    for side in 0..4 { edges.add((tile.corner(side), tile.corner((side + 1) % 4))) }
+  }
+
+  expect covered.is_near((window.right - window.left) * (window.top - window.bottom), tolerance)
+  expect edges.size == 4 * tiles.size
+}
+
+test "a window of squares leaves out those that only touch it" {
+  tiles = Multigrid.symmetric(4).tiles(Window { left: 0.0, bottom: 0.0, right: 4.0, top: 3.0 })
+  expect tiles.size == 12
+}
+
+test "a window has the tiles that the model finds by trying every crossing" (seed: u64) {
+  var rng = random.new(seed)
+  model = random_model(edit rng)
+  window = random_window(edit rng, 1.0)
+  grid = grid_of(model)
+  ids = grid.tiles(window).map(tile => tile.id)
+
+  // Were a tile missing with a line beyond this reach, the test of cover would find its gap.
+  reach = ids.map(id => max(id.first.number.abs(), id.second.number.abs())).max() else 0
+  expect ids == model.ids_in(window, reach + 1)
+}
+
+test "the tiles cover a window, near or far" (seed: u64) {
+  var rng = random.new(seed)
+  grid = grid_of(random_model(edit rng))
+  reach = each(1.0, 1e3, 1e7)
+  window = random_window(edit rng, reach)
+  expect_covered(grid.tiles(window), window, 1e-9 + reach * 1e-13)
+}
+
+test "a window a trillion edges away is covered" {
+  window = square(1e12, -1e12, 10.0)
+  expect_covered(Multigrid.symmetric(each(5, 7, 12)).tiles(window), window, 0.02)
+}
+
+test "nearly parallel families cover a window" {
+  degrees: List<F64> = each([0.0, 0.001, 90.0], [30.0, 30.001, 30.0025], [45.0, 225.001, 100.0])
+  window = square(each(0.0, 1e4), 0.3, 0.01)
+  expect_covered(grid_of(Model { degrees, offsets: [0.1, 0.25, 0.7] }).tiles(window), window, 1e-9)
+}
+
+test "a long thin window is covered" {
+  window = Window.around(Point { x: 0.0, y: 0.0 }, 2000.0, 0.01)
+  expect_covered(Multigrid.symmetric(7).tiles(window), window, 1e-9)
+}
+
+test "a tile is the same in every window" (seed: u64) {
+  var rng = random.new(seed)
+  grid = grid_of(random_model(edit rng))
+  wide = Map.of(grid.tiles(square(0.0, 0.0, 12.0)), tile => (tile.id, tile))
+  for tile in grid.tiles(random_window(edit rng, 3.0)) {
+    expect wide.get(tile.id) == tile and grid.tile(tile.id) == tile
+  }
+}
+
+test "each order's tiling looks the same after a turn" {
+  order = each(3..=32)
+  window = square(0.0, 0.0, 10.0)
+  tiles = Multigrid.symmetric(order).tiles(window)
+  expect_covered(tiles, window, 1e-9)
+
+  radians = (360.0 / F64(order)).to_radians()
+  centers = tiles.map(tile => tile.center())
+  for at in centers.filter(center => center.x.hypot(center.y) < 5.0) {
+    turned = at * radians.cos() + Point { x: -at.y, y: at.x } * radians.sin()
+    expect centers.any(center => (center - turned).magnitude() < 1e-9)
+  }
+}
+
+test "a Penrose tiling has thick and thin tiles in the golden ratio" {
+  tiles = Multigrid.symmetric(5).tiles(square(500.0, 0.0, 100.0))
+  thick = tiles.count(tile => tile.id.second.family - tile.id.first.family is 1 | 4)
+  expect (F64(thick) / F64(tiles.size - thick)).is_near(1.618, 0.02)
+}
+
+test "a window with no size has the tile that it's in" {
+  grid = Multigrid.symmetric(7)
+  for tile in grid.tiles(square(20.0, 30.0, 3.0)) {
+    expect grid.tiles(Window.around(tile.center(), 0.0, 0.0)) == [tile]
+  }
+}
+
+test "a spot refuses the windows that it reaches, and no others" {
+  // The only spot is a hexagon. Its bottom runs from x = -1 to 0, and its top is at 1 + cos 40°.
+  grid = grid_of(Model { degrees: [0.0, 90.0, 40.0], offsets: [0.0, 0.0, 0.0] })
+  expect grid.tiles(square(-0.8, 0.9, each(0.0, 1.0, 50.0))) fails :too_close(_)
+  expect grid.tiles(square(-1.0, 2.76, 2.0)) fails :too_close(_)
+  expect grid.tiles(square(-1.0, -1.0, 2.0)) fails :too_close(_)
+
+  clear = each(square(-1.0, 2.77, 2.0), square(-1.0, -1.001, 2.0), square(0.9, 2.4, 2.0))
+  expect_covered(grid.tiles(clear), clear, 1e-9)
+}
+
+test "the spots of a singular Penrose grid run along ten rays, however far" {
+  grid = singular_penrose()
+  distance = each(30.0, 1e9)
+  expect grid.tiles(square(distance, 0.0, 8.0)) fails :too_close(_)
+  between_rays = square(0.0, distance, 8.0)
+  expect_covered(grid.tiles(between_rays), between_rays, 1e-9 + distance * 1e-13)
+}
+
+test "a window that's malformed or beyond the last line is refused" {
+  grid = Multigrid.symmetric(5)
+  expect grid.tiles(square(0.0, 0.0, each(-1.0, F64.nan(), F64.infinity()))) fails :bad_window
+  expect grid.tiles(square(each(1e13, -1e300, F64.max_value()), 0.0, 1.0)) fails :too_far
+  expect grid.tiles(square(0.0, 0.0, each(1e13, F64.max_value()))) fails :too_far
+}
