@@ -3,7 +3,7 @@
 
 pub module
 
-part src/tiles, src/windows
+part src/tiles, src/windows, src/neighbors
 
 import arrays
 import ./src/direction
