@@ -3,7 +3,7 @@
 
 pub module
 
-part src/tiles, src/windows, src/neighbors
+part src/tiles, src/windows, src/neighbors, src/ribbons
 
 import arrays
 import ./src/direction

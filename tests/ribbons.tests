@@ -1,0 +1,41 @@
+import multigrid { Multigrid }
+import random
+import ./samples { grid_of, line, random_model, random_window, singular_penrose, square }
+
+test "a ribbon has just the window's tiles that are on its line" (seed: u64) {
+  var rng = random.new(seed)
+  grid = grid_of(random_model(edit rng))
+  window = random_window(edit rng, 1000.0)
+  tiles = grid.tiles(window)
+  path = each(tiles[0].id.first, tiles[0].id.second)
+
+  ribbon = grid.ribbon(path, window)
+  on_path = tiles.filter(tile => tile.id.first == path or tile.id.second == path)
+  expect ribbon.size == on_path.size and on_path.all(tile => ribbon.has(tile))
+}
+
+test "a ribbon runs from neighbor to neighbor, in its line's direction" {
+  grid = Multigrid.symmetric(7)
+  family = each(0..7)
+  direction = grid.directions()[family]
+  ribbon = grid.ribbon(line(family, 0), square(0.0, 0.0, 30.0))
+  expect ribbon.size > 30
+
+  for i in 1..ribbon.size {
+    step = ribbon[i].center() - ribbon[i - 1].center()
+    expect step.x * F64(direction.x) + step.y * F64(direction.y) > 0.0
+    expect grid.neighbors(ribbon[i - 1].id).has(ribbon[i])
+  }
+}
+
+test "a line that misses the window has no tiles in it" {
+  far = line(each(0..5), each(-1_000_000_000_000, 50))
+  expect Multigrid.symmetric(5).ribbon(far, square(0.0, 0.0, 10.0)).is_empty()
+}
+
+test "a ribbon is refused for a spot on its line, a bad window or an unknown family" {
+  grid = singular_penrose()
+  expect grid.ribbon(line(0, 0), square(0.0, 0.0, 10.0)) fails :too_close(_)
+  expect grid.ribbon(line(0, 0), square(0.0, 0.0, -1.0)) fails :bad_window
+  expect grid.ribbon(line(5, 0), square(0.0, 0.0, 10.0)) fails :no_such_family(5)
+}
