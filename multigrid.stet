@@ -3,7 +3,7 @@
 
 pub module
 
-part src/tiles, src/windows, src/neighbors, src/ribbons
+part src/tiles, src/windows, src/neighbors, src/ribbons, src/flips
 
 import arrays
 import ./src/direction
@@ -19,6 +19,8 @@ pub type Window = plane.Window
 // Families of parallel lines, numbered from 0 in the order that their directions were given.
 // Looking along its direction, a family's line k passes k + offset to the left of the origin.
 pub type Multigrid { families: List<Family> }
+
+pub Multigrid is Equal
 
 // Why a grid can't be made. The numbers are those of the families at fault.
 pub type BadGrid =

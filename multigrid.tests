@@ -28,5 +28,5 @@ test "each direction needs an offset that's in range" {
 
 test "offsets that are read from a grid give the same grid again" (offset: F64) {
   grid = Multigrid.symmetric(4).with_offsets([offset, 0.2]) catch _ { return }
-  expect grid.with_offsets(grid.offsets()).families == grid.families
+  expect grid.with_offsets(grid.offsets()) == grid
 }

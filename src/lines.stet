@@ -89,3 +89,14 @@ pub fn locate(a: Placed, b: Placed, family: Family) -> Strip? {
 
   Strip { next, too_close }
 }
+
+// The offset at which c would pass through the crossing of a and b, and the most that it's out by.
+// The crossing has to be within a few lines of c.
+pub fn meeting_offset(a: Placed, b: Placed, c: Placed) -> (Int, Int) {
+  require can_cross(a.direction, b.direction)
+
+  spacing = sine(a.direction, b.direction).abs()
+  offset = c.offset - gap(a, b, c) * offset_unit / spacing
+  doubt = i128(margin(a, b, c)) * offset_unit / spacing + 2
+  (Int(offset), Int(doubt))
+}

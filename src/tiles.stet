@@ -34,7 +34,7 @@ pub Tile is Equal
 // two sides for each line, that could be filled in several ways.
 pub data Spot { lines: List<Line>, center: Point }
 
-pub type Refusal = too_close(Spot) | too_far | bad_window | no_such_family(Int)
+pub type Refusal = too_close(Spot) | too_far | bad_window | bad_offset | no_such_family(Int)
 
 Refusal is Shown {
   fn text(self) -> Text {
@@ -46,6 +46,7 @@ Refusal is Shown {
       }
       :too_far => "that's more than {lines.max_line.with_commas()} lines from the origin"
       :bad_window => "a window has to be finite, with left <= right and bottom <= top"
+      :bad_offset => "an offset has to be from -{lines.max_offset} to {lines.max_offset}"
       :no_such_family(family) => "the grid has no family {family}"
     }
   }
@@ -125,14 +126,16 @@ fn Multigrid.lay_tile(self, id: TileId, take base: Corner) -> Tile {
 }
 
 fn Multigrid.spot(self, crossing: Crossing) -> Spot {
-  var meeting = crossing.too_close + [crossing.id.first, crossing.id.second]
-  meeting.sort_by(line => line.family)
+  @spot_of(crossing.too_close + [crossing.id.first, crossing.id.second], crossing.base)
+}
 
-  var base = crossing.base
+// The spot where some lines meet, given a corner for any of the gaps that are beside it.
+fn Multigrid.spot_of(self, meeting: [Line], corner: [Int]) -> Spot {
+  var base = copy corner
   for line in meeting { base[line.family] = line.number }
   var center = @position(base).point()
   for line in meeting { center += @edge(line.family).point() / 2 }
-  Spot { lines: meeting, center }
+  Spot { lines: meeting.sorted_by(line => line.family), center }
 }
 
 // A sum of edges, in steps of 1 / direction.length. It's exact, so it doesn't matter which tile's

@@ -1,0 +1,131 @@
+import multigrid { Flip, Multigrid, Tile, TileId, Window }
+import random
+import ./model { Model, area_inside }
+import ./samples { grid_of, line, random_model, random_window, singular_penrose, square }
+
+fn with_offset(grid: Multigrid, family: Int, offset: F64) -> Multigrid {
+  var offsets = grid.offsets()
+  offsets[family] = offset
+  grid.with_offsets(offsets)
+}
+
+fn tiling(grid: Multigrid, window: Window) -> Map<TileId, Tile> {
+  Map.of(grid.tiles(window), tile => (tile.id, tile))
+}
+
+fn make_flip(edit tiles: Map<TileId, Tile>, flip: Flip, window: Window) {
+  in_view = flip.before.filter(tile => area_inside(tile.outline, window) > 0.0)
+  expect not in_view.is_empty()
+  for tile in in_view { expect tiles.swap_remove(tile.id) == tile }
+  for tile in flip.after {
+    if area_inside(tile.outline, window) > 0.0 { tiles[tile.id] = tile }
+  }
+}
+
+// Makes the flips one by one, and compares with the window's own tiles between them and at the end.
+fn expect_replay(grid: Multigrid, family: Int, to: F64, window: Window) -> List<Flip> {
+  slide = grid.slide(family, to, window)
+  start = grid.offsets()[family]
+  var tiles = tiling(grid, window), offset = start
+  for flip in slide.flips {
+    expect (flip.offset - offset) * (to - start) >= 0.0
+    if (flip.offset - offset).abs() > 1e-3 {
+      expect tiles == tiling(with_offset(grid, family, (offset + flip.offset) / 2.0), window)
+    }
+
+    make_flip(edit tiles, flip, window)
+    offset = flip.offset
+  }
+
+  expect slide.grid == with_offset(grid, family, to)
+  expect tiles == tiling(slide.grid, window)
+  slide.flips
+}
+
+test "a line that passes over a crossing flips one hexagon" {
+  grid = grid_of(Model { degrees: [0.0, 90.0, 40.0], offsets: [0.0, 0.0, -0.01] })
+  [flip] = grid.slide(2, 0.01, square(0.0, 0.0, 4.0)).flips else panic("there's one flip")
+  expect flip.offset == 0.0
+  expect flip.lines == [line(2, 0), line(0, 0), line(1, 0)]
+  expect flip.removed == [0, 0, 1] and flip.added == [1, 1, 0]
+  expect flip.before.all(tile => tile == grid.tile(tile.id) and tile.corners().has(flip.removed))
+  expect flip.after.all(tile => tile.corners().has(flip.added))
+  expect flip.before.map(tile => tile.id) == flip.after.map(tile => tile.id)
+}
+
+test "making the flips in order gives the tiling at each offset on the way" (seed: u64) {
+  var rng = random.new(seed)
+  model = random_model(edit rng)
+  family = rng.below(model.degrees.size)
+  to = model.offsets[family] + 5.0 * rng.float() - 2.5
+  _ = expect_replay(grid_of(model), family, to, random_window(edit rng, each(3.0, 1e6)))
+}
+
+test "whole rows of a symmetric tiling flip at once" {
+  grid = Multigrid.symmetric(each(3, 5, 8, 12))
+  flips = expect_replay(grid, 1, -1.93, square(0.13, 0.27, 7.0))
+  expect flips.size.any_below(i => i > 0 and flips[i].offset.is_near(flips[i - 1].offset, 1e-12))
+}
+
+test "a flip that falls exactly between two legs of a slide is listed once" {
+  // The lines 0 meet when the offset is 0, which is 1 from the start. The grid has a spot at the
+  // start too, but that's an edge away, and misses the window.
+  (start, window) = each((1.0, square(-0.8, 1.7, 0.1)), (-1.0, square(-0.8, 0.1, 0.1)))
+  grid = grid_of(Model { degrees: [0.0, 90.0, 40.0], offsets: [0.0, 0.0, start] })
+  flips = expect_replay(grid, 2, -0.5 * start, window)
+  expect flips.count(flip => flip.offset == 0.0) == 1
+}
+
+test "sliding back undoes each flip" (seed: u64) {
+  var rng = random.new(seed)
+  model = random_model(edit rng)
+  window = random_window(edit rng, 100.0)
+  out = grid_of(model).slide(0, model.offsets[0] + 1.5, window)
+  back = out.grid.slide(0, model.offsets[0], window)
+  undone = back.flips.map(flip => (flip.added, flip.removed))
+  expect undone.sorted() == out.flips.map(flip => (flip.removed, flip.added)).sorted()
+}
+
+test "a slide that goes nowhere, or has only two families, has no flips" {
+  window = square(0.0, 0.0, 10.0)
+  expect Multigrid.symmetric(7).slide(3, 0.2, window).flips.is_empty()
+  expect Multigrid.symmetric(4).slide(0, -1000.0, window).flips.is_empty()
+}
+
+test "a slide is refused if it starts or ends at a spot" {
+  window = square(0.0, 0.0, 4.0)
+  grid = grid_of(Model { degrees: [0.0, 90.0, 40.0], offsets: [0.0, 0.0, 0.0] })
+  expect grid.slide(2, 0.3, window) fails :too_close(_)
+  expect with_offset(grid, 2, 0.3).slide(2, 0.0, window) fails :too_close(_)
+  expect singular_penrose().slide(0, 0.0, window) fails :too_close(_)
+}
+
+test "a slide is refused if it carries a spot through the window" {
+  // The first three families have one spot, which moves by an edge for each line that passes it.
+  grid = grid_of(Model { degrees: [0.0, 90.0, 40.0, 110.0], offsets: [0.0, 0.0, 0.0, -5.5] })
+  window = square(-0.8, 0.9, 1.0)
+  expect grid.tiles(window) succeeds
+  expect with_offset(grid, 3, 5.5).tiles(window) succeeds
+  expect grid.slide(3, 5.5, window) fails :too_close(_)
+  _ = expect_replay(grid, 3, 5.5, square(-0.8, 6.0, 1.0))
+}
+
+test "a slide is refused if two flips of one tile are too close to put in order" {
+  // The first three families come just far enough from meeting for their own tiles to be clear.
+  degrees = [0.0, 90.0, 40.0, 1.0]
+  window = square(-0.8, 0.9, 1.0)
+  close = grid_of(Model { degrees, offsets: [0.0, 0.0, 1e-11, -0.001] })
+  expect close.tiles(window) succeeds
+  expect with_offset(close, 3, 0.001).tiles(window) succeeds
+  expect close.slide(3, 0.001, window) fails :too_close(_)
+  _ = expect_replay(with_offset(close, 2, 1e-9), 3, 0.001, window)
+}
+
+test "a slide's family, offset and window are checked" {
+  grid = Multigrid.symmetric(5)
+  window = square(0.0, 0.0, 4.0)
+  expect grid.slide(each(-1, 5), 0.3, window) fails :no_such_family(_)
+  expect grid.slide(0, each(1000.5, F64.nan()), window) fails :bad_offset
+  expect grid.slide(0, 0.3, square(0.0, 0.0, -1.0)) fails :bad_window
+  expect grid.slide(0, 0.3, square(1e14, 0.0, 1.0)) fails :too_far
+}
