@@ -84,6 +84,13 @@ pub fn Multigrid.tile(self, id: TileId) -> Tile fails Refusal {
   @lay_tile(id, take crossing.base)
 }
 
+// A tile's smaller angle in degrees, which tells its shape.
+pub fn Multigrid.sharp_angle(self, id: TileId) -> F64 fails Refusal {
+  @check_family(id.second.family)
+  (a, b) = (@families[id.first.family].direction, @families[id.second.family].direction)
+  F64(lines.sine(a, b).abs()).atan2(F64(lines.sine(a, b.left()).abs())).to_degrees()
+}
+
 fn Multigrid.check_family(self, family: Int) fails Refusal {
   if family < 0 or family >= @families.size { fail :no_such_family(family) }
 }

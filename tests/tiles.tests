@@ -26,6 +26,12 @@ test "a tile has the model's corners, counterclockwise" (seed: u64) {
   }
 }
 
+test "a Penrose tiling's shapes have angles of 72 and 36 degrees" {
+  (family, degrees) = each((1, 72.0), (2, 36.0), (3, 36.0), (4, 72.0))
+  angle = Multigrid.symmetric(5).sharp_angle(TileId(line(0, 0), line(family, 0)))
+  expect angle.is_near(degrees, 1e-12)
+}
+
 test "a spot is reported with every line that passes through it" {
   id = TileId(line(each(0, 1), 0), line(each(2, 3, 4), 0))
   _ = singular_penrose().tile(id) catch :too_close(spot) {
