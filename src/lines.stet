@@ -1,6 +1,8 @@
 // Decides which side of a line a crossing is on. Every tile's place follows from such calls, so
 // they're made in whole numbers, with a margin that covers all of the rounding.
 
+part proofs/lines
+
 import ./direction { Direction }
 
 // An offset, and a sine or a gap, are whole numbers of steps, with this many steps to 1.
@@ -39,8 +41,10 @@ pub fn Family.line(self, number: LineNumber) -> Placed {
 
 // The sine of the angle from a to b. Halves round away from 0, so a swap changes only the sign.
 pub fn sine(a: Direction, b: Direction) -> Int {
-  cross = i128(a.x) * b.y - i128(a.y) * b.x
-  Int((cross + cross.sign() * (1 << 63)) / (1 << 64))
+  claim size_of(result * (1 << 64) - cross(a, b)) <= 1 << 63
+
+  product = i128(a.x) * b.y - i128(a.y) * b.x
+  Int((product + product.sign() * (1 << 63)) / (1 << 64))
 }
 
 pub fn can_cross(a: Direction, b: Direction) -> Bool { sine(a, b).abs() >= least_sine }
@@ -49,6 +53,13 @@ pub fn can_cross(a: Direction, b: Direction) -> Bool { sine(a, b).abs() >= least
 // two. With that factor it needs no division, and is the same size whichever of the three lines is
 // c.
 pub fn gap(a: Placed, b: Placed, c: Placed) -> i128 {
+  claim if can_cross(a.direction, b.direction) {
+    size_of(result * exact_step - exact_gap(a, b, c)) < margin(a, b, c) * exact_step
+  }
+
+  proof weighted_is_near(a, b.direction, c.direction)
+  proof weighted_is_near(b, c.direction, a.direction)
+  proof weighted_is_near(c, a.direction, b.direction)
   turn = sine(a.direction, b.direction)
   determinant = weighted(a, sine(b.direction, c.direction))
     + weighted(b, sine(c.direction, a.direction))
@@ -72,12 +83,27 @@ pub fn margin(a: Placed, b: Placed, c: Placed) -> Int {
 pub fn locate(a: Placed, b: Placed, family: Family) -> Strip? {
   require can_cross(a.direction, b.direction)
 
+  // A call that's made is the one that exact arithmetic would make.
+  claim if result is some(strip) and strip.too_close is none { is_before(a, b, family, strip.next) }
+
+  // It only declines to make one for a line that really is close, or beyond the last lines.
+  claim if result is some(strip) and strip.too_close is some(near) {
+    size_of(exact_gap(a, b, family.line(near))) < 2 * margin(a, b, family.line(near)) * exact_step
+  }
+
+  claim (result is none)
+    == (gap(a, b, family.line(-max_line)) >= 0 or gap(a, b, family.line(max_line)) < 0)
+
   spacing = sine(a.direction, b.direction).abs()
   gap_at_zero = gap(a, b, family.line(0))
   number = -gap_at_zero.floor_div(spacing)
+  proof gaps_are_evenly_spaced(a, b, family, -max_line)
+  proof gaps_are_evenly_spaced(a, b, family, max_line)
   if number <= -max_line or number > max_line { return none }
 
   next = Int(number)
+  proof gaps_are_evenly_spaced(a, b, family, next)
+  proof gaps_are_evenly_spaced(a, b, family, next - 1)
   gap_to_next = gap_at_zero + number * spacing
   too_close: LineNumber? = if gap_to_next <= margin(a, b, family.line(next)) {
     next
@@ -100,3 +126,30 @@ pub fn meeting_offset(a: Placed, b: Placed, c: Placed) -> (Int, Int) {
   doubt = i128(margin(a, b, c)) * offset_unit / spacing + 2
   (Int(offset), Int(doubt))
 }
+
+// The claims are written in terms of these definitions, which have no rounding and are never built.
+
+// One step of `gap`, in the units of `exact_gap`.
+const exact_step: i128 = 1 << 114
+
+pub spec fn cross(a: Direction, b: Direction) -> Int { a.x * b.y - a.y * b.x }
+
+pub spec fn distance(line: Placed) -> Int { line.number * offset_unit + line.offset }
+
+// It's positive if c passes to the left of the crossing of a and b, and 0 if the three lines meet.
+// By Cramer's rule the crossing is at (distance(a) b - distance(b) a) / cross(a, b).
+pub spec fn exact_gap(a: Placed, b: Placed, c: Placed) -> Int {
+  turn = cross(a.direction, b.direction)
+  level =
+    distance(a) * cross(c.direction, b.direction) - distance(b) * cross(c.direction, a.direction)
+  if turn > 0 { distance(c) * turn - level } else { level - distance(c) * turn }
+}
+
+// Whether a and b cross strictly between a family's lines `next - 1` and `next`.
+pub spec fn is_before(a: Placed, b: Placed, family: Family, next: Int) -> Bool {
+  -max_line < next <= max_line
+    and exact_gap(a, b, family.line(next - 1)) < 0
+    and exact_gap(a, b, family.line(next)) > 0
+}
+
+pub spec fn size_of(n: Int) -> Int { max(n, -n) }
