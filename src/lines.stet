@@ -88,7 +88,7 @@ pub fn locate(a: Placed, b: Placed, family: Family) -> Strip? {
 
   // It only declines to make one for a line that really is close, or beyond the last lines.
   claim if result is some(strip) and strip.too_close is some(near) {
-    size_of(exact_gap(a, b, family.line(near))) < 2 * margin(a, b, family.line(near)) * exact_step
+    is_close(a, b, family.line(near))
   }
 
   claim (result is none)
@@ -150,6 +150,11 @@ pub spec fn is_before(a: Placed, b: Placed, family: Family, next: Int) -> Bool {
   -max_line < next <= max_line
     and exact_gap(a, b, family.line(next - 1)) < 0
     and exact_gap(a, b, family.line(next)) > 0
+}
+
+// Whether three lines come within twice the margin of meeting.
+pub spec fn is_close(a: Placed, b: Placed, c: Placed) -> Bool {
+  size_of(exact_gap(a, b, c)) < 2 * margin(a, b, c) * exact_step
 }
 
 pub spec fn size_of(n: Int) -> Int { max(n, -n) }

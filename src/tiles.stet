@@ -78,6 +78,13 @@ pub fn Tile.center(self) -> Point { (@outline[0] + @outline[2]) / 2.0 }
 
 // The tile with this identity. It's refused if a third line is too close to its crossing.
 pub fn Multigrid.tile(self, id: TileId) -> Tile fails Refusal {
+  claim if succeeds { result.id == id and @is_true_tile(result) }
+
+  // It's only refused as too close if some third line really is.
+  claim if fails Refusal.too_close(_) {
+    any family in 0..@families.size { @is_crowded(id, family) }
+  }
+
   @check_family(id.second.family)
   crossing = @survey(id)
   if not crossing.too_close.is_empty() { fail :too_close(@spot(crossing)) }
@@ -100,9 +107,32 @@ fn Multigrid.check_family(self, family: Int) fails Refusal {
 data Crossing { id: TileId, base: Corner, too_close: List<Line> }
 
 fn Multigrid.survey(self, id: TileId) -> Crossing fails Refusal {
+  require id.second.family < @families.size
+
+  claim if fails { fails Refusal.too_far }
+  claim if succeeds { result.id == id and result.base.size == @families.size }
+  claim if succeeds and result.too_close.is_empty() {
+    every family in 0..@families.size { @is_next_left(id, family, result.base[family]) }
+  }
+
+  claim if succeeds {
+    every line in result.too_close {
+      line.family < @families.size and @is_crowded(id, line.family)
+    }
+  }
+
   (first, second) = (@placed(id.first), @placed(id.second))
   var base = List.filled(@families.size, 0), too_close = List<Line>()
   for family in 0..@families.size {
+    invariant base.size == @families.size
+    invariant if too_close.is_empty() {
+      every done in 0..family { @is_next_left(id, done, base[done]) }
+    }
+
+    invariant every line in too_close {
+      line.family < @families.size and @is_crowded(id, line.family)
+    }
+
     if family == id.first.family {
       base[family] = id.first.number
     } else if family == id.second.family {
@@ -169,4 +199,29 @@ fn Multigrid.position(self, corner: [Int]) -> ExactPoint {
   }
 
   sum
+}
+
+// The claims are written in terms of these definitions, which are never built.
+
+// Whether a tile's corners are the four gaps around its crossing, counterclockwise, as arithmetic
+// with no rounding would find them.
+pub spec fn Multigrid.is_true_tile(self, tile: Tile) -> Bool {
+  tile.id.second.family < @families.size
+    and tile.base.size == @families.size
+    and tile.turns_left == (@sine(tile.id.first.family, tile.id.second.family) > 0)
+    and every family in 0..@families.size { @is_next_left(tile.id, family, tile.base[family]) }
+}
+
+// Whether a number is that of a family's line through a crossing, or else of its first to the left.
+spec fn Multigrid.is_next_left(self, id: TileId, family: Size, number: Int) -> Bool {
+  if family == id.first.family { return number == id.first.number }
+  if family == id.second.family { return number == id.second.number }
+  lines.is_before(@placed(id.first), @placed(id.second), @families[family], number)
+}
+
+// Whether a third family has a line that nearly passes through a crossing.
+pub spec fn Multigrid.is_crowded(self, id: TileId, family: Size) -> Bool {
+  family != id.first.family and family != id.second.family and any number: LineNumber {
+    lines.is_close(@placed(id.first), @placed(id.second), @families[family].line(number))
+  }
 }
