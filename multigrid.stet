@@ -3,7 +3,7 @@
 
 pub module
 
-part src/tiles, src/windows, src/neighbors, src/ribbons, src/flips
+part src/tiles, src/windows, src/neighbors, src/ribbons, src/flips, src/proofs/neighbors
 
 import arrays
 import ./src/direction
@@ -19,6 +19,12 @@ pub type Window = plane.Window
 // Families of parallel lines, numbered from 0 in the order that their directions were given.
 // Looking along its direction, a family's line k passes k + offset to the left of the origin.
 pub type Multigrid { families: List<Family> }
+  claim @families.size >= 2
+  claim every second in 0..@families.size {
+    every first in 0..second {
+      lines.can_cross(@families[first].direction, @families[second].direction)
+    }
+  }
 
 pub Multigrid is Equal
 
@@ -49,8 +55,14 @@ const max_order = 180_000
 // A grid with a family for each direction that lines run in.
 pub fn Multigrid.new(directions: [Direction], offsets: [F64]) -> Multigrid fails BadGrid {
   if directions.size < 2 { fail :too_few_directions }
-  for second in 1..directions.size {
+  for second in 0..directions.size {
+    invariant every b in 0..second {
+      every a in 0..b { lines.can_cross(directions[a], directions[b]) }
+    }
+
     for first in 0..second {
+      invariant every a in 0..first { lines.can_cross(directions[a], directions[second]) }
+
       if not lines.can_cross(directions[first], directions[second]) {
         fail :parallel(first, second)
       }
@@ -88,6 +100,11 @@ pub fn Multigrid.with_offsets(self, offsets: [F64]) -> Multigrid fails BadGrid {
 }
 
 fn families_of(directions: [Direction], offsets: [F64]) -> List<Family> fails BadGrid {
+  claim if succeeds {
+    result.size == directions.size
+      and every i, family in result { family.direction == directions[i] }
+  }
+
   if offsets.size != directions.size { fail :wrong_offset_count }
 
   var families = List<Family>()

@@ -86,6 +86,9 @@ pub fn locate(a: Placed, b: Placed, family: Family) -> Strip? {
   // A call that's made is the one that exact arithmetic would make.
   claim if result is some(strip) and strip.too_close is none { is_before(a, b, family, strip.next) }
 
+  // No line of the family is within the margin then.
+  claim if result is some(strip) and strip.too_close is none { is_clear(a, b, family, strip.next) }
+
   // It only declines to make one for a line that really is close, or beyond the last lines.
   claim if result is some(strip) and strip.too_close is some(near) {
     is_close(a, b, family.line(near))
@@ -150,6 +153,13 @@ pub spec fn is_before(a: Placed, b: Placed, family: Family, next: Int) -> Bool {
   -max_line < next <= max_line
     and exact_gap(a, b, family.line(next - 1)) < 0
     and exact_gap(a, b, family.line(next)) > 0
+}
+
+// Whether the margin also separates the crossing from both of those lines.
+pub spec fn is_clear(a: Placed, b: Placed, family: Family, next: Int) -> Bool {
+  -max_line < next <= max_line
+    and gap(a, b, family.line(next - 1)) < -margin(a, b, family.line(next - 1))
+    and gap(a, b, family.line(next)) > margin(a, b, family.line(next))
 }
 
 // Whether three lines come within twice the margin of meeting.

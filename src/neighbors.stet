@@ -5,26 +5,39 @@ part of multigrid
 // The tile on the other side of one of this tile's sides. It has that side's two corners, and no
 // other corner in common. It's refused if either tile is part of a spot.
 pub fn Multigrid.neighbor(self, id: TileId, side: Side) -> Tile fails Refusal {
+  claim if succeeds { @tile(id) returns tile and result.shares_only(tile, side) }
+
   @beside(@tile(id), side)
 }
 
 // The tiles across sides 0 to 3.
 pub fn Multigrid.neighbors(self, id: TileId) -> [Tile; 4] fails Refusal {
+  claim if succeeds {
+    @tile(id) returns tile and every side in 0..4 { result[side].shares_only(tile, side) }
+  }
+
   tile = @tile(id)
   [@beside(tile, 0), @beside(tile, 1), @beside(tile, 2), @beside(tile, 3)]
 }
 
 fn Multigrid.beside(self, tile: Tile, side: Side) -> Tile fails Refusal {
+  proved require @is_true_tile(tile)
+
+  claim if succeeds { result.shares_only(tile, side) }
+
   path = tile.line_through(side)
-  other = tile.line_through((side + 1) % 4)
-
-  // Sides 1 and 2 are to the left of the other line.
-  is_forward = (@sine(other.family, path.family) > 0) == (side is 1 | 2)
-  exits = @exits(tile.corner(side), path, is_forward)
-  next = @tile(TileId(path, @first_exit(path, exits)))
-
-  if not next.has_side_of(tile, side) { panic("the first line crossed makes the neighbor") }
+  exits = @exits(tile.corner(side), path, @leaves_forward(tile, side))
+  first = @first_exit(path, exits)
+  next = @tile(TileId(path, first))
+  proof first_exit_is_beside(self, tile, side, exits, first, next)
   next
+}
+
+// Whether a walk out through a side goes the way that its line runs. Sides 1 and 2 are to the left
+// of the other line.
+fn Multigrid.leaves_forward(self, tile: Tile, side: Side) -> Bool {
+  (path, other) = (tile.line_through(side), tile.line_through((side + 1) % 4))
+  (@sine(other.family, path.family) > 0) == (side is 1 | 2)
 }
 
 // A line that a walk along another will cross, and whether from its right to its left.
@@ -33,8 +46,14 @@ data Exit { line: Line, is_leftward: Bool }
 // The next line of each other family, for a walk along `path` from the gap that a corner stands
 // for.
 fn Multigrid.exits(self, corner: [Int], path: Line, is_forward: Bool) -> List<Exit> fails Refusal {
+  proved require corner.size == @families.size
+
+  claim if succeeds { @are_exits(result, corner, path, is_forward, corner.size) }
+
   var exits = List<Exit>()
   for family, next_left in corner {
+    invariant @are_exits(exits, corner, path, is_forward, family)
+
     if family == path.family { continue }
     is_leftward = (@sine(family, path.family) > 0) == is_forward
     number = LineNumber.of(if is_leftward { next_left } else { next_left - 1 }) else fail :too_far
@@ -46,10 +65,15 @@ fn Multigrid.exits(self, corner: [Int], path: Line, is_forward: Bool) -> List<Ex
 
 // An exit that no other clearly comes before. If one ties with it, their crossing is a spot.
 fn Multigrid.first_exit(self, path: Line, exits: [Exit]) -> Line {
+  claim exits.any(exit => exit.line == result)
+  claim every exit in exits { not @is_clearly_before(path, exit, result) }
+
   // One pass isn't enough: an exit that tied with an early choice may be clearly before a later
   // one.
   var first = exits[0].line
   while exits.first_where(exit => @is_clearly_before(path, exit, first)) is some(earlier) {
+    invariant exits.any(exit => exit.line == first)
+
     first = earlier.line
   }
 
@@ -63,8 +87,9 @@ fn Multigrid.is_clearly_before(self, path: Line, exit: Exit, line: Line) -> Bool
   (if exit.is_leftward { -gap } else { gap }) > lines.margin(a, b, c)
 }
 
-// Whether this tile has another's side, which runs the other way round it.
-fn Tile.has_side_of(self, other: Tile, side: Side) -> Bool {
-  (from, to) = (other.corner(side), other.corner((side + 1) % 4))
-  4.any_below(index => @corner(index) == to and @corner((index + 1) % 4) == from)
+// Whether this tile has the two corners at the ends of another's side, and neither of its others.
+pub spec fn Tile.shares_only(self, other: Tile, side: Side) -> Bool {
+  every index in 0..4 {
+    @corners().has(other.corner(index)) == (index == side or index == (side + 1) % 4)
+  }
 }

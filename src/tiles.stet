@@ -216,7 +216,9 @@ pub spec fn Multigrid.is_true_tile(self, tile: Tile) -> Bool {
 spec fn Multigrid.is_next_left(self, id: TileId, family: Size, number: Int) -> Bool {
   if family == id.first.family { return number == id.first.number }
   if family == id.second.family { return number == id.second.number }
-  lines.is_before(@placed(id.first), @placed(id.second), @families[family], number)
+  (first, second) = (@placed(id.first), @placed(id.second))
+  lines.is_before(first, second, @families[family], number)
+    and lines.is_clear(first, second, @families[family], number)
 }
 
 // Whether a third family has a line that nearly passes through a crossing.
