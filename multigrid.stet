@@ -3,7 +3,13 @@
 
 pub module
 
-part src/tiles, src/windows, src/neighbors, src/ribbons, src/flips, src/proofs/neighbors
+part src/tiles
+part src/windows
+part src/neighbors
+part src/ribbons
+part src/flips
+part src/proofs/tiles
+part src/proofs/neighbors
 
 import arrays
 import ./src/direction

@@ -5,7 +5,9 @@ part of multigrid
 // The tile on the other side of one of this tile's sides. It has that side's two corners, and no
 // other corner in common. It's refused if either tile is part of a spot.
 pub fn Multigrid.neighbor(self, id: TileId, side: Side) -> Tile fails Refusal {
-  claim if succeeds { @tile(id) returns tile and result.shares_only(tile, side) }
+  claim if succeeds {
+    @tile(id) returns tile and @has_tile(result) and result.shares_only(tile, side)
+  }
 
   @beside(@tile(id), side)
 }
@@ -13,7 +15,9 @@ pub fn Multigrid.neighbor(self, id: TileId, side: Side) -> Tile fails Refusal {
 // The tiles across sides 0 to 3.
 pub fn Multigrid.neighbors(self, id: TileId) -> [Tile; 4] fails Refusal {
   claim if succeeds {
-    @tile(id) returns tile and every side in 0..4 { result[side].shares_only(tile, side) }
+    @tile(id) returns tile and every side in 0..4 {
+      @has_tile(result[side]) and result[side].shares_only(tile, side)
+    }
   }
 
   tile = @tile(id)
@@ -23,7 +27,7 @@ pub fn Multigrid.neighbors(self, id: TileId) -> [Tile; 4] fails Refusal {
 fn Multigrid.beside(self, tile: Tile, side: Side) -> Tile fails Refusal {
   proved require @is_true_tile(tile)
 
-  claim if succeeds { result.shares_only(tile, side) }
+  claim if succeeds { @has_tile(result) and result.shares_only(tile, side) }
 
   path = tile.line_through(side)
   exits = @exits(tile.corner(side), path, @leaves_forward(tile, side))

@@ -6,6 +6,10 @@ part of multigrid
 // them. Where the ribbon leaves the window and comes back, the list skips the tiles outside. It's
 // refused only for a spot on this line.
 pub fn Multigrid.ribbon(self, line: Line, window: Window) -> List<Tile> fails Refusal {
+  claim if succeeds {
+    every tile in result { @has_tile(tile) }
+  }
+
   @check_family(line.family)
   if not window.is_valid() { fail :bad_window }
 

@@ -78,7 +78,7 @@ pub fn Tile.center(self) -> Point { (@outline[0] + @outline[2]) / 2.0 }
 
 // The tile with this identity. It's refused if a third line is too close to its crossing.
 pub fn Multigrid.tile(self, id: TileId) -> Tile fails Refusal {
-  claim if succeeds { result.id == id and @is_true_tile(result) }
+  claim if succeeds { result.id == id and @has_tile(result) }
 
   // It's only refused as too close if some third line really is.
   claim if fails Refusal.too_close(_) {
@@ -203,7 +203,12 @@ fn Multigrid.position(self, corner: [Int]) -> ExactPoint {
 
 // The claims are written in terms of these definitions, which are never built.
 
-// Whether a tile's corners are the four gaps around its crossing, counterclockwise, as arithmetic
+// Whether a tile is the one that this grid has for its identity.
+pub spec fn Multigrid.has_tile(self, tile: Tile) -> Bool {
+  @is_true_tile(tile) and identical(tile, @lay_tile(tile.id, tile.base))
+}
+
+// Whether a tile's corners are the four gaps around its crossing, as arithmetic
 // with no rounding would find them.
 pub spec fn Multigrid.is_true_tile(self, tile: Tile) -> Bool {
   tile.id.second.family < @families.size

@@ -10,10 +10,17 @@ part of multigrid
 // The tiles that overlap a window, in order of their identities. One that only touches the border
 // is left out. The window is refused if a spot overlaps or touches it.
 pub fn Multigrid.tiles(self, window: Window) -> List<Tile> fails Refusal {
+  // A tile is the same in every window, since it's the one that its identity alone gives.
+  claim if succeeds {
+    every tile in result { @has_tile(tile) }
+  }
+
   if not window.is_valid() { fail :bad_window }
 
   var tiles = List<Tile>()
   @search(window).each_id(id => {
+    invariant every tile in tiles { @has_tile(tile) }
+
     if @tile_in(window, id) is some(tile) { tiles.push(tile) }
   })
 
@@ -22,6 +29,8 @@ pub fn Multigrid.tiles(self, window: Window) -> List<Tile> fails Refusal {
 
 // The tile with this identity, if it overlaps the window.
 fn Multigrid.tile_in(self, window: Window, id: TileId) -> Tile? fails Refusal {
+  claim if succeeds and result is some(tile) { @has_tile(tile) }
+
   crossing = @survey(id)
   if not crossing.too_close.is_empty() {
     @refuse_if_reached(window, @spot(crossing))
