@@ -59,3 +59,23 @@ test "a tile has to be of the grid's families, and within its lines" {
   expect grid.tile(TileId(line(0, 0), line(5, 0))) fails :no_such_family(5)
   expect grid.tile(TileId(line(0, 1_000_000_000_000), line(2, 1_000_000_000_000))) fails :too_far
 }
+
+test "a near miss with an irrational slope is called rightly or refused, however far away" {
+  // In a Penrose grid, lines f of family 0 and 0 of family 2 cross at φ f along family 1. If f is a
+  // Fibonacci number, that misses the next one by about 1 / 2f, on each side in turn.
+  grid = Multigrid.symmetric(5).with_offsets([0.0, 0.0, 0.0, 0.3, 0.4])
+  var fibonacci = 1, next = 2, is_short = true, refused = List<Int>()
+  while next < 1_000_000_000_000 {
+    id = TileId(line(0, fibonacci), line(2, 0))
+    expected = if is_short { next } else { next + 1 }
+    (fibonacci, next, is_short) = (next, fibonacci + next, not is_short)
+    tile = grid.tile(id) catch :too_close(_) {
+      refused.push(id.first.number)
+      continue
+    }
+
+    expect tile.corner(0)[1] == expected
+  }
+
+  expect refused.first() == 433_494_437
+}
