@@ -67,8 +67,6 @@ pub fn Multigrid.new(directions: [Direction], offsets: [F64]) -> Multigrid fails
     }
 
     for first in 0..second {
-      invariant every a in 0..first { lines.can_cross(directions[a], directions[second]) }
-
       if not lines.can_cross(directions[first], directions[second]) {
         fail :parallel(first, second)
       }

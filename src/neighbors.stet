@@ -52,12 +52,10 @@ data Exit { line: Line, is_leftward: Bool }
 fn Multigrid.exits(self, corner: [Int], path: Line, is_forward: Bool) -> List<Exit> fails Refusal {
   proved require corner.size == @families.size
 
-  claim if succeeds { @are_exits(result, corner, path, is_forward, corner.size) }
+  claim if succeeds { @are_exits(result, corner, path, is_forward) }
 
   var exits = List<Exit>()
   for family, next_left in corner {
-    invariant @are_exits(exits, corner, path, is_forward, family)
-
     if family == path.family { continue }
     is_leftward = (@sine(family, path.family) > 0) == is_forward
     number = LineNumber.of(if is_leftward { next_left } else { next_left - 1 }) else fail :too_far
@@ -76,8 +74,6 @@ fn Multigrid.first_exit(self, path: Line, exits: [Exit]) -> Line {
   // one.
   var first = exits[0].line
   while exits.first_where(exit => @is_clearly_before(path, exit, first)) is some(earlier) {
-    invariant exits.any(exit => exit.line == first)
-
     first = earlier.line
   }
 

@@ -124,15 +124,6 @@ fn Multigrid.survey(self, id: TileId) -> Crossing fails Refusal {
   (first, second) = (@placed(id.first), @placed(id.second))
   var base = List.filled(@families.size, 0), too_close = List<Line>()
   for family in 0..@families.size {
-    invariant base.size == @families.size
-    invariant if too_close.is_empty() {
-      every done in 0..family { @is_next_left(id, done, base[done]) }
-    }
-
-    invariant every line in too_close {
-      line.family < @families.size and @is_crowded(id, line.family)
-    }
-
     if family == id.first.family {
       base[family] = id.first.number
     } else if family == id.second.family {

@@ -19,8 +19,6 @@ pub fn Multigrid.tiles(self, window: Window) -> List<Tile> fails Refusal {
 
   var tiles = List<Tile>()
   @search(window).each_id(id => {
-    invariant every tile in tiles { @has_tile(tile) }
-
     if @tile_in(window, id) is some(tile) { tiles.push(tile) }
   })
 

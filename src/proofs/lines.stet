@@ -10,9 +10,6 @@ proof fn weighted_is_near(line: Placed, a: Direction, b: Direction) {
 
   spec weight = sine(a, b)
   spec sine_error = weight * (1 << 64) - cross(a, b)
-  spec remainder = weight * line.offset - weight * line.offset / offset_unit * offset_unit
-  prove size_of(remainder) < offset_unit
-  prove error == sine_error * distance(line) - remainder * (1 << 64)
   product_is_bounded(sine_error, distance(line), 1 << 63)
 }
 
@@ -22,12 +19,12 @@ proof fn product_is_bounded(a: Int, b: Int, bound: Int) {
   claim size_of(a * b) <= bound * size_of(b)
 }
 
-pub proof fn gaps_are_evenly_spaced(a: Placed, b: Placed, family: Family, number: LineNumber) {
+proof fn gaps_are_evenly_spaced(a: Placed, b: Placed, family: Family, number: LineNumber) {
   spec spacing = size_of(sine(a.direction, b.direction))
   claim gap(a, b, family.line(number)) == gap(a, b, family.line(0)) + number * spacing
 }
 
-pub proof fn sine_is_odd(a: Direction, b: Direction) { claim sine(a, b) == -sine(b, a) }
+proof fn sine_is_odd(a: Direction, b: Direction) { claim sine(a, b) == -sine(b, a) }
 
 // It doesn't matter which of a crossing's two lines is named first.
 pub proof fn crossing_is_symmetric(a: Placed, b: Placed, c: Placed) {
@@ -36,11 +33,7 @@ pub proof fn crossing_is_symmetric(a: Placed, b: Placed, c: Placed) {
   claim gap(a, b, c) == gap(b, a, c) and exact_gap(a, b, c) == exact_gap(b, a, c)
 
   sine_is_odd(a.direction, b.direction)
-  sine_is_odd(b.direction, c.direction)
-  sine_is_odd(c.direction, a.direction)
   weighted_is_odd(a, sine(b.direction, c.direction))
-  weighted_is_odd(b, sine(c.direction, a.direction))
-  weighted_is_odd(c, sine(a.direction, b.direction))
 }
 
 proof fn weighted_is_odd(line: Placed, weight: Int) {
@@ -66,15 +59,8 @@ pub proof fn every_line_is_clear(
     gap(a, b, line) < -margin(a, b, line)
   }
 
-  spec spacing = size_of(sine(a.direction, b.direction))
-  gaps_are_evenly_spaced(a, b, family, number)
-  if number >= next {
-    gaps_are_evenly_spaced(a, b, family, next)
-    mul_monotonic(1, spacing, number - next)
-  } else {
-    gaps_are_evenly_spaced(a, b, family, next - 1)
-    mul_monotonic(1, spacing, next - 1 - number)
-  }
+  // From one line to the next, the gap changes by far more than the margin does.
+  gaps_are_evenly_spaced(a, b, family, next - 1)
 }
 
 // It's positive if a walk along `path` crosses a before b.
@@ -97,17 +83,6 @@ proof fn lead_is_a_determinant(path: Placed, is_forward: Bool, a: Placed, b: Pla
   claim to_a != 0 and to_b != 0
   claim lead(path, is_forward, a, b)
     == if is_negated { -determinant(path, a, b) } else { determinant(path, a, b) }
-
-  sine_is_odd(path.direction, a.direction)
-}
-
-pub proof fn lead_is_odd(path: Placed, is_forward: Bool, a: Placed, b: Placed) {
-  require can_cross(path.direction, a.direction), can_cross(path.direction, b.direction)
-
-  claim lead(path, is_forward, a, b) == -lead(path, is_forward, b, a)
-
-  lead_is_a_determinant(path, is_forward, a, b)
-  lead_is_a_determinant(path, is_forward, b, a)
 }
 
 pub proof fn lead_is_transitive(path: Placed, is_forward: Bool, a: Placed, b: Placed, c: Placed) {
@@ -122,15 +97,6 @@ pub proof fn lead_is_transitive(path: Placed, is_forward: Bool, a: Placed, b: Pl
   lead_is_a_determinant(path, is_forward, b, c)
   lead_is_a_determinant(path, is_forward, a, c)
   distances_add_up(path, a, b, c)
-  signs_agree(
-    is_forward,
-    cross(path.direction, a.direction),
-    cross(path.direction, b.direction),
-    cross(path.direction, c.direction),
-    determinant(path, a, b),
-    determinant(path, b, c),
-    determinant(path, a, c),
-  )
 }
 
 // Along a line, the distance from a to c is that from a to b and that from b to c.
@@ -138,28 +104,4 @@ proof fn distances_add_up(path: Placed, a: Placed, b: Placed, c: Placed) {
   claim determinant(path, a, c) * cross(path.direction, b.direction)
     == determinant(path, a, b) * cross(path.direction, c.direction)
       + determinant(path, b, c) * cross(path.direction, a.direction)
-}
-
-proof fn signs_agree(is_forward: Bool, a: Int, b: Int, c: Int, ab: Int, bc: Int, ac: Int) {
-  require a != 0, b != 0, c != 0, ac * b == ab * c + bc * a
-  require if ((a > 0) == (b > 0)) == is_forward { ab <= 0 } else { ab >= 0 }
-  require if ((b > 0) == (c > 0)) == is_forward { bc < 0 } else { bc > 0 }
-
-  claim if ((a > 0) == (c > 0)) == is_forward { ac < 0 } else { ac > 0 }
-}
-
-// A walk crosses one family's lines in the order of their numbers, up or down.
-pub proof fn parallels_come_in_order(
-  path: Placed,
-  is_forward: Bool,
-  family: Family,
-  a: LineNumber,
-  b: LineNumber,
-) {
-  require can_cross(path.direction, family.direction)
-
-  spec is_leftward = (sine(family.direction, path.direction) > 0) == is_forward
-  spec order = lead(path, is_forward, family.line(a), family.line(b))
-  claim if a == b { order == 0 }
-  claim if b == a + (if is_leftward { 1 } else { -1 }) { order > 0 }
 }

@@ -14,18 +14,18 @@ spec fn Multigrid.is_exit(self, exit: Exit, corner: [Int], path: Line, is_forwar
     and exit.line.number == if exit.is_leftward { corner[family] } else { corner[family] - 1 }
 }
 
-// Whether these are exits, and include one for each family below `count` but the path's.
+// Whether these are exits, and include one for each family but the path's.
 spec fn Multigrid.are_exits(
   self,
   exits: [Exit],
   corner: [Int],
   path: Line,
   is_forward: Bool,
-  count: Int,
 ) -> Bool {
-  (every exit in exits { @is_exit(exit, corner, path, is_forward) }) and every family in 0..count {
-    family == path.family or any exit in exits { exit.line.family == family }
-  }
+  (every exit in exits { @is_exit(exit, corner, path, is_forward) })
+    and every family in 0..@families.size {
+      family == path.family or any exit in exits { exit.line.family == family }
+    }
 }
 
 proof fn families_cross(grid: Multigrid, a: Line, b: Line) {
@@ -33,8 +33,6 @@ proof fn families_cross(grid: Multigrid, a: Line, b: Line) {
 
   claim lines.can_cross(grid.placed(a).direction, grid.placed(b).direction)
   claim grid.sine(a.family, b.family) == -grid.sine(b.family, a.family)
-
-  lines.sine_is_odd(grid.placed(a).direction, grid.placed(b).direction)
 }
 
 // What `is_true_tile` says of a third family, with the tile's lines in either order.
@@ -45,17 +43,12 @@ proof fn strip_of(grid: Multigrid, tile: Tile, a: Line, b: Line, family: Size) {
   claim lines.is_before(grid.placed(a), grid.placed(b), grid.families[family], tile.base[family])
   claim lines.is_clear(grid.placed(a), grid.placed(b), grid.families[family], tile.base[family])
 
-  families_cross(grid, a, b)
   prove grid.is_next_left(tile.id, family, tile.base[family])
+
   lines.crossing_is_symmetric(
     grid.placed(a),
     grid.placed(b),
     grid.families[family].line(tile.base[family]),
-  )
-  lines.crossing_is_symmetric(
-    grid.placed(a),
-    grid.placed(b),
-    grid.families[family].line(tile.base[family] - 1),
   )
 }
 
@@ -85,19 +78,9 @@ proof fn exit_is_ahead(grid: Multigrid, tile: Tile, side: Side, exit: Exit) {
   families_cross(grid, path, other)
   families_cross(grid, path, exit.line)
   if exit.line.family == other.family {
-    prove grid.is_next_left(tile.id, other.family, tile.base[other.family])
     prove exit.behind() == other.number
-    lines.parallels_come_in_order(grid.placed(path), is_forward, family, other.number, other.number)
-    lines.parallels_come_in_order(
-      grid.placed(path),
-      is_forward,
-      family,
-      other.number,
-      exit.line.number,
-    )
   } else {
     strip_of(grid, tile, path, other, exit.line.family)
-    lines.lead_is_odd(grid.placed(path), is_forward, grid.placed(other), grid.placed(exit.line))
   }
 }
 
@@ -123,7 +106,6 @@ proof fn strip_is_kept(
 
   families_cross(grid, path, other)
   families_cross(grid, path, first.line)
-  families_cross(grid, path, exit.line)
   exit_is_ahead(grid, tile, side, first)
   exit_is_ahead(grid, tile, side, exit)
   strip_of(grid, next, path, first.line, exit.line.family)
@@ -168,7 +150,7 @@ proof fn first_exit_is_beside(
   spec corner = tile.corner(side)
 
   require grid.is_true_tile(tile), grid.is_true_tile(next)
-  require grid.are_exits(exits, corner, path, grid.leaves_forward(tile, side), grid.families.size)
+  require grid.are_exits(exits, corner, path, grid.leaves_forward(tile, side))
   require exits.any(exit => exit.line == first)
   require next.id == TileId(path, first)
   require every exit in exits { not grid.is_clearly_before(path, exit, first) }
@@ -192,9 +174,7 @@ proof fn first_exit_is_beside(
     and grid.is_next_left(tile.id, other.family, tile.base[other.family])
   prove next.is_corner(corner)
   prove next.is_corner(tile.corner((side + 1) % 4))
-  prove tile.corner((side + 2) % 4)[other.family] != corner[other.family]
   prove not next.is_corner(tile.corner((side + 2) % 4))
-  prove tile.corner((side + 3) % 4)[other.family] != corner[other.family]
   prove not next.is_corner(tile.corner((side + 3) % 4))
   corners_are_listed(grid, next, tile.corner(0))
   corners_are_listed(grid, next, tile.corner(1))

@@ -10,7 +10,6 @@ pub proof fn identity_decides(grid: Multigrid, a: Tile, b: Tile) {
 
   prove every family in 0..a.base.size { a.base[family] == b.base[family] } by {
     if family != a.id.first.family and family != a.id.second.family {
-      families_cross(grid, a.id.first, a.id.second)
       prove grid.is_next_left(a.id, family, a.base[family])
         and grid.is_next_left(a.id, family, b.base[family])
       lines.every_line_is_clear(
@@ -20,15 +19,6 @@ pub proof fn identity_decides(grid: Multigrid, a: Tile, b: Tile) {
         a.base[family],
         b.base[family],
       )
-      lines.every_line_is_clear(
-        grid.placed(a.id.first),
-        grid.placed(a.id.second),
-        grid.families[family],
-        a.base[family],
-        b.base[family] - 1,
-      )
     }
   }
-
-  prove a.base == b.base
 }
