@@ -11,7 +11,6 @@ part src/flips
 part src/proofs/tiles
 part src/proofs/neighbors
 
-import arrays
 import ./src/direction
 import ./src/lines { Family, Offset, Placed }
 import ./src/plane { Zonogon }

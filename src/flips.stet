@@ -114,8 +114,8 @@ fn Multigrid.pass_in(self, window: Window, line: Line, id: TileId, is_rising: Bo
 // The corner for the small triangle among three lines, given which side of the first line the other
 // two cross on. That settles which side of each of them the triangle is on too.
 fn Multigrid.inner_corner(self, base: [Int], trio: [Line; 3], is_left_of_first: Bool) -> Corner {
-  turns_left =
-    arrays.map([0, 1, 2], i => @sine(trio[(i + 1) % 3].family, trio[(i + 2) % 3].family) > 0)
+  [a, b, c] = [trio[0].family, trio[1].family, trio[2].family]
+  turns_left = [@sine(b, c) > 0, @sine(c, a) > 0, @sine(a, b) > 0]
   var corner = copy base
   for i, line in trio {
     is_left = is_left_of_first == (turns_left[i] == turns_left[0])
@@ -126,11 +126,16 @@ fn Multigrid.inner_corner(self, base: [Int], trio: [Line; 3], is_left_of_first: 
 }
 
 fn Multigrid.tiles_around(self, corner: [Int], trio: [Line; 3]) -> [Tile; 3] {
-  arrays.map([(1, 2), (0, 1), (0, 2)], ((i, j)) => {
-    var base = copy corner
-    for line in [trio[i], trio[j]] { base[line.family] = line.number }
-    @lay_tile(TileId(trio[i], trio[j]), base)
-  })
+  [a, b, c] = trio
+  [@tile_at(corner, b, c), @tile_at(corner, a, b), @tile_at(corner, a, c)]
+}
+
+// The tile of two lines that has this corner.
+fn Multigrid.tile_at(self, corner: [Int], a: Line, b: Line) -> Tile {
+  var base = copy corner
+  base[a.family] = a.number
+  base[b.family] = b.number
+  @lay_tile(TileId(a, b), base)
 }
 
 // Two flips of one tile have to be made in the right order. If that's too close to call, then so is

@@ -149,8 +149,8 @@ fn Multigrid.lay_tile(self, id: TileId, take base: Corner) -> Tile {
   (a, b) = if turns_left { (id.first, id.second) } else { (id.second, id.first) }
   (along, up) = (@edge(a.family), @edge(b.family))
   start = @position(base)
-  outline = [start, start.plus(along), start.plus(along).plus(up), start.plus(up)]
-  Tile { id, outline: arrays.map(outline, exact => exact.point()), base, turns_left }
+  (right, far, left) = (start.plus(along), start.plus(along).plus(up), start.plus(up))
+  Tile { id, outline: [start.point(), right.point(), far.point(), left.point()], base, turns_left }
 }
 
 fn Multigrid.spot(self, crossing: Crossing) -> Spot {
