@@ -50,7 +50,7 @@ fn picture(options: Options) -> Html {
 fn central_line(tiles: [Tile], options: Options) -> Line? {
   center = Point { x: options.x, y: options.y }
   candidates = tiles.filter(tile => tile.id.first.family == 0)
-  candidates.min_by(tile => (tile.center() - center).magnitude())?.id.first
+  candidates.min_by(tile => tile.center().distance_to(center))?.id.first
 }
 
 // From deep blue for the thinnest tiles to sand for squares.

@@ -71,7 +71,7 @@ fn Multigrid.add_passes(self, family: Size, to: Offset, window: Window, edit pas
     fails Refusal {
   moving = @families[family]
   reach = Point { x: 1.0, y: 1.0 } * from_steps(to - moving.offset).abs()
-  @search(window.widened(reach)).each_id(id => {
+  @search(plane.widened(window, reach)).each_id(id => {
     if id.first.family == family or id.second.family == family { return }
 
     // A line that's too close at `to` counts in just one of the two legs that meet there, since

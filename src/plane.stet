@@ -4,10 +4,12 @@ pub data Point { x: F64, y: F64 }
 
 pub Point is vector
 
-pub fn Point.cross(self, other: Point) -> F64 { @x * other.y - @y * other.x }
+pub fn Point.distance_to(self, other: Point) -> F64 { (@x - other.x).hypot(@y - other.y) }
+
+fn Point.cross(self, other: Point) -> F64 { @x * other.y - @y * other.x }
 
 // The sum of the coordinates' sizes, which is what a rounding error scales with.
-pub fn Point.magnitude(self) -> F64 { @x.abs() + @y.abs() }
+pub fn magnitude(point: Point) -> F64 { point.x.abs() + point.y.abs() }
 
 // An upright rectangle.
 pub data Window { left: F64, bottom: F64, right: F64, top: F64 }
@@ -27,17 +29,25 @@ pub fn Window.is_valid(self) -> Bool {
     and @bottom <= @top
 }
 
-pub fn Window.magnitude(self) -> F64 { max(-@left, @right) + max(-@bottom, @top) }
+// The greatest magnitude of any of a window's points.
+pub fn extent(window: Window) -> F64 {
+  max(-window.left, window.right) + max(-window.bottom, window.top)
+}
 
 // Moves each side outward.
-pub fn Window.widened(self, by: Point) -> Window {
-  Window { left: @left - by.x, bottom: @bottom - by.y, right: @right + by.x, top: @top + by.y }
+pub fn widened(window: Window, by: Point) -> Window {
+  Window {
+    left: window.left - by.x,
+    bottom: window.bottom - by.y,
+    right: window.right + by.x,
+    top: window.top + by.y,
+  }
 }
 
 // The least and greatest t for which `start + t * step` is in the window, if there are any.
-pub fn Window.clip(self, start: Point, step: Point) -> (F64, F64)? {
-  across = try clip_between(@left - start.x, @right - start.x, step.x)
-  up = try clip_between(@bottom - start.y, @top - start.y, step.y)
+pub fn clip(window: Window, start: Point, step: Point) -> (F64, F64)? {
+  across = try clip_between(window.left - start.x, window.right - start.x, step.x)
+  up = try clip_between(window.bottom - start.y, window.top - start.y, step.y)
   (low, high) = (max(across.0, up.0), min(across.1, up.1))
   if low > high { none } else { (low, high) }
 }
@@ -49,9 +59,10 @@ fn clip_between(low: F64, high: F64, step: F64) -> (F64, F64)? {
 }
 
 // The least and greatest of `direction.cross(point - origin)`, over the window's points.
-pub fn Window.span_across(self, direction: Point, origin: Point) -> (F64, F64) {
-  (left, right) = (-direction.y * (@left - origin.x), -direction.y * (@right - origin.x))
-  (bottom, top) = (direction.x * (@bottom - origin.y), direction.x * (@top - origin.y))
+pub fn span_across(window: Window, direction: Point, origin: Point) -> (F64, F64) {
+  (left, right) =
+    (-direction.y * (window.left - origin.x), -direction.y * (window.right - origin.x))
+  (bottom, top) = (direction.x * (window.bottom - origin.y), direction.x * (window.top - origin.y))
   (min(left, right) + min(bottom, top), max(left, right) + max(bottom, top))
 }
 
@@ -65,7 +76,7 @@ pub fn Zonogon.overlaps(self, window: Window) -> Bool { @depth_in(window) > @rou
 pub fn Zonogon.touches(self, window: Window) -> Bool { @depth_in(window) >= -@rounding() }
 
 fn Zonogon.rounding(self) -> F64 {
-  4.0 * F64.epsilon() * (@center.magnitude() + F64(@edges.size))
+  4.0 * F64.epsilon() * (magnitude(@center) + F64(@edges.size))
 }
 
 // How far it would have to move to be clear of a window, which is negative if it already is. Two
@@ -80,6 +91,6 @@ fn Zonogon.depth_in(self, window: Window) -> F64 {
 fn Zonogon.depth_across(self, side: Point, window: Window) -> F64 {
   var half_width = 0.0
   for edge in @edges { half_width += side.cross(edge).abs() / 2.0 }
-  (low, high) = window.span_across(side, @center)
+  (low, high) = span_across(window, side, @center)
   half_width + min(high, -low)
 }

@@ -82,8 +82,8 @@ fn Multigrid.search(self, window: Window) -> Search {
     top: window.top - shift.y,
   }
 
-  stray += Point { x: 1.0, y: 1.0 } * slack(area.magnitude())
-  Search { grid: self, area: area.widened(stray), courses, determinant }
+  stray += Point { x: 1.0, y: 1.0 } * slack(plane.extent(area))
+  Search { grid: self, area: plane.widened(area, stray), courses, determinant }
 }
 
 fn Multigrid.float_sine(self, from: Size, to: Size) -> F64 {
@@ -111,7 +111,7 @@ fn Search.each_id(self, visit: fn(TileId) fails Refusal) fails Refusal {
 
 // The lines of a family whose ribbons may reach the window.
 fn Search.lines_of(self, family: Size) -> Numbers fails Refusal {
-  (low, high) = @area.span_across(@courses[family], Point { x: 0.0, y: 0.0 })
+  (low, high) = plane.span_across(@area, @courses[family], Point { x: 0.0, y: 0.0 })
   @numbers_between(family, low / @determinant, high / @determinant)
 }
 
@@ -123,8 +123,8 @@ fn Search.lines_across(self, line: Line, family: Size) -> Numbers fails Refusal 
   start = @courses[family] * (distance / sine)
   step = -@courses[line.family] / sine
 
-  area = @area.widened(Point { x: 1.0, y: 1.0 } * slack(start.magnitude()))
-  (low, high) = area.clip(start, step) else return no_numbers
+  area = plane.widened(@area, Point { x: 1.0, y: 1.0 } * slack(plane.magnitude(start)))
+  (low, high) = plane.clip(area, start, step) else return no_numbers
   @numbers_between(family, low, high)
 }
 

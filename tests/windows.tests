@@ -75,7 +75,7 @@ test "each order's tiling looks the same after a turn" {
   centers = tiles.map(tile => tile.center())
   for at in centers.filter(center => center.x.hypot(center.y) < 5.0) {
     turned = at * radians.cos() + Point { x: -at.y, y: at.x } * radians.sin()
-    expect centers.any(center => (center - turned).magnitude() < 1e-9)
+    expect centers.any(center => center.distance_to(turned) < 1e-9)
   }
 }
 
