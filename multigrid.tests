@@ -30,3 +30,9 @@ test "offsets that are read from a grid give the same grid again" (offset: F64) 
   grid = Multigrid.symmetric(4).with_offsets([offset, 0.2]) catch _ { return }
   expect grid.with_offsets(grid.offsets()) == grid
 }
+
+test "a failure's message gives the limit that was passed" {
+  expect "{BadGrid.order_out_of_range}" == "the order has to be from 3 to 180000"
+  expect "{BadGrid.offset_out_of_range(2)}" == "the offset of family 2 has to be from -1000 to 1000"
+  expect "{Refusal.too_far}" == "that's more than 1,000,000,000,000 lines from the origin"
+}

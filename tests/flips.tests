@@ -129,3 +129,10 @@ test "a slide's family, offset and window are checked" {
   expect grid.slide(0, 0.3, square(0.0, 0.0, -1.0)) fails :bad_window
   expect grid.slide(0, 0.3, square(1e14, 0.0, 1.0)) fails :too_far
 }
+
+test "a spot that stays just outside the window doesn't refuse a slide" {
+  // The spot's top is at 1.77, or at 1.42 before line 0 of the last family has passed it.
+  grid = grid_of(Model { degrees: [0.0, 90.0, 40.0, 110.0], offsets: [0.0, 0.0, 0.0, -0.5] })
+  expect not expect_replay(grid, 3, 0.5, square(-0.8, 2.8, 2.0)).is_empty()
+  expect grid.slide(3, 0.5, square(-0.8, 2.7, 2.0)) fails :too_close(_)
+}
