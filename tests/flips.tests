@@ -136,3 +136,15 @@ test "a spot that stays just outside the window doesn't refuse a slide" {
   expect not expect_replay(grid, 3, 0.5, square(-0.8, 2.8, 2.0)).is_empty()
   expect grid.slide(3, 0.5, square(-0.8, 2.7, 2.0)) fails :too_close(_)
 }
+
+test "a slide past a near miss is refused or in the right order" (seed: u64) {
+  // Every other line 0 passes within a few margins of the origin, so their flips nearly tie.
+  var rng = random.new(seed)
+  degrees = random_model(edit rng).degrees
+  var offsets = degrees.map(_ => 1e-10 * rng.float())
+  offsets[0] = -0.3
+  grid = grid_of(Model { degrees, offsets })
+  window = random_window(edit rng, 1.0)
+  _ = grid.slide(0, 0.3, window) catch :too_close(_) { return }
+  _ = expect_replay(grid, 0, 0.3, window)
+}

@@ -117,3 +117,21 @@ test "a window that's malformed or beyond the last line is refused" {
   expect grid.tiles(square(each(1e13, -1e300, F64.max_value()), 0.0, 1.0)) fails :too_far
   expect grid.tiles(square(0.0, 0.0, each(1e13, F64.max_value()))) fails :too_far
 }
+
+test "no tile is missed far from the origin, where families are nearly parallel" (seed: u64) {
+  var rng = random.new(seed)
+  angle = 360.0 * rng.float()
+  degrees = [angle, angle + 0.0011 + 0.01 * rng.float(), angle + 40.0, angle + 110.0]
+  grid = grid_of(Model { degrees, offsets: degrees.map(_ => 2000.0 * rng.float() - 1000.0) })
+  reach = each(1e4, 1e9)
+  window = random_window(edit rng, reach)
+
+  // Any tile that was missed would be beside one that wasn't.
+  tiles = grid.tiles(window)
+  expect not tiles.is_empty()
+  for tile in tiles {
+    for neighbor in grid.neighbors(tile.id) {
+      expect tiles.has(neighbor) or area_inside(neighbor.outline, window) < 1e-14 * reach
+    }
+  }
+}
