@@ -1,2 +1,76 @@
 # multigrid
-Nonrepeating rhombus tilings of any rotational order, made from families of parallel lines by de Bruijn's multigrid method.
+Nonrepeating rhombus tilings of any rotational order, made by de Bruijn's multigrid method. You choose some directions, and an offset for the evenly spaced lines that run in each. Every crossing of two lines becomes one rhombus, and every line becomes a ribbon of tiles. A window a billion tiles away costs no more than one at the origin.
+
+Add it to your project with `stet add PATH_TO_THIS_FOLDER patterns/multigrid`, and then:
+
+```stet
+import patterns/multigrid { Multigrid, Point, Window }
+
+fn main() {
+  grid = Multigrid.symmetric(7)
+  window = Window.around(Point { x: 1e9, y: 0.0 }, 20.0, 10.0)
+  tiles = grid.tiles(window)
+  Console.print("{tiles.size} tiles")
+
+  tile = tiles[0]
+  neighbor = grid.neighbor(tile.id, 0)
+  shared = tile.corners().count(corner => neighbor.corners().has(corner))
+  Console.print("neighbors share {shared} corners")
+
+  slide = grid.slide(0, 0.25, window)  // Family 0's offset goes from 0.2 to 0.25.
+  Console.print("{slide.flips.size} flips")
+
+  // With these offsets, seven lines meet at the origin.
+  singular = grid.with_offsets([0.0; 7])
+  _ = singular.tiles(Window.around(Point { x: 0.0, y: 0.0 }, 1.0, 1.0)) catch :too_close(spot) {
+    Console.print("{spot.lines.size} lines meet")
+    return
+  }
+}
+```
+
+demo/ is a program that draws a tiling:
+
+    stet build demo/main.stet -o tmp/demo
+    tmp/demo --order 12 > twelve.svg
+    tmp/demo --order 5 --x 1e9 --slide 0.27 > flips.svg
+
+## Calls
+| Call | What it gives |
+|-|-|
+| `Multigrid.symmetric(order)` | A grid whose tiling has that rotational symmetry about the origin. Order 5 is Penrose's. Orders 3, 4 and 6 repeat, and the others never do. |
+| `Multigrid.new(directions, offsets)` | A grid of your own. A direction is `Direction.degrees(22.5)`, or `Direction.turns(1, 7)` for an exact seventh. |
+| `grid.with_offsets(offsets)` | The same directions with other offsets. `offsets()`, `directions()` and `family_count()` read a grid. |
+| `grid.tiles(window)` | The tiles that overlap a rectangle. |
+| `grid.tile(id)` | One tile, by its identity. |
+| `grid.neighbor(id, side)`, `grid.neighbors(id)` | The tile across one side, or across all four. |
+| `grid.ribbon(line, window)` | A line's tiles in a window, in order. |
+| `grid.sharp_angle(id)` | A tile's smaller angle in degrees, to color it by. |
+| `grid.slide(family, to, window)` | The `flips` in a window as one offset slides, in order, and the `grid` that it ends at. |
+
+- **Lines.** Each direction's lines are a *family*, and families are numbered from 0. Looking along its direction, line k passes k + offset to the left of the origin.
+- **Tiles.** A tile's `id` is its two lines, each a family and a number. Its edges are 1 long, and at right angles to those lines. `outline` has its four points, counterclockwise with y up, and `corners()` has their identities, each a whole number for every family. Side i runs from corner i to the next.
+- **Flips.** When a moving line passes over a crossing, three tiles change places in a hexagon. They keep their identities. A flip has the `offset` at which it happens, the tiles `before` and `after`, and the one corner that's `removed` and the one that's `added`.
+- **Spots.** Where three lines meet or come too close to call, a call fails with `:too_close(spot)`, which has the `lines` and the `center` of the hole that they leave. Windows that the spot doesn't reach still work. To get past it, move the offset of one of those lines' families by a little, such as 0.0001.
+
+## Limits
+Lines are numbered up to a trillion either way, offsets are from -1000 to 1000, and directions have to be a thousandth of a degree from parallel. Anything else is refused.
+
+Three lines are too close when one's distance from the crossing of the others, times the sine between those two, is within about 1e-12, plus 1e-18 for each unit of their line numbers. So chance refusals are rare until a large window nears the last lines. Points are floats, good to about 16 digits, and identities are exact.
+
+A window's size has no limit but memory. A million sevenfold tiles take about 0.4 s and 200 MB, and a million flips about 4 s and 2 GB. Take a larger area in pieces, and match the tiles by identity. Even a small window takes time that grows with the cube of the order, which is 2 s at order 501 and 23 s at 1001.
+
+## What's proved
+These hold of calls that return, for directions as they're stored, to 62 bits, and offsets to 50 binary places.
+- No tile is placed by a guess. The corner identities of each tile from `tile`, `tiles`, `ribbon`, `neighbor` and `neighbors` are those that arithmetic with no rounding gives, and no third line passes through its crossing.
+- Two such tiles with the same identity, from the same grid, have the same corners and the same outline, whichever windows or steps they came from.
+- A neighbor has the two corner identities of the side that it's across, and neither of the tile's other two.
+- `tile` only refuses a tile as too close if a third line is within twice the distance given above.
+
+## What's only tested
+- That a window's tiles are all found, and cover it with no gap or overlap. They're compared with a plain model that tries every crossing.
+- That an outline is where its corners' identities put it, and that the stored directions are accurate.
+- That a spot refuses just the windows and steps that reach it, and is reported with its lines and its place.
+- That nothing well within the limits is refused as too far.
+- A ribbon's order, and the symmetry of orders 3 to 32.
+- Everything about flips. They're made one by one, and the result is compared with the window's own tiles along the way.
