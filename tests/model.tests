@@ -4,7 +4,7 @@ import multigrid { Corner, Line, Point, TileId, Window }
 
 pub data Model { degrees: List<F64>, offsets: List<F64> }
 
-fn Model.normal(self, family: Size) -> Point {
+pub fn Model.normal(self, family: Size) -> Point {
   radians = @degrees[family].to_radians()
   Point { x: -radians.sin(), y: radians.cos() }
 }
@@ -39,6 +39,31 @@ pub fn Model.position(self, corner: [Int]) -> Point {
   var sum = Point { x: 0.0, y: 0.0 }
   for family, count in corner { sum += @normal(family) * F64(count) }
   sum
+}
+
+// The outline of the hole that some lines leave where they meet. Its corners are the gaps between
+// one line and the next, on a walk around that place.
+pub fn Model.hole(self, meeting: [Line]) -> List<Point> {
+  around = @corners(TileId { first: meeting[0], second: meeting[1] })[0]
+  rays = meeting.flat_map(line => [0.0, 180.0].map(turn => @degrees[line.family] % 180.0 + turn))
+  rays.sorted_by(degrees => degrees).map(degrees => {
+    radians = (degrees + 0.1).to_radians()
+    var corner = copy around
+    for line in meeting {
+      normal = @normal(line.family)
+      is_left = normal.x * radians.cos() + normal.y * radians.sin() > 0.0
+      corner[line.family] = line.number + Int(is_left)
+    }
+
+    @position(corner)
+  })
+}
+
+// The mean of a polygon's corners.
+pub fn middle(polygon: [Point]) -> Point {
+  var sum = Point { x: 0.0, y: 0.0 }
+  for point in polygon { sum += point }
+  sum / F64(polygon.size)
 }
 
 // A polygon's area, which is negative if it runs clockwise.

@@ -1,7 +1,7 @@
 // Grids and names that the tests share.
-import multigrid { Direction, Line, Multigrid, Point, TileId, Window }
+import multigrid { Direction, Line, Multigrid, Point, Refusal, Spot, TileId, Window }
 import random
-import ./model { Model }
+import ./model { Model, middle }
 
 pub fn line(family: Size, number: Int) -> Line { Line { family, number } }
 
@@ -16,6 +16,41 @@ pub fn random_model(edit rng: random.Rng) -> Model {
   count = 2 + rng.below(6)
   degrees = slots[..count].map(slot => F64(10 * slot + 180 * rng.below(2)) + 5.0 * rng.float())
   Model { degrees, offsets: List.filled_by(count, _ => 4.0 * rng.float() - 2.0) }
+}
+
+// A grid with just one spot, and the three or more lines that meet there.
+pub fn random_spot(edit rng: random.Rng) -> (Model, List<Line>) {
+  var model = random_model(edit rng)
+  while model.degrees.size < 3 { model = random_model(edit rng) }
+
+  var families = List.filled_by(model.degrees.size, family => family)
+  rng.shuffle(edit families)
+  families.truncate(3 + rng.below(families.size - 2))
+
+  (x, y) = (60.0 * rng.float() - 30.0, 60.0 * rng.float() - 30.0)
+  var meeting = List<Line>()
+  for family in families.sorted() {
+    normal = model.normal(family)
+    level = normal.x * x + normal.y * y
+    number = (level - model.offsets[family]).round().to_int() else panic("the level is a number")
+    model.offsets[family] = level - F64(number)
+    meeting.push(line(family, number))
+  }
+
+  (model, meeting)
+}
+
+// The spot that a call is refused for, or none if it succeeds.
+pub fn refusal_of<T>(call: fn() -> T fails Refusal) -> Spot? {
+  _ = call() catch :too_close(spot) { return spot }
+  none
+}
+
+// A spot has to name just these lines, and the middle of the hole that the model has for them.
+pub fn expect_spot(reported: Spot?, model: Model, meeting: [Line]) {
+  expect reported?.lines == copy meeting
+  center = reported?.center else panic("it has lines")
+  expect center.distance_to(middle(model.hole(meeting))) < 1e-9 + 1e-14 * center.x.hypot(center.y)
 }
 
 pub fn random_id(edit rng: random.Rng, family_count: Int, reach: Int) -> TileId {

@@ -1,0 +1,104 @@
+// Which calls a spot refuses, and what they report of it.
+import multigrid { Multigrid, Point, TileId, Window }
+import random
+import ./model { Model, area_inside, middle }
+import ./samples { expect_spot, grid_of, line, random_spot, refusal_of, square }
+
+// Each crossing of the first three families is a spot: lines k, k + m and m meet.
+fn honeycomb() -> Model {
+  Model { degrees: [0.0, 60.0, 120.0, 25.0], offsets: [0.1, 0.3, 0.2, 0.37] }
+}
+
+test "a window is refused just if a spot's hole reaches it, and reports that spot" (seed: u64) {
+  var rng = random.new(seed)
+  (model, meeting) = random_spot(edit rng)
+  (grid, hole) = (grid_of(model), model.hole(meeting))
+
+  // About half of the small windows at the hole's corners are clear of it.
+  for corner in hole {
+    window = square(corner.x + rng.float() - 0.5, corner.y + rng.float() - 0.5, 0.2)
+    reported = refusal_of(() => grid.tiles(window))
+    if area_inside(hole, window) > 0.0 {
+      expect_spot(reported, model, meeting)
+    } else {
+      expect reported is none
+    }
+  }
+}
+
+test "a window that only touches a corner of a spot's hole is refused" (seed: u64) {
+  var rng = random.new(seed)
+  (model, meeting) = random_spot(edit rng)
+  (grid, hole) = (grid_of(model), model.hole(meeting))
+  for corner in hole {
+    outward = (corner - middle(hole)) * 1e-10
+    expect_spot(
+      refusal_of(() => grid.tiles(Window.around(corner - outward, 0.0, 0.0))),
+      model,
+      meeting,
+    )
+    expect grid.tiles(Window.around(corner + outward, 0.0, 0.0)) succeeds
+  }
+}
+
+test "each crossing of a spot's lines reports the same spot" (seed: u64) {
+  var rng = random.new(seed)
+  (model, meeting) = random_spot(edit rng)
+  grid = grid_of(model)
+  for i, first in meeting {
+    for second in meeting[i + 1..] {
+      expect_spot(refusal_of(() => grid.tile(TileId(first, second))), model, meeting)
+      expect_spot(refusal_of(() => grid.neighbors(TileId(first, second))), model, meeting)
+    }
+  }
+}
+
+test "a distant window reports a spot that's in it" {
+  distance = each(1e3, 1e6, 1e9, 1e11)
+  (model, window) = (honeycomb(), square(distance, -0.7 * distance, 3.0))
+  grid = grid_of(model)
+  spot = refusal_of(() => grid.tiles(window)) else panic("spots are everywhere")
+  (k, m) = (spot.lines[0].number, spot.lines[2].number)
+  expect_spot(spot, model, [line(0, k), line(1, k + m), line(2, m)])
+  expect area_inside(model.hole(spot.lines), window) > 0.0
+}
+
+test "of several spots, a window reports the first in order of identity" {
+  (model, window) = (honeycomb(), square(0.3, 0.4, 6.0))
+  var reaching = List<(Int, Int)>()
+  for k in -8..=8 {
+    for m in -8..=8 {
+      hole = model.hole([line(0, k), line(1, k + m), line(2, m)])
+      if area_inside(hole, window) > 0.0 { reaching.push((k, m)) }
+    }
+  }
+
+  expect reaching.size > 5
+  (k, m) = reaching[0]
+  grid = grid_of(model)
+  reported = refusal_of(() => grid.tiles(window))
+  expect_spot(reported, model, [line(0, k), line(1, k + m), line(2, m)])
+}
+
+test "a ribbon is refused only for a spot that's on its line and in its window" (seed: u64) {
+  var rng = random.new(seed)
+  (model, meeting) = random_spot(edit rng)
+  grid = grid_of(model)
+  center = middle(model.hole(meeting))
+  window = Window.around(center, 8.0, 8.0)
+  elsewhere = Window.around(center + Point { x: 9.0, y: 0.0 }, 8.0, 8.0)
+
+  // This parts the spot's lines, and changes no tile that's outside its hole.
+  parted = grid.with_offsets(model.offsets.map(offset => offset + 1e-8 * rng.float()))
+  for family, nearest in model.corners(TileId(meeting[0], meeting[1]))[0] {
+    for number in nearest - 1..=nearest + 1 {
+      path = line(family, number)
+      expect grid.ribbon(path, elsewhere) == parted.ribbon(path, elsewhere)
+      if meeting.has(path) {
+        expect_spot(refusal_of(() => grid.ribbon(path, window)), model, meeting)
+      } else {
+        expect grid.ribbon(path, window) == parted.ribbon(path, window)
+      }
+    }
+  }
+}
