@@ -1,7 +1,10 @@
 import multigrid { Flip, Multigrid, Tile, TileId, Window }
 import random
-import ./model { Model, area_inside }
-import ./samples { grid_of, line, random_model, random_window, singular_penrose, square }
+import ./model { Model, area_inside, middle }
+import ./samples {
+  expect_spot, grid_of, line, random_model, random_spot, random_window, refusal_of,
+  singular_penrose, square,
+}
 
 fn with_offset(grid: Multigrid, family: Int, offset: F64) -> Multigrid {
   var offsets = grid.offsets()
@@ -147,4 +150,53 @@ test "a slide past a near miss is refused or in the right order" (seed: u64) {
   window = random_window(edit rng, 1.0)
   _ = grid.slide(0, 0.3, window) catch :too_close(_) { return }
   _ = expect_replay(grid, 0, 0.3, window)
+}
+
+test "a slide reports the spot that it starts or ends at" (seed: u64) {
+  var rng = random.new(seed)
+  (model, meeting) = random_spot(edit rng)
+  grid = grid_of(model)
+  window = Window.around(middle(model.hole(meeting)), 1.0, 1.0)
+
+  // With more than three lines there's a spot at both ends, and the start's is reported.
+  family = meeting[rng.below(meeting.size)].family
+  offset = model.offsets[family]
+  expect_spot(refusal_of(() => grid.slide(family, offset + 0.01, window)), model, meeting)
+  if meeting.size == 3 {
+    apart = with_offset(grid, family, offset + 0.01)
+    expect_spot(refusal_of(() => apart.slide(family, offset, window)), model, meeting)
+  }
+}
+
+test "a spot that a slide carries into the window is reported with the line that's passing it" {
+  // Line 2 of the last family passes over the origin when its offset is -2.
+  passing = Model { degrees: [0.0, 90.0, 40.0, 110.0], offsets: [0.0, 0.0, 0.0, -2.0] }
+  meeting = [line(0, 0), line(1, 0), line(2, 0), line(3, 2)]
+  hole = passing.hole(meeting)
+
+  // The window is in the part of that hole that only the spot's next place covers.
+  (from, to, tip) =
+    each((-1.5, -7.5, hole.min_by(at => at.x)), (-2.5, 3.5, hole.max_by(at => at.x)))
+  window = Window.around(tip else panic("the hole has corners"), 0.1, 0.1)
+  grid = with_offset(grid_of(passing), 3, from)
+  expect_spot(refusal_of(() => grid.slide(3, to, window)), passing, meeting)
+}
+
+test "two flips that are too close to order are reported as the spot of their four lines" {
+  // The family at 1 degree is the one that slides, and the one at 140 degrees takes no part. Whole
+  // offsets renumber the lines, and so move the spot away from the origin.
+  (family, shift) = (each(0..5), each(0, 700))
+  var degrees: List<F64> = [0.0, 90.0, 40.0, 140.0], offsets: List<F64> = [0.0, 0.0, 1e-11, 0.3]
+  degrees.insert(family, 1.0)
+  offsets.insert(family, 0.0)
+  model = Model { degrees, offsets: offsets.map(offset => offset - F64(shift)) }
+  meeting =
+    List.filled_by(5, other => line(other, shift)).filter(near => degrees[near.family] != 140.0)
+
+  window = Window.around(middle(model.hole(meeting)), 1.0, 1.0)
+  by = each(-0.001, 0.001)
+  grid = with_offset(grid_of(model), family, model.offsets[family] - by)
+  expect grid.tiles(window) succeeds
+  reported = refusal_of(() => grid.slide(family, model.offsets[family] + by, window))
+  expect_spot(reported, model, meeting)
 }
