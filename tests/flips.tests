@@ -45,6 +45,47 @@ fn expect_replay(grid: Multigrid, family: Int, to: F64, window: Window) -> List<
   slide.flips
 }
 
+// The same for a distant window, where rounding blurs the border. So only the tiles that reach the
+// inner window are followed. Returns how many tiles that moved.
+fn expect_distant_replay(grid: Multigrid, family: Int, to: F64, inner: Window) -> Int {
+  window = Window {
+    left: inner.left - 0.02,
+    bottom: inner.bottom - 0.02,
+    right: inner.right + 0.02,
+    top: inner.top + 0.02,
+  }
+
+  start = grid.offsets()[family]
+  var tiles = inner_tiling(grid, window, inner), offset = start, moved = 0
+  for flip in grid.slide(family, to, window).flips {
+    expect (flip.offset - offset) * (to - start) >= 0.0
+    if (flip.offset - offset).abs() > 1e-3 {
+      between = with_offset(grid, family, (offset + flip.offset) / 2.0)
+      expect tiles == inner_tiling(between, window, inner)
+    }
+
+    for tile in flip.before.filter(tile => area_inside(tile.outline, inner) > 0.0) {
+      expect tiles.swap_remove(tile.id) == tile
+      moved += 1
+    }
+
+    for tile in flip.after.filter(tile => area_inside(tile.outline, inner) > 0.0) {
+      tiles[tile.id] = tile
+    }
+
+    offset = flip.offset
+  }
+
+  expect tiles == inner_tiling(with_offset(grid, family, to), window, inner)
+  moved
+}
+
+fn inner_tiling(grid: Multigrid, window: Window, inner: Window) -> Map<TileId, Tile> {
+  var tiles = tiling(grid, window)
+  tiles.retain((_, tile) => area_inside(tile.outline, inner) > 0.0)
+  tiles
+}
+
 test "a line that passes over a crossing flips one hexagon" {
   grid = grid_of(Model { degrees: [0.0, 90.0, 40.0], offsets: [0.0, 0.0, -0.01] })
   [flip] = grid.slide(2, 0.01, square(0.0, 0.0, 4.0)).flips else panic("there's one flip")
@@ -62,6 +103,61 @@ test "making the flips in order gives the tiling at each offset on the way" (see
   family = rng.below(model.degrees.size)
   to = model.offsets[family] + 5.0 * rng.float() - 2.5
   _ = expect_replay(grid_of(model), family, to, random_window(edit rng, each(3.0, 1e6)))
+}
+
+test "a slide replays a billion edges out" (seed: u64) {
+  var rng = random.new(seed)
+  model = random_model(edit rng)
+  family = rng.below(model.degrees.size)
+  to = model.offsets[family] + 5.0 * rng.float() - 2.5
+  _ = expect_distant_replay(grid_of(model), family, to, random_window(edit rng, 1e9))
+}
+
+test "a slide replays a trillion edges out" {
+  (order, family) = each((5, 0), (7, 3), (12, 5))
+  window = each(square(1e12, 3e11, 4.0), square(-7e11, -9e11, 4.0))
+  expect expect_distant_replay(Multigrid.symmetric(order), family, each(-1.37, 1.61), window) > 20
+}
+
+test "a flip's offset is the one that puts its line through the model's crossing" (seed: u64) {
+  var rng = random.new(seed)
+  model = random_model(edit rng)
+  family = rng.below(model.degrees.size)
+  to = model.offsets[family] + 5.0 * rng.float() - 2.5
+  reach = each(3.0, 1e6)
+  for flip in grid_of(model).slide(family, to, random_window(edit rng, reach)).flips {
+    [moving, a, b] = flip.lines
+    expect moving.family == family
+    expected = model.meeting_offset(moving, TileId { first: a, second: b })
+    expect (flip.offset - expected).abs() < 1e-13 * (10.0 + reach)
+  }
+}
+
+test "a flip's offset is the golden ratio's, however far away" {
+  // In a Penrose grid, lines that are d and e from the origin in families 0 and 2 cross at φ (d +
+  // e) along family 1. For a Fibonacci number f, φ f misses the next one by a power of -1 / φ.
+  golden = (1.0 + 5.0.sqrt()) / 2.0
+  grid = Multigrid.symmetric(5).with_offsets([0.1, -0.2, 0.15, 0.31, 0.43])
+  var fibonacci = 1, next = 2, miss = golden - 2.0
+  while next < 1_000_000_000_000 {
+    trio = [line(1, next), line(0, fibonacci), line(2, 0)]
+    window = Window.around(grid.tile(TileId(trio[1], trio[2])).center(), 3.0, 3.0)
+    [flip] = grid.slide(1, 0.7, window).flips.filter(found => found.lines == trio)
+      else panic("the line passes the crossing once")
+    expect (flip.offset - (0.25 * golden + miss)).abs() < 1e-14 + 2e-18 * F64(next)
+    (fibonacci, next, miss) = (next, fibonacci + next, -miss / golden)
+  }
+}
+
+test "a window with no size sees a flip wherever it is in the hexagon" {
+  // On a side that two tiles share, it overlaps neither, so only the other three are in view.
+  grid = grid_of(Model { degrees: [0.0, 90.0, 40.0], offsets: [0.0, 0.0, -0.01] })
+  [flip] = grid.slide(2, 0.01, square(0.0, 0.0, 4.0)).flips else panic("there's one flip")
+  tile = each(flip.before, flip.after)[each(0..3)]
+  inner = tile.corners().find_where(corner => corner == flip.removed or corner == flip.added)
+  side = inner else panic("each tile has the inner corner")
+  point = tile.outline[side] * 0.3 + tile.outline[(side + 1) % 4] * 0.7
+  expect grid.slide(2, 0.01, Window.around(point, 0.0, 0.0)).flips == [flip]
 }
 
 test "whole rows of a symmetric tiling flip at once" {

@@ -18,6 +18,12 @@ fn Model.crossing(self, id: TileId) -> Point {
 
 fn Model.distance(self, line: Line) -> F64 { F64(line.number) + @offsets[line.family] }
 
+// The offset at which a line would pass through a crossing.
+pub fn Model.meeting_offset(self, line: Line, id: TileId) -> F64 {
+  (normal, at) = (@normal(line.family), @crossing(id))
+  normal.x * at.x + normal.y * at.y - F64(line.number)
+}
+
 // The four gaps around a crossing, in order around it, though perhaps clockwise.
 pub fn Model.corners(self, id: TileId) -> List<Corner> {
   at = @crossing(id)
