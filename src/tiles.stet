@@ -80,14 +80,17 @@ pub fn Tile.center(self) -> Point { (@outline[0] + @outline[2]) / 2.0 }
 pub fn Multigrid.tile(self, id: TileId) -> Tile fails Refusal {
   claim if succeeds { result.id == id and @has_tile(result) }
 
-  // It's only refused as too close if some third line really is.
-  claim if fails Refusal.too_close(_) {
-    any family in 0..@families.size { @is_crowded(id, family) }
-  }
+  // It's only refused as too close if some third line really is, and the spot names the lines.
+  claim if fails Refusal.too_close(spot) { @is_spot_at(id, spot.lines) }
 
   @check_family(id.second.family)
   crossing = @survey(id)
-  if not crossing.too_close.is_empty() { fail :too_close(@spot(crossing)) }
+  if not crossing.too_close.is_empty() {
+    spot = @spot(crossing)
+    proof spot_is_complete(self, crossing, spot.lines)
+    fail :too_close(spot)
+  }
+
   @lay_tile(id, take crossing.base)
 }
 
@@ -111,14 +114,15 @@ fn Multigrid.survey(self, id: TileId) -> Crossing fails Refusal {
 
   claim if fails { fails Refusal.too_far }
   claim if succeeds { result.id == id and result.base.size == @families.size }
-  claim if succeeds and result.too_close.is_empty() {
-    every family in 0..@families.size { @is_next_left(id, family, result.base[family]) }
+  claim if succeeds {
+    every family in 0..@families.size {
+      @is_next_left(id, family, result.base[family])
+        or any line in result.too_close { line.family == family }
+    }
   }
 
   claim if succeeds {
-    every line in result.too_close {
-      line.family < @families.size and @is_crowded(id, line.family)
-    }
+    every line in result.too_close { @crowds(id, line) }
   }
 
   (first, second) = (@placed(id.first), @placed(id.second))
@@ -154,11 +158,15 @@ fn Multigrid.lay_tile(self, id: TileId, take base: Corner) -> Tile {
 }
 
 fn Multigrid.spot(self, crossing: Crossing) -> Spot {
+  claim is_permutation(result.lines, crossing.too_close + [crossing.id.first, crossing.id.second])
+
   @spot_of(crossing.too_close + [crossing.id.first, crossing.id.second], crossing.base)
 }
 
 // The spot where some lines meet, given a corner for any of the gaps that are beside it.
 fn Multigrid.spot_of(self, meeting: [Line], corner: [Int]) -> Spot {
+  claim is_permutation(result.lines, meeting)
+
   var base = copy corner
   for line in meeting { base[line.family] = line.number }
   var center = @position(base).point()
@@ -217,9 +225,32 @@ spec fn Multigrid.is_next_left(self, id: TileId, family: Size, number: Int) -> B
     and lines.is_clear(first, second, @families[family], number)
 }
 
-// Whether a third family has a line that nearly passes through a crossing.
-pub spec fn Multigrid.is_crowded(self, id: TileId, family: Size) -> Bool {
-  family != id.first.family and family != id.second.family and any number: LineNumber {
-    lines.is_close(@placed(id.first), @placed(id.second), @families[family].line(number))
-  }
+// Whether a line of a third family nearly passes through a crossing.
+pub spec fn Multigrid.crowds(self, id: TileId, line: Line) -> Bool {
+  id.second.family < @families.size
+    and line.family < @families.size
+    and line.family != id.first.family
+    and line.family != id.second.family
+    and lines.is_close(@placed(id.first), @placed(id.second), @placed(line))
+}
+
+// Whether these are the lines of a spot at a crossing. A third line has to be among them, with each
+// one that passes exactly through the crossing, and none that isn't close to it.
+pub spec fn Multigrid.is_spot_at(self, id: TileId, meeting: [Line]) -> Bool {
+  (any line in meeting { @crowds(id, line) })
+    and meeting.has(id.first)
+    and meeting.has(id.second)
+    and (every line in meeting { line == id.first or line == id.second or @crowds(id, line) })
+    and every line: Line { not @passes_through(id, line) or meeting.has(line) }
+}
+
+pub spec fn Multigrid.passes_through(self, id: TileId, line: Line) -> Bool {
+  id.second.family < @families.size and line.family < @families.size and @exact_gap(id, line) == 0
+}
+
+// It's positive if a line passes to the left of a crossing, and negative if it passes to the right.
+pub spec fn Multigrid.exact_gap(self, id: TileId, line: Line) -> Int {
+  require id.second.family < @families.size, line.family < @families.size
+
+  lines.exact_gap(@placed(id.first), @placed(id.second), @placed(line))
 }

@@ -24,6 +24,30 @@ proof fn gaps_are_evenly_spaced(a: Placed, b: Placed, family: Family, number: Li
   claim gap(a, b, family.line(number)) == gap(a, b, family.line(0)) + number * spacing
 }
 
+// From one of a family's lines to the next, the exact gap grows by far more than any margin.
+pub proof fn exact_gaps_grow(
+  a: Placed,
+  b: Placed,
+  family: Family,
+  low: LineNumber,
+  high: LineNumber,
+) {
+  require can_cross(a.direction, b.direction), low < high
+
+  claim exact_gap(a, b, family.line(high)) - exact_gap(a, b, family.line(low))
+    >= (least_sine - 1) * exact_step
+
+  spec spacing = size_of(cross(a.direction, b.direction))
+  prove exact_gap(a, b, family.line(high)) - exact_gap(a, b, family.line(low))
+    == (high - low) * offset_unit * spacing
+  prove spacing >= (least_sine - 1) * (1 << 64)
+}
+
+// A crossing is on both of its lines.
+pub proof fn own_gaps_are_zero(a: Placed, b: Placed) {
+  claim exact_gap(a, b, a) == 0 and exact_gap(a, b, b) == 0
+}
+
 proof fn sine_is_odd(a: Direction, b: Direction) { claim sine(a, b) == -sine(b, a) }
 
 // It doesn't matter which of a crossing's two lines is named first.
