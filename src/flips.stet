@@ -63,7 +63,7 @@ fn Multigrid.moved(self, family: Size, offset: Offset) -> Multigrid {
 // Refuses the window if `tiles` would.
 fn Multigrid.check_window(self, window: Window) fails Refusal {
   if not window.is_valid() { fail :bad_window }
-  @search(window).each_id(id => { _ = @tile_in(window, id) })
+  for id in @search(window).ids() { _ = @tile_in(window, id) }
 }
 
 // Adds the flips in a window as a family moves to a nearby offset, in no particular order.
@@ -71,8 +71,8 @@ fn Multigrid.add_passes(self, family: Size, to: Offset, window: Window, edit pas
     fails Refusal {
   moving = @families[family]
   reach = Point { x: 1.0, y: 1.0 } * from_steps(to - moving.offset).abs()
-  @search(plane.widened(window, reach)).each_id(id => {
-    if id.first.family == family or id.second.family == family { return }
+  for id in @search(plane.widened(window, reach)).ids() {
+    if id.first.family == family or id.second.family == family { continue }
 
     // A line that's too close at `to` counts in just one of the two legs that meet there, since
     // both take the same guess.
@@ -84,7 +84,7 @@ fn Multigrid.add_passes(self, family: Size, to: Offset, window: Window, edit pas
         passes.push(pass)
       }
     }
-  })
+  }
 }
 
 // What happens when a line passes over a crossing, if it shows in the window.

@@ -12,30 +12,73 @@ part of multigrid
 pub fn Multigrid.tiles(self, window: Window) -> List<Tile> fails Refusal {
   // A tile is the same in every window, since it's the one that its identity alone gives.
   claim if succeeds {
-    every tile in result { @has_tile(tile) }
+    every tile in result { @has_tile(tile) and @overlaps(window, tile) }
   }
+
+  // So no tile is listed twice.
+  claim if succeeds {
+    every j in 0..result.size {
+      every i in 0..j { result[i].id.precedes(result[j].id) }
+    }
+  }
+
+  // No crossing that the search proposes leaves a hole, whether as a missing tile or as a spot.
+  claim if succeeds {
+    every id: TileId {
+      if @search(window).proposes(id) {
+        @misses(window, id) or any tile in result { tile.id == id }
+      }
+    }
+  }
+
+  claim if fails Refusal.too_close(spot) {
+    any id: TileId { @is_refused_at(window, id, spot) }
+  }
+
+  claim (fails Refusal.bad_window) == not window.is_valid()
 
   if not window.is_valid() { fail :bad_window }
 
   var tiles = List<Tile>()
-  @search(window).each_id(id => {
+  for id in @search(window).ids() {
+    invariant every tile in tiles { @has_tile(tile) and @overlaps(window, tile) }
+    invariant every j in 0..tiles.size {
+      every i in 0..j { tiles[i].id.precedes(tiles[j].id) }
+    }
+
+    invariant every tile in tiles {
+      every later: TileId {
+        if _rest.has_left(later) { tile.id.precedes(later) }
+      }
+    }
+
+    invariant every done: TileId {
+      if @search(window).proposes(done) and not _rest.has_left(done) {
+        @misses(window, done) or any tile in tiles { tile.id == done }
+      }
+    }
+
     if @tile_in(window, id) is some(tile) { tiles.push(tile) }
-  })
+  }
 
   tiles
 }
 
 // The tile with this identity, if it overlaps the window.
 fn Multigrid.tile_in(self, window: Window, id: TileId) -> Tile? fails Refusal {
-  claim if succeeds and result is some(tile) { @has_tile(tile) }
+  claim if succeeds and result is some(tile) {
+    tile.id == id and @has_tile(tile) and @overlaps(window, tile)
+  }
 
-  crossing = @survey(id)
-  if not crossing.too_close.is_empty() {
-    @refuse_if_reached(window, @spot(crossing))
+  claim if succeeds and result is none { @misses(window, id) }
+  claim if fails Refusal.too_close(spot) { @is_refused_at(window, id, spot) }
+  claim never fails Refusal.bad_window
+
+  tile = @tile(id) catch :too_close(spot) {
+    @refuse_if_reached(window, spot)
     return none
   }
 
-  tile = @lay_tile(id, take crossing.base)
   if @overlaps(window, tile) { tile } else { none }
 }
 
@@ -45,8 +88,12 @@ fn Multigrid.overlaps(self, window: Window, tile: Tile) -> Bool {
 }
 
 fn Multigrid.refuse_if_reached(self, window: Window, spot: Spot) fails Refusal {
+  if @reaches(window, spot) { fail :too_close(spot) }
+}
+
+fn Multigrid.reaches(self, window: Window, spot: Spot) -> Bool {
   edges = spot.lines.map(line => @edge(line.family).point())
-  if Zonogon { center: spot.center, edges }.touches(window) { fail :too_close(spot) }
+  Zonogon { center: spot.center, edges }.touches(window)
 }
 
 data Search {
@@ -62,6 +109,8 @@ data Numbers { first: LineNumber, last: LineNumber }
 const no_numbers = Numbers { first: 1, last: 0 }
 
 fn Multigrid.search(self, window: Window) -> Search {
+  claim result.courses.size == @families.size
+
   zero = Point { x: 0.0, y: 0.0 }
   var courses = List.filled(@families.size, zero), determinant = 0.0, shift = zero, stray = zero
   for family, offset in @offsets() {
@@ -93,19 +142,61 @@ fn Multigrid.float_sine(self, from: Size, to: Size) -> F64 {
 // Far more than the search's rounding, on numbers of this size.
 fn slack(size: F64) -> F64 { 1e-6 + 1e-12 * size }
 
-// Visits the crossings whose tiles or spots may reach the window, in order of their identities.
-fn Search.each_id(self, visit: fn(TileId) fails Refusal) fails Refusal {
-  for family in 0..@courses.size {
-    firsts = @lines_of(family)
-    for first_number in firsts.first..=firsts.last {
-      first = Line { family, number: first_number }
-      for other in family + 1..@courses.size {
-        seconds = @lines_across(first, other)
-        for number in seconds.first..=seconds.last {
-          visit(TileId { first, second: Line { family: other, number } })
-        }
+// The crossings whose tiles or spots may reach the window, in order of their identities.
+fn Search.ids(take self) -> SearchIds {
+  claim every id: TileId { result.has_left(id) == @proposes(id) }
+
+  SearchIds {
+    first: Cursor { family: -1, number: 0, last: 0 },
+    second: Cursor { family: @courses.size - 1, number: 0, last: 0 },
+    search: self,
+  }
+}
+
+data SearchIds { search: Search, first: Cursor, second: Cursor }
+
+// A place among a family's lines. Those after `number`, up to `last`, are still to come.
+data Cursor { family: Int, number: Int, last: LineNumber }
+
+fn Cursor.before(family: Size, numbers: Numbers) -> Cursor {
+  Cursor { family, number: numbers.first - 1, last: numbers.last }
+}
+
+fn Cursor.line(self) -> Line { Line { family: @family, number: @number } }
+
+SearchIds is Iterator {
+  // It counts like an odometer, whose fastest wheel is the second line's number.
+  fn next(edit self) -> TileId? fails Refusal {
+    claim if fails { fails Refusal.too_far }
+    claim if succeeds {
+      every id: TileId { (old self).has_left(id) == (result == id or @has_left(id)) }
+    }
+
+    claim if succeeds {
+      every id: TileId {
+        if @has_left(id) { result is some(given) and given.precedes(id) }
       }
     }
+
+    while @second.number >= @second.last {
+      invariant every id: TileId { @has_left(id) == (old self).has_left(id) }
+
+      if @second.family + 1 < @search.courses.size {
+        family = @second.family + 1
+        @second = Cursor.before(family, @search.lines_across(@first.line(), family))
+      } else if @first.number < @first.last {
+        @first.number += 1
+        @second.family = @first.family
+      } else if @first.family + 1 < @search.courses.size {
+        family = @first.family + 1
+        @first = Cursor.before(family, @search.lines_of(family))
+      } else {
+        return none
+      }
+    }
+
+    @second.number += 1
+    TileId { first: @first.line(), second: @second.line() }
   }
 }
 
@@ -134,4 +225,52 @@ fn Search.numbers_between(self, family: Size, low: F64, high: F64) -> Numbers fa
   first = (low - offset).ceil().to_int(-lines.max_line, lines.max_line) else fail :too_far
   last = (high - offset).floor().to_int(-lines.max_line, lines.max_line) else fail :too_far
   Numbers { first, last }
+}
+
+// The claims are written in terms of these definitions, which are never built.
+
+// Whether the search tries a crossing. That it tries all those that reach the window is only
+// tested.
+spec fn Search.proposes(self, id: TileId) -> Bool {
+  id.first.family < @courses.size
+    and @lines_of(id.first.family) returns firsts
+    and firsts.first <= id.first.number <= firsts.last
+    and @proposes_across(id.first, id.second)
+}
+
+spec fn Search.proposes_across(self, line: Line, other: Line) -> Bool {
+  other.family < @courses.size
+    and @lines_across(line, other.family) returns crossed
+    and crossed.first <= other.number <= crossed.last
+}
+
+// Whether a crossing makes a tile that's outside a window, or else a spot that doesn't reach it.
+spec fn Multigrid.misses(self, window: Window, id: TileId) -> Bool {
+  (@tile(id) returns tile and not @overlaps(window, tile))
+    or (@tile(id) fails :too_close(spot) and not @reaches(window, spot))
+}
+
+// Whether this is the spot that `tile` reports for a crossing, and it reaches a window.
+spec fn Multigrid.is_refused_at(self, window: Window, id: TileId, spot: Spot) -> Bool {
+  @tile(id) fails :too_close(own) and identical(own, spot) and @reaches(window, spot)
+}
+
+spec fn TileId.precedes(self, other: TileId) -> Bool {
+  if @first == other.first { @second.precedes(other.second) } else { @first.precedes(other.first) }
+}
+
+spec fn Line.precedes(self, other: Line) -> Bool {
+  @family < other.family or (@family == other.family and @number < other.number)
+}
+
+// Whether a crossing is still to come.
+spec fn SearchIds.has_left(self, id: TileId) -> Bool {
+  if id.first.family > @first.family { return @search.proposes(id) }
+  if id.first.family < @first.family or id.first.number < @first.number { return false }
+  if id.first.number > @first.number {
+    return id.first.number <= @first.last and @search.proposes_across(id.first, id.second)
+  }
+
+  if id.second.family > @second.family { return @search.proposes_across(id.first, id.second) }
+  id.second.family == @second.family and @second.number < id.second.number <= @second.last
 }
