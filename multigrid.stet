@@ -10,6 +10,7 @@ part src/ribbons
 part src/flips
 part src/proofs/tiles
 part src/proofs/neighbors
+part src/proofs/ribbons
 
 import ./src/direction
 import ./src/lines { Family, Offset, Placed }

@@ -25,9 +25,7 @@ pub fn Multigrid.tiles(self, window: Window) -> List<Tile> fails Refusal {
   // No crossing that the search proposes leaves a hole, whether as a missing tile or as a spot.
   claim if succeeds {
     every id: TileId {
-      if @search(window).proposes(id) {
-        @misses(window, id) or any tile in result { tile.id == id }
-      }
+      if @search(window).proposes(id) { @is_settled(window, id, result) }
     }
   }
 
@@ -54,7 +52,7 @@ pub fn Multigrid.tiles(self, window: Window) -> List<Tile> fails Refusal {
 
     invariant every done: TileId {
       if @search(window).proposes(done) and not _rest.has_left(done) {
-        @misses(window, done) or any tile in tiles { tile.id == done }
+        @is_settled(window, done, tiles)
       }
     }
 
@@ -244,6 +242,11 @@ spec fn Search.proposes_across(self, line: Line, other: Line) -> Bool {
     and crossed.first <= other.number <= crossed.last
 }
 
+// Whether a crossing's tile is listed, unless it has no part in the window.
+spec fn Multigrid.is_settled(self, window: Window, id: TileId, tiles: [Tile]) -> Bool {
+  @misses(window, id) or any tile in tiles { tile.id == id }
+}
+
 // Whether a crossing makes a tile that's outside a window, or else a spot that doesn't reach it.
 spec fn Multigrid.misses(self, window: Window, id: TileId) -> Bool {
   (@tile(id) returns tile and not @overlaps(window, tile))
@@ -252,15 +255,22 @@ spec fn Multigrid.misses(self, window: Window, id: TileId) -> Bool {
 
 // Whether this is the spot that `tile` reports for a crossing, and it reaches a window.
 spec fn Multigrid.is_refused_at(self, window: Window, id: TileId, spot: Spot) -> Bool {
-  @tile(id) fails :too_close(own) and identical(own, spot) and @reaches(window, spot)
+  @tile(id) fails :too_close(own)
+    and identical(own, spot)
+    and @is_spot_at(id, spot.lines)
+    and @reaches(window, spot)
 }
 
 spec fn TileId.precedes(self, other: TileId) -> Bool {
-  if @first == other.first { @second.precedes(other.second) } else { @first.precedes(other.first) }
+  if @first == other.first {
+    return @second.is_before(other.second.family, other.second.number)
+  }
+
+  @first.is_before(other.first.family, other.first.number)
 }
 
-spec fn Line.precedes(self, other: Line) -> Bool {
-  @family < other.family or (@family == other.family and @number < other.number)
+spec fn Line.is_before(self, family: Int, number: Int) -> Bool {
+  @family < family or (@family == family and @number < number)
 }
 
 // Whether a crossing is still to come.
