@@ -41,6 +41,7 @@ pub fn Family.line(self, number: LineNumber) -> Placed {
 
 // The sine of the angle from a to b. Halves round away from 0, so a swap changes only the sign.
 pub fn sine(a: Direction, b: Direction) -> Int {
+  claim never panics
   claim size_of(result * (1 << 64) - cross(a, b)) <= 1 << 63
 
   product = i128(a.x) * b.y - i128(a.y) * b.x

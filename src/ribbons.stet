@@ -12,7 +12,12 @@ pub fn Multigrid.ribbon(self, line: Line, window: Window) -> List<Tile> fails Re
     }
   }
 
-  claim if succeeds { result.all_distinct(tile => tile.id) }
+  // The order is the one that exact arithmetic gives, so no tile is listed twice.
+  claim if succeeds {
+    every j in 0..result.size {
+      every i in 0..j { @meets_first(line, result[i].id, result[j].id) }
+    }
+  }
 
   // No crossing that the search proposes leaves a hole, whether as a missing tile or as a spot.
   claim if succeeds {
@@ -46,14 +51,53 @@ pub fn Multigrid.ribbon(self, line: Line, window: Window) -> List<Tile> fails Re
     }
   }
 
-  tiles.sort_by_int(tile => @progress(line, tile.corner(0)) + @progress(line, tile.corner(2)))
+  @sort_along(line, edit tiles)
   tiles
 }
 
-// A count that goes up by one for each line that's crossed on a walk along `path`.
-fn Multigrid.progress(self, path: Line, corner: [Int]) -> Int {
-  var count = 0
-  for family, number in corner { count += @sine(family, path.family).sign() * number }
+fn Multigrid.sort_along(self, path: Line, edit tiles: List<Tile>) {
+  proved require tiles.all_distinct(tile => tile.id)
+  proved require every tile in tiles { @is_true_tile(tile) and tile.id.is_on(path) }
+
+  claim is_permutation(tiles, old tiles)
+  claim every j in 0..tiles.size {
+    every i in 0..j { @meets_first(path, tiles[i].id, tiles[j].id) }
+  }
+
+  tiles.sort_by(tile => @progress(path, tile))
+  prove tiles.all_distinct(tile => tile.id)
+  prove every tile in tiles { @is_true_tile(tile) and tile.id.is_on(path) }
+  prove every j in 0..tiles.size {
+    every i in 0..j {
+      @progress_over(path, tiles[i], @families.size)
+        <= @progress_over(path, tiles[j], @families.size)
+    }
+  }
+
+  prove every j in 0..tiles.size {
+    every i in 0..j { @meets_first(path, tiles[i].id, tiles[j].id) }
+  } by {
+    progress_gives_order(self, path, tiles[i], tiles[j])
+  }
+}
+
+// A count that goes up by one as a walk along `path` reaches each line, and again as it leaves it.
+fn Multigrid.progress(self, path: Line, tile: Tile) -> i128 {
+  require path.family < @families.size, tile.base.size == @families.size
+
+  claim never panics
+  claim result == @progress_over(path, tile, @families.size)
+
+  var count: i128 = 0
+  for family, number in tile.base {
+    invariant count == @progress_over(path, tile, family)
+    invariant lines.size_of(count) <= family * (1 << 65)
+
+    is_on_line = family == tile.id.first.family or family == tile.id.second.family
+    steps = 2 * i128(number) + Int(is_on_line)
+    count += @sine(family, path.family).sign() * steps
+  }
+
   count
 }
 
@@ -64,4 +108,13 @@ pub spec fn TileId.is_on(self, line: Line) -> Bool { @first == line or @second =
 // The other line of a crossing that's on this one.
 pub spec fn TileId.across(self, line: Line) -> Line {
   if @first == line { @second } else { @first }
+}
+
+// Whether a walk along a line, in its direction, comes to one of its crossings before another.
+pub spec fn Multigrid.meets_first(self, path: Line, a: TileId, b: TileId) -> Bool {
+  a.second.family < @families.size
+    and b.second.family < @families.size
+    and a.is_on(path)
+    and b.is_on(path)
+    and lines.lead(@placed(path), true, @placed(a.across(path)), @placed(b.across(path))) > 0
 }

@@ -109,6 +109,15 @@ proof fn lead_is_a_determinant(path: Placed, is_forward: Bool, a: Placed, b: Pla
     == if is_negated { -determinant(path, a, b) } else { determinant(path, a, b) }
 }
 
+pub proof fn lead_is_odd(path: Placed, is_forward: Bool, a: Placed, b: Placed) {
+  require can_cross(path.direction, a.direction), can_cross(path.direction, b.direction)
+
+  claim lead(path, is_forward, a, b) == -lead(path, is_forward, b, a)
+
+  lead_is_a_determinant(path, is_forward, a, b)
+  lead_is_a_determinant(path, is_forward, b, a)
+}
+
 pub proof fn lead_is_transitive(path: Placed, is_forward: Bool, a: Placed, b: Placed, c: Placed) {
   require can_cross(path.direction, a.direction),
     can_cross(path.direction, b.direction),
