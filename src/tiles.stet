@@ -149,12 +149,23 @@ fn Multigrid.sine(self, from: Size, to: Size) -> Int {
 }
 
 fn Multigrid.lay_tile(self, id: TileId, take base: Corner) -> Tile {
+  claim result.id == id and result.base == base
+  claim if every number in base { number < Int.max_value() } { @is_laid(result) }
+
   turns_left = @sine(id.first.family, id.second.family) > 0
   (a, b) = if turns_left { (id.first, id.second) } else { (id.second, id.first) }
   (along, up) = (@edge(a.family), @edge(b.family))
   start = @position(base)
   (right, far, left) = (start.plus(along), start.plus(along).plus(up), start.plus(up))
-  Tile { id, outline: [start.point(), right.point(), far.point(), left.point()], base, turns_left }
+  tile = Tile {
+    id,
+    outline: [start.point(), right.point(), far.point(), left.point()],
+    base,
+    turns_left,
+  }
+
+  proof corners_are_placed(self, tile, [start, right, far, left])
+  tile
 }
 
 fn Multigrid.spot(self, crossing: Crossing) -> Spot {
@@ -191,8 +202,14 @@ fn Multigrid.edge(self, family: Size) -> ExactPoint {
 }
 
 fn Multigrid.position(self, corner: [Int]) -> ExactPoint {
+  require corner.size == @families.size
+
+  claim (result.x, result.y) == @sum_of_edges(corner, corner.size)
+
   var sum = ExactPoint { x: 0, y: 0 }
   for family, count in corner {
+    invariant (sum.x, sum.y) == @sum_of_edges(corner, family)
+
     edge = @edge(family)
     sum = sum.plus(ExactPoint { x: edge.x * count, y: edge.y * count })
   }
@@ -203,8 +220,22 @@ fn Multigrid.position(self, corner: [Int]) -> ExactPoint {
 // The claims are written in terms of these definitions, which are never built.
 
 // Whether a tile is the one that this grid has for its identity.
-pub spec fn Multigrid.has_tile(self, tile: Tile) -> Bool {
-  @is_true_tile(tile) and identical(tile, @lay_tile(tile.id, tile.base))
+pub spec fn Multigrid.has_tile(self, tile: Tile) -> Bool { @is_true_tile(tile) and @is_laid(tile) }
+
+// Whether each point of a tile's outline is where that corner's identity puts it.
+pub spec fn Multigrid.is_laid(self, tile: Tile) -> Bool {
+  tile.id.second.family < @families.size
+    and tile.base.size == @families.size
+    and tile.turns_left == (@sine(tile.id.first.family, tile.id.second.family) > 0)
+    and (every family in 0..@families.size { tile.base[family] < Int.max_value() })
+    and every index in 0..4 { @is_place_of(tile.corner(index), tile.outline[index]) }
+}
+
+// Whether a point is the exact sum of a corner's edges, rounded only at the end.
+pub spec fn Multigrid.is_place_of(self, corner: [Int], point: Point) -> Bool {
+  corner.size == @families.size and any exact: ExactPoint {
+    (exact.x, exact.y) == @sum_of_edges(corner, corner.size) and identical(point, exact.point())
+  }
 }
 
 // Whether a tile's corners are the four gaps around its crossing, as arithmetic
@@ -253,4 +284,14 @@ pub spec fn Multigrid.exact_gap(self, id: TileId, line: Line) -> Int {
   require id.second.family < @families.size, line.family < @families.size
 
   lines.exact_gap(@placed(id.first), @placed(id.second), @placed(line))
+}
+
+// Where a corner is, going by just its first few families.
+spec fn Multigrid.sum_of_edges(self, corner: [Int], count: Int) -> (Int, Int) {
+  require count <= corner.size, count <= @families.size
+
+  if count <= 0 { return (0, 0) }
+  (x, y) = @sum_of_edges(corner, count - 1)
+  direction = @families[count - 1].direction
+  (x - direction.y * corner[count - 1], y + direction.x * corner[count - 1])
 }

@@ -21,6 +21,8 @@ pub proof fn identity_decides(grid: Multigrid, a: Tile, b: Tile) {
       )
     }
   }
+
+  laid_alike(grid, grid, a, b)
 }
 
 // A line that passes through a crossing is one of its own, or one that the survey found too close.
@@ -90,4 +92,76 @@ proof fn side_of_line(grid: Multigrid, id: TileId, line: Line, next: Int) {
   if line.number > next { lines.exact_gaps_grow(a, b, family, next, line.number) }
   if is_own and line.number < next { lines.exact_gaps_grow(a, b, family, line.number, next) }
   if line.number < next - 1 { lines.exact_gaps_grow(a, b, family, line.number, next - 1) }
+}
+
+// Raising one of a corner's numbers moves it by that family's edge.
+proof fn edge_is_added(grid: Multigrid, from: [Int], to: [Int], family: Size, count: Int) {
+  require family < grid.families.size,
+    from.size == grid.families.size,
+    to.size == from.size,
+    count <= from.size
+  require every i in 0..from.size {
+    to[i] == from[i] + if i == family { 1 } else { 0 }
+  }
+
+  spec (x, y) = (grid.sum_of_edges(from, count).0, grid.sum_of_edges(from, count).1)
+  spec direction = grid.families[family].direction
+  claim grid.sum_of_edges(to, count)
+    == if family < count { (x - direction.y, y + direction.x) } else { (x, y) }
+
+  if count > 0 { edge_is_added(grid, from, to, family, count - 1) }
+}
+
+// Whether one point is an edge of a family on from another.
+spec fn Multigrid.is_step(self, from: ExactPoint, to: ExactPoint, family: Size) -> Bool {
+  family < @families.size
+    and to.x == from.x - @families[family].direction.y
+    and to.y == from.y + @families[family].direction.x
+}
+
+proof fn corners_are_placed(grid: Multigrid, tile: Tile, points: [ExactPoint; 4]) {
+  spec (along, up) = (tile.line_through(0).family, tile.line_through(1).family)
+  spec count = grid.families.size
+
+  require tile.base.size == count, (points[0].x, points[0].y) == grid.sum_of_edges(tile.base, count)
+  require grid.is_step(points[0], points[1], along),
+    grid.is_step(points[1], points[2], up),
+    grid.is_step(points[0], points[3], up)
+  require every index in 0..4 { identical(tile.outline[index], points[index].point()) }
+
+  claim if every number in tile.base { number < Int.max_value() } {
+    every index in 0..4 { grid.is_place_of(tile.corner(index), tile.outline[index]) }
+  } by {
+    edge_is_added(grid, tile.base, tile.corner(1), along, count)
+    edge_is_added(grid, tile.corner(1), tile.corner(2), up, count)
+    edge_is_added(grid, tile.base, tile.corner(3), up, count)
+    prove tile.corner(0) == tile.base
+    prove every index in 0..4 {
+      (points[index].x, points[index].y) == grid.sum_of_edges(tile.corner(index), count)
+    }
+  }
+}
+
+// A tile's identity and one corner settle the rest of it, whatever the offsets are.
+proof fn laid_alike(grid: Multigrid, other: Multigrid, a: Tile, b: Tile) {
+  require grid.is_laid(a), other.is_laid(b), a.id == b.id, a.base == b.base
+  require every i in 0..grid.families.size {
+    grid.families[i].direction == other.families[i].direction
+  }
+
+  claim identical(a, b)
+
+  prove every index in 0..4 { identical(a.outline[index], b.outline[index]) } by {
+    prove a.corner(index) == b.corner(index)
+    edges_are_kept(grid, other, a.corner(index), a.base.size)
+  }
+}
+
+proof fn edges_are_kept(grid: Multigrid, other: Multigrid, corner: [Int], count: Int) {
+  require count <= corner.size,
+    corner.size == grid.families.size,
+    corner.size == other.families.size
+  require every i in 0..corner.size { grid.families[i].direction == other.families[i].direction }
+
+  claim grid.sum_of_edges(corner, count) == other.sum_of_edges(corner, count)
 }
