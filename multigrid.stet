@@ -11,6 +11,7 @@ part src/flips
 part src/proofs/tiles
 part src/proofs/neighbors
 part src/proofs/ribbons
+part src/proofs/flips
 
 import ./src/direction
 import ./src/lines { Family, Offset, Placed }

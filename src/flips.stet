@@ -28,6 +28,14 @@ pub data Slide {
 // It's refused if a spot reaches the window at either end, or a spot of the other families does on
 // the way.
 pub fn Multigrid.slide(self, family: Int, to: F64, window: Window) -> Slide fails Refusal {
+  claim if succeeds {
+    @is_moved(result.grid, family) and to_steps(to) == result.grid.families[family].offset
+  }
+
+  claim if succeeds {
+    every flip in result.flips { @has_flip(flip, family, @is_below(result.grid, family)) }
+  }
+
   @check_family(family)
   end = to_steps(to) else fail :bad_offset
   end_grid = @moved(family, end)
@@ -38,8 +46,16 @@ pub fn Multigrid.slide(self, family: Int, to: F64, window: Window) -> Slide fail
   start = @families[family].offset
   var passes = List<Pass>(), at = start
   while at != end {
+    invariant min(start, end) <= at <= max(start, end)
+    invariant every pass in passes { @has_flip(pass.flip, family, start < end) }
+
     next = end.clamp(at - lines.offset_unit, at + lines.offset_unit)
-    @moved(family, at).add_passes(family, next, window, edit passes)
+    leg = @moved(family, at)
+    leg.add_passes(family, next, window, edit passes)
+    prove every flip: Flip {
+      if leg.has_flip(flip, family, start < end) { @has_flip(flip, family, start < end) }
+    }
+
     at = next
   }
 
@@ -55,6 +71,8 @@ pub fn Multigrid.slide(self, family: Int, to: F64, window: Window) -> Slide fail
 data Pass { flip: Flip, offset: Int, doubt: Int }
 
 fn Multigrid.moved(self, family: Size, offset: Offset) -> Multigrid {
+  claim @is_moved(result, family) and result.families[family].offset == offset
+
   var families = @families
   families[family].offset = offset
   Multigrid { families }
@@ -69,6 +87,13 @@ fn Multigrid.check_window(self, window: Window) fails Refusal {
 // Adds the flips in a window as a family moves to a nearby offset, in no particular order.
 fn Multigrid.add_passes(self, family: Size, to: Offset, window: Window, edit passes: List<Pass>)
     fails Refusal {
+  require family < @families.size
+
+  claim (old passes).is_prefix_of(passes)
+  claim every i in (old passes).size..passes.size {
+    @has_flip(passes[i].flip, family, to > @families[family].offset)
+  }
+
   moving = @families[family]
   reach = Point { x: 1.0, y: 1.0 } * from_steps(to - moving.offset).abs()
   for id in @search(plane.widened(window, reach)).ids() {
@@ -90,6 +115,10 @@ fn Multigrid.add_passes(self, family: Size, to: Offset, window: Window, edit pas
 // What happens when a line passes over a crossing, if it shows in the window.
 fn Multigrid.pass_in(self, window: Window, line: Line, id: TileId, is_rising: Bool) -> Pass?
     fails Refusal {
+  proved require @is_trio([line, id.first, id.second])
+
+  claim if succeeds and result is some(pass) { @has_flip(pass.flip, line.family, is_rising) }
+
   var crossing = @survey(id)
   crossing.too_close.retain(near => near.family != line.family)
   if not crossing.too_close.is_empty() {
@@ -108,12 +137,18 @@ fn Multigrid.pass_in(self, window: Window, line: Line, id: TileId, is_rising: Bo
 
   (offset, doubt) = lines.meeting_offset(@placed(id.first), @placed(id.second), @placed(line))
   flip = Flip { offset: from_steps(offset), lines: trio, before, after, removed, added }
+  proof flip_is_true(self, flip, is_rising)
   Pass { flip, offset, doubt }
 }
 
 // The corner for the small triangle among three lines, given which side of the first line the other
 // two cross on. That settles which side of each of them the triangle is on too.
 fn Multigrid.inner_corner(self, base: [Int], trio: [Line; 3], is_left_of_first: Bool) -> Corner {
+  proved require @is_trio(trio) and @is_in_range(base)
+
+  claim @is_in_range(result) and @is_inner(result, trio, is_left_of_first)
+  claim every family in 0..base.size { is_among(family, trio) or result[family] == base[family] }
+
   [a, b, c] = [trio[0].family, trio[1].family, trio[2].family]
   turns_left = [@sine(b, c) > 0, @sine(c, a) > 0, @sine(a, b) > 0]
   var corner = copy base
@@ -126,12 +161,20 @@ fn Multigrid.inner_corner(self, base: [Int], trio: [Line; 3], is_left_of_first: 
 }
 
 fn Multigrid.tiles_around(self, corner: [Int], trio: [Line; 3]) -> [Tile; 3] {
+  proved require @is_trio(trio) and @is_in_range(corner)
+
+  claim has_ids_of(result, trio) and every index in 0..3 { @is_laid_at(result[index], corner) }
+
   [a, b, c] = trio
   [@tile_at(corner, b, c), @tile_at(corner, a, b), @tile_at(corner, a, c)]
 }
 
 // The tile of two lines that has this corner.
 fn Multigrid.tile_at(self, corner: [Int], a: Line, b: Line) -> Tile {
+  proved require a.family != b.family and @is_in_range(corner)
+
+  claim result.id == TileId(a, b) and @is_laid_at(result, corner)
+
   var base = copy corner
   base[a.family] = a.number
   base[b.family] = b.number
@@ -154,5 +197,91 @@ fn Multigrid.check_order(self, passes: [Pass]) fails Refusal {
 
       latest[tile.id] = index
     }
+  }
+}
+
+// The claims are written in terms of these definitions, which are never built.
+
+// Whether another grid is this one, but for one family's offset.
+pub spec fn Multigrid.is_moved(self, other: Multigrid, family: Int) -> Bool {
+  0 <= family < @families.size
+    and other.families.size == @families.size
+    and every i in 0..@families.size {
+      other.families[i].direction == @families[i].direction
+        and (i == family or other.families[i].offset == @families[i].offset)
+    }
+}
+
+pub spec fn Multigrid.is_below(self, other: Multigrid, family: Int) -> Bool {
+  @is_moved(other, family) and @families[family].offset < other.families[family].offset
+}
+
+// Whether a flip has the tiles that `tile` gives, at every offset that's near enough to it.
+pub spec fn Multigrid.has_flip(self, flip: Flip, family: Int, is_rising: Bool) -> Bool {
+  flip.lines[0].family == family
+    and @is_trio(flip.lines)
+    and has_ids_of(flip.before, flip.lines)
+    and has_ids_of(flip.after, flip.lines)
+    and every grid: Multigrid {
+      if @is_moved(grid, family) and grid.is_uncut(flip.lines) { grid.agrees_with(flip, is_rising) }
+    }
+}
+
+// Whether these are a line and the two of a crossing, from three of the grid's families.
+pub spec fn Multigrid.is_trio(self, trio: [Line; 3]) -> Bool {
+  [a, b, c] = [trio[0].family, trio[1].family, trio[2].family]
+  a < @families.size and b < c < @families.size and a != b and a != c
+}
+
+// The crossing of the two lines other than `trio[index]`, in the order of a flip's tiles.
+pub spec fn crossing_of(trio: [Line; 3], index: Int) -> TileId {
+  require trio[0].family != trio[1].family,
+    trio[0].family != trio[2].family,
+    trio[1].family != trio[2].family
+
+  if index == 0 {
+    TileId(trio[1], trio[2])
+  } else if index == 1 {
+    TileId(trio[0], trio[1])
+  } else {
+    TileId(trio[0], trio[2])
+  }
+}
+
+pub spec fn has_ids_of(tiles: [Tile; 3], trio: [Line; 3]) -> Bool {
+  require trio[0].family != trio[1].family,
+    trio[0].family != trio[2].family,
+    trio[1].family != trio[2].family
+
+  every index in 0..3 { tiles[index].id == crossing_of(trio, index) }
+}
+
+// Whether no fourth line cuts the triangle among three. So it is, near where they meet.
+pub spec fn Multigrid.is_uncut(self, trio: [Line; 3]) -> Bool {
+  @is_trio(trio) and every line: Line {
+    if line.family < @families.size and not trio.has(line) {
+      every index in 1..3 {
+        (@exact_gap(crossing_of(trio, index), line) < 0)
+          == (@exact_gap(crossing_of(trio, 0), line) < 0)
+      }
+    }
+  }
+}
+
+// Whether this grid's tiles are a flip's `before` if its line is short of the crossing, and
+// otherwise its `after`.
+pub spec fn Multigrid.agrees_with(self, flip: Flip, is_rising: Bool) -> Bool {
+  require @is_trio(flip.lines)
+
+  is_short = (@exact_gap(crossing_of(flip.lines, 0), flip.lines[0]) < 0) == is_rising
+  tiles = if is_short { flip.before } else { flip.after }
+  every index in 0..3 { @has_no_other(tiles[index]) }
+}
+
+// Whether any tile that this grid has with the same identity is just this one.
+pub spec fn Multigrid.has_no_other(self, tile: Tile) -> Bool {
+  opaque
+  every own: Tile {
+    if @has_tile(own) and own.id == tile.id { identical(own, tile) }
   }
 }

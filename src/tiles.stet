@@ -113,7 +113,7 @@ fn Multigrid.survey(self, id: TileId) -> Crossing fails Refusal {
   require id.second.family < @families.size
 
   claim if fails { fails Refusal.too_far }
-  claim if succeeds { result.id == id and result.base.size == @families.size }
+  claim if succeeds { result.id == id and @is_in_range(result.base) }
   claim if succeeds {
     every family in 0..@families.size {
       @is_next_left(id, family, result.base[family])
@@ -254,6 +254,11 @@ spec fn Multigrid.is_next_left(self, id: TileId, family: Size, number: Int) -> B
   (first, second) = (@placed(id.first), @placed(id.second))
   lines.is_before(first, second, @families[family], number)
     and lines.is_clear(first, second, @families[family], number)
+}
+
+// Whether a corner has a number for each family, and none that's far past the last line.
+spec fn Multigrid.is_in_range(self, corner: [Int]) -> Bool {
+  corner.size == @families.size and every number in corner { number <= lines.max_line + 1 }
 }
 
 // Whether a line of a third family nearly passes through a crossing.

@@ -99,6 +99,31 @@ spec fn determinant(a: Placed, b: Placed, c: Placed) -> Int {
     + distance(c) * cross(a.direction, b.direction)
 }
 
+// Which side of one line of a triangle the opposite corner is on settles it for the other two.
+pub proof fn sides_of_triangle(a: Placed, b: Placed, c: Placed) {
+  require can_cross(a.direction, b.direction),
+    can_cross(b.direction, c.direction),
+    can_cross(c.direction, a.direction)
+
+  spec turns_left = sine(b.direction, c.direction) > 0
+  spec gap = exact_gap(b, c, a)
+  claim exact_gap(c, a, b)
+    == if (sine(c.direction, a.direction) > 0) == turns_left { gap } else { -gap }
+  claim exact_gap(a, b, c)
+    == if (sine(a.direction, b.direction) > 0) == turns_left { gap } else { -gap }
+
+  gap_is_a_determinant(a, b, c)
+  gap_is_a_determinant(b, c, a)
+  gap_is_a_determinant(c, a, b)
+}
+
+proof fn gap_is_a_determinant(a: Placed, b: Placed, c: Placed) {
+  require can_cross(a.direction, b.direction)
+
+  claim exact_gap(a, b, c)
+    == if sine(a.direction, b.direction) > 0 { determinant(a, b, c) } else { -determinant(a, b, c) }
+}
+
 proof fn lead_is_a_determinant(path: Placed, is_forward: Bool, a: Placed, b: Placed) {
   require can_cross(path.direction, a.direction), can_cross(path.direction, b.direction)
 
