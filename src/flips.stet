@@ -42,28 +42,14 @@ pub fn Multigrid.slide(self, family: Int, to: F64, window: Window) -> Slide fail
   @check_window(window)
   end_grid.check_window(window)
 
-  // The crossings that are in view change as the lines move, so it goes at most one line at a time.
   start = @families[family].offset
-  var passes = List<Pass>(), at = start
-  while at != end {
-    invariant min(start, end) <= at <= max(start, end)
-    invariant every pass in passes { @has_flip(pass.flip, family, start < end) }
-
-    next = end.clamp(at - lines.offset_unit, at + lines.offset_unit)
-    leg = @moved(family, at)
-    leg.add_passes(family, next, window, edit passes)
-    prove every flip: Flip {
-      if leg.has_flip(flip, family, start < end) { @has_flip(flip, family, start < end) }
-    }
-
-    at = next
-  }
-
-  passes.sort_by_int(pass => (pass.offset - start).abs())
+  var passes = @passes_to(family, end, window)
+  sort_from(start, edit passes)
   @check_order(passes)
-
-  var flips = List<Flip>()
-  for pass in take passes { flips.push(take pass.flip) }
+  prove @is_below(end_grid, family) == (start < end)
+  prove every pass in passes { @has_flip(pass.flip, family, start < end) }
+  flips = flips_of(passes)
+  prove every flip in flips { @has_flip(flip, family, start < end) }
   Slide { flips, grid: end_grid }
 }
 
@@ -84,6 +70,52 @@ fn Multigrid.check_window(self, window: Window) fails Refusal {
   for id in @search(window).ids() { _ = @tile_in(window, id) }
 }
 
+// The flips in a window as a family slides to an offset, in no particular order.
+fn Multigrid.passes_to(self, family: Size, end: Offset, window: Window) -> List<Pass>
+    fails Refusal {
+  require family < @families.size
+
+  spec is_rising = @families[family].offset < end
+  claim if succeeds {
+    every pass in result { @has_flip(pass.flip, family, is_rising) }
+  }
+
+  // The crossings that are in view change as the lines move, so it goes at most one line at a time.
+  start = @families[family].offset
+  var passes = List<Pass>(), at = start
+  while at != end {
+    invariant min(start, end) <= at <= max(start, end)
+    invariant every pass in passes { @has_flip(pass.flip, family, is_rising) }
+
+    next = end.clamp(at - lines.offset_unit, at + lines.offset_unit)
+    leg = @moved(family, at)
+    leg.add_passes(family, next, window, edit passes)
+    prove every flip: Flip {
+      if leg.has_flip(flip, family, is_rising) { @has_flip(flip, family, is_rising) }
+    } by {
+      if leg.has_flip(flip, family, is_rising) { flip_is_kept(leg, self, flip, family, is_rising) }
+    }
+
+    at = next
+  }
+
+  passes
+}
+
+fn sort_from(start: Offset, edit passes: List<Pass>) {
+  claim is_permutation(passes, old passes)
+
+  passes.sort_by_int(pass => (pass.offset - start).abs())
+}
+
+fn flips_of(take passes: List<Pass>) -> List<Flip> {
+  claim result.size == passes.size and every i, flip in result { identical(flip, passes[i].flip) }
+
+  var flips = List<Flip>()
+  for pass in take passes { flips.push(take pass.flip) }
+  flips
+}
+
 // Adds the flips in a window as a family moves to a nearby offset, in no particular order.
 fn Multigrid.add_passes(self, family: Size, to: Offset, window: Window, edit passes: List<Pass>)
     fails Refusal {
@@ -97,6 +129,11 @@ fn Multigrid.add_passes(self, family: Size, to: Offset, window: Window, edit pas
   moving = @families[family]
   reach = Point { x: 1.0, y: 1.0 } * from_steps(to - moving.offset).abs()
   for id in @search(plane.widened(window, reach)).ids() {
+    invariant (old passes).is_prefix_of(passes)
+    invariant every i in (old passes).size..passes.size {
+      @has_flip(passes[i].flip, family, to > moving.offset)
+    }
+
     if id.first.family == family or id.second.family == family { continue }
 
     // A line that's too close at `to` counts in just one of the two legs that meet there, since
@@ -105,6 +142,11 @@ fn Multigrid.add_passes(self, family: Size, to: Offset, window: Window, edit pas
     before = lines.locate(first, second, moving) else fail :too_far
     after = lines.locate(first, second, Family { ..moving, offset: to }) else fail :too_far
     for number in min(before.next, after.next)..max(before.next, after.next) {
+      invariant (old passes).is_prefix_of(passes)
+      invariant every i in (old passes).size..passes.size {
+        @has_flip(passes[i].flip, family, to > moving.offset)
+      }
+
       if @pass_in(window, Line { family, number }, id, to > moving.offset) is some(pass) {
         passes.push(pass)
       }
@@ -218,10 +260,14 @@ pub spec fn Multigrid.is_below(self, other: Multigrid, family: Int) -> Bool {
 
 // Whether a flip has the tiles that `tile` gives, at every offset that's near enough to it.
 pub spec fn Multigrid.has_flip(self, flip: Flip, family: Int, is_rising: Bool) -> Bool {
+  opaque
   flip.lines[0].family == family
     and @is_trio(flip.lines)
     and has_ids_of(flip.before, flip.lines)
     and has_ids_of(flip.after, flip.lines)
+    and (every index in 0..3 { @is_laid(flip.before[index]) and @is_laid(flip.after[index]) })
+    and loses_only(flip.before, flip.after, flip.removed)
+    and loses_only(flip.after, flip.before, flip.added)
     and every grid: Multigrid {
       if @is_moved(grid, family) and grid.is_uncut(flip.lines) { grid.agrees_with(flip, is_rising) }
     }
@@ -254,6 +300,16 @@ pub spec fn has_ids_of(tiles: [Tile; 3], trio: [Line; 3]) -> Bool {
     trio[1].family != trio[2].family
 
   every index in 0..3 { tiles[index].id == crossing_of(trio, index) }
+}
+
+// Whether a corner is shared by three tiles, and is the only one of theirs that three others lack.
+pub spec fn loses_only(tiles: [Tile; 3], others: [Tile; 3], lost: Corner) -> Bool {
+  opaque
+  every tile in tiles {
+    tile.corners().has(lost) and every corner in tile.corners() {
+      (corner == lost) == not any other in others { other.corners().has(corner) }
+    }
+  }
 }
 
 // Whether no fourth line cuts the triangle among three. So it is, near where they meet.

@@ -57,9 +57,24 @@ spec fn Multigrid.is_hexagon(
 proof fn flip_is_true(grid: Multigrid, flip: Flip, is_rising: Bool) {
   require grid.is_hexagon(flip.before, flip.removed, flip.lines, is_rising)
   require grid.is_hexagon(flip.after, flip.added, flip.lines, not is_rising)
+  require every family in 0..flip.added.size {
+    is_among(family, flip.lines) or flip.added[family] == flip.removed[family]
+  }
 
   claim grid.has_flip(flip, flip.lines[0].family, is_rising)
 
+  only_inner_corner_moves(
+    grid, flip.lines, is_rising, flip.before, flip.removed, flip.after, flip.added,
+  )
+  only_inner_corner_moves(
+    grid,
+    flip.lines,
+    not is_rising,
+    flip.after,
+    flip.added,
+    flip.before,
+    flip.removed,
+  )
   prove every other: Multigrid {
     if grid.is_moved(other, flip.lines[0].family) and other.is_uncut(flip.lines) {
       other.agrees_with(flip, is_rising)
@@ -145,7 +160,7 @@ proof fn inner_number(
 ) {
   require grid.is_uncut(trio), 0 <= index < 3, corner.size == grid.families.size
 
-  spec third = if index == 0 { trio[0] } else if index == 1 { trio[2] } else { trio[1] }
+  spec third = third_of(trio, index)
 
   require grid.is_next_left(crossing_of(trio, index), third.family, number)
   require grid.is_inner(corner, trio, is_left),
@@ -169,4 +184,104 @@ proof fn inner_number(
   lines.sides_of_triangle(a, b, c)
   lines.crossing_is_symmetric(a, b, c)
   lines.crossing_is_symmetric(c, a, b)
+}
+
+// The two inner corners differ for all three lines, and each outer one is like both in some way.
+proof fn only_inner_corner_moves(
+  grid: Multigrid,
+  trio: [Line; 3],
+  is_left: Bool,
+  tiles: [Tile; 3],
+  lost: Corner,
+  others: [Tile; 3],
+  gained: Corner,
+) {
+  require grid.is_hexagon(tiles, lost, trio, is_left),
+    grid.is_hexagon(others, gained, trio, not is_left)
+  require every family in 0..lost.size { is_among(family, trio) or lost[family] == gained[family] }
+
+  claim loses_only(tiles, others, lost)
+
+  prove every corner: Corner {
+    grid.is_in_hexagon(corner, lost, trio) == grid.is_in_hexagon(corner, gained, trio)
+  }
+
+  prove every i, tile in tiles { tile.corners().has(lost) } by {
+    corners_in_hexagon(grid, tiles, lost, trio, is_left, i, lost)
+  }
+
+  prove every i in 0..3 {
+    every corner in tiles[i].corners() {
+      (corner == lost) == not any other in others { other.corners().has(corner) }
+    }
+  } by {
+    corners_in_hexagon(grid, tiles, lost, trio, is_left, i, corner)
+    corners_in_hexagon(grid, others, gained, trio, not is_left, 0, corner)
+    corners_in_hexagon(grid, others, gained, trio, not is_left, 1, corner)
+    corners_in_hexagon(grid, others, gained, trio, not is_left, 2, corner)
+    prove grid.is_in_hexagon(corner, lost, trio) and grid.is_in_hexagon(corner, gained, trio)
+    prove (corner == lost) == every line in trio { corner[line.family] == lost[line.family] }
+  }
+}
+
+// Whether a corner is to one side or the other of three lines, and otherwise the same as `inner`.
+spec fn Multigrid.is_in_hexagon(self, corner: [Int], inner: [Int], trio: [Line; 3]) -> Bool {
+  @is_trio(trio)
+    and corner.size == @families.size
+    and inner.size == corner.size
+    and (every line in trio { line.number <= corner[line.family] <= line.number + 1 })
+    and every family in 0..corner.size { is_among(family, trio) or corner[family] == inner[family] }
+}
+
+// The line of a trio that isn't in `crossing_of(trio, index)`.
+spec fn third_of(trio: [Line; 3], index: Int) -> Line {
+  if index == 0 { trio[0] } else if index == 1 { trio[2] } else { trio[1] }
+}
+
+// A hexagon's tile has the corners that are on the triangle's side of the third line.
+proof fn corners_in_hexagon(
+  grid: Multigrid,
+  tiles: [Tile; 3],
+  inner: Corner,
+  trio: [Line; 3],
+  is_left: Bool,
+  index: Int,
+  corner: Corner,
+) {
+  require grid.is_hexagon(tiles, inner, trio, is_left), 0 <= index < 3
+
+  spec third = third_of(trio, index).family
+  claim tiles[index].corners().has(corner)
+    == (grid.is_in_hexagon(corner, inner, trio) and corner[third] == inner[third])
+
+  corners_are_listed(grid, tiles[index], corner)
+  prove grid.is_laid_at(tiles[index], inner)
+  prove tiles[index].is_corner(corner)
+      == (grid.is_in_hexagon(corner, inner, trio) and corner[third] == inner[third]) by {
+    cases index
+  }
+}
+
+// A flip doesn't depend on where its own family is.
+proof fn flip_is_kept(grid: Multigrid, other: Multigrid, flip: Flip, family: Int, is_rising: Bool) {
+  require grid.has_flip(flip, family, is_rising), other.is_moved(grid, family)
+
+  claim other.has_flip(flip, family, is_rising)
+
+  prove every index in 0..3 {
+    other.is_laid(flip.before[index]) and other.is_laid(flip.after[index])
+  } by {
+    laying_is_kept(grid, other, flip.before[index], family)
+    laying_is_kept(grid, other, flip.after[index], family)
+  }
+}
+
+proof fn laying_is_kept(grid: Multigrid, other: Multigrid, tile: Tile, family: Int) {
+  require grid.is_laid(tile), other.is_moved(grid, family)
+
+  claim other.is_laid(tile)
+
+  prove every index in 0..4 { other.is_place_of(tile.corner(index), tile.outline[index]) } by {
+    edges_are_kept(grid, other, tile.corner(index), tile.base.size)
+  }
 }

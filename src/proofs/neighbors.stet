@@ -133,7 +133,7 @@ spec fn Tile.is_corner(self, corner: [Int]) -> Bool {
 }
 
 proof fn corners_are_listed(grid: Multigrid, tile: Tile, corner: Corner) {
-  require grid.is_true_tile(tile)
+  require grid.is_laid(tile)
 
   claim tile.corners().has(corner) == tile.is_corner(corner)
 }
@@ -149,7 +149,7 @@ proof fn first_exit_is_beside(
   spec (path, other) = (tile.line_through(side), tile.line_through((side + 1) % 4))
   spec corner = tile.corner(side)
 
-  require grid.is_true_tile(tile), grid.is_true_tile(next)
+  require grid.is_true_tile(tile), grid.has_tile(next)
   require grid.are_exits(exits, corner, path, grid.leaves_forward(tile, side))
   require exits.any(exit => exit.line == first)
   require next.id == TileId(path, first)
