@@ -36,6 +36,16 @@ pub fn Multigrid.slide(self, family: Int, to: F64, window: Window) -> Slide fail
     every flip in result.flips { @has_flip(flip, family, @is_below(result.grid, family)) }
   }
 
+  // Its line meets the crossing on the way, and does so at the offset that it gives.
+  claim if succeeds {
+    every flip in result.flips {
+      @meets_between(flip.lines, @families[family].offset, result.grid.families[family].offset)
+        and any steps: Int {
+          identical(flip.offset, from_steps(steps)) and @meets_between(flip.lines, steps, steps)
+        }
+    }
+  }
+
   @check_family(family)
   end = to_steps(to) else fail :bad_offset
   end_grid = @moved(family, end)
@@ -47,7 +57,7 @@ pub fn Multigrid.slide(self, family: Int, to: F64, window: Window) -> Slide fail
   sort_from(start, edit passes)
   @check_order(passes)
   prove @is_below(end_grid, family) == (start < end)
-  prove every pass in passes { @has_flip(pass.flip, family, start < end) }
+  prove every pass in passes { @has_pass(pass, family, start, end) }
   flips = flips_of(passes)
   prove every flip in flips { @has_flip(flip, family, start < end) }
   Slide { flips, grid: end_grid }
@@ -75,9 +85,8 @@ fn Multigrid.passes_to(self, family: Size, end: Offset, window: Window) -> List<
     fails Refusal {
   require family < @families.size
 
-  spec is_rising = @families[family].offset < end
   claim if succeeds {
-    every pass in result { @has_flip(pass.flip, family, is_rising) }
+    every pass in result { @has_pass(pass, family, @families[family].offset, end) }
   }
 
   // The crossings that are in view change as the lines move, so it goes at most one line at a time.
@@ -85,15 +94,17 @@ fn Multigrid.passes_to(self, family: Size, end: Offset, window: Window) -> List<
   var passes = List<Pass>(), at = start
   while at != end {
     invariant min(start, end) <= at <= max(start, end)
-    invariant every pass in passes { @has_flip(pass.flip, family, is_rising) }
+    invariant every pass in passes { @has_pass(pass, family, start, end) }
 
     next = end.clamp(at - lines.offset_unit, at + lines.offset_unit)
     leg = @moved(family, at)
     leg.add_passes(family, next, window, edit passes)
-    prove every flip: Flip {
-      if leg.has_flip(flip, family, is_rising) { @has_flip(flip, family, is_rising) }
+    prove every pass: Pass {
+      if leg.has_pass(pass, family, at, next) { @has_pass(pass, family, start, end) }
     } by {
-      if leg.has_flip(flip, family, is_rising) { flip_is_kept(leg, self, flip, family, is_rising) }
+      if leg.has_pass(pass, family, at, next) {
+        pass_is_kept(leg, self, pass, family, at, next, start, end)
+      }
     }
 
     at = next
@@ -120,10 +131,11 @@ fn flips_of(take passes: List<Pass>) -> List<Flip> {
 fn Multigrid.add_passes(self, family: Size, to: Offset, window: Window, edit passes: List<Pass>)
     fails Refusal {
   require family < @families.size
+  proved require lines.size_of(to - @families[family].offset) <= lines.offset_unit
 
   claim (old passes).is_prefix_of(passes)
   claim every i in (old passes).size..passes.size {
-    @has_flip(passes[i].flip, family, to > @families[family].offset)
+    @has_pass(passes[i], family, @families[family].offset, to)
   }
 
   moving = @families[family]
@@ -131,7 +143,7 @@ fn Multigrid.add_passes(self, family: Size, to: Offset, window: Window, edit pas
   for id in @search(plane.widened(window, reach)).ids() {
     invariant (old passes).is_prefix_of(passes)
     invariant every i in (old passes).size..passes.size {
-      @has_flip(passes[i].flip, family, to > moving.offset)
+      @has_pass(passes[i], family, moving.offset, to)
     }
 
     if id.first.family == family or id.second.family == family { continue }
@@ -144,9 +156,10 @@ fn Multigrid.add_passes(self, family: Size, to: Offset, window: Window, edit pas
     for number in min(before.next, after.next)..max(before.next, after.next) {
       invariant (old passes).is_prefix_of(passes)
       invariant every i in (old passes).size..passes.size {
-        @has_flip(passes[i].flip, family, to > moving.offset)
+        @has_pass(passes[i], family, moving.offset, to)
       }
 
+      proof lines.line_is_passing(first, second, moving, to, before.next, after.next, number)
       if @pass_in(window, Line { family, number }, id, to > moving.offset) is some(pass) {
         passes.push(pass)
       }
@@ -158,8 +171,14 @@ fn Multigrid.add_passes(self, family: Size, to: Offset, window: Window, edit pas
 fn Multigrid.pass_in(self, window: Window, line: Line, id: TileId, is_rising: Bool) -> Pass?
     fails Refusal {
   proved require @is_trio([line, id.first, id.second])
+  proved require lines.is_near(@placed(id.first), @placed(id.second), @placed(line))
+  proved require is_rising == (lines.gap(@placed(id.first), @placed(id.second), @placed(line)) < 0)
 
-  claim if succeeds and result is some(pass) { @has_flip(pass.flip, line.family, is_rising) }
+  claim if succeeds and result is some(pass) {
+    pass.flip.lines == [line, id.first, id.second]
+      and @has_flip(pass.flip, line.family, is_rising)
+      and @is_timed(pass, @families[line.family].offset, is_rising)
+  }
 
   var crossing = @survey(id)
   crossing.too_close.retain(near => near.family != line.family)
@@ -340,4 +359,17 @@ pub spec fn Multigrid.has_no_other(self, tile: Tile) -> Bool {
   every own: Tile {
     if @has_tile(own) and own.id == tile.id { identical(own, tile) }
   }
+}
+
+// Whether the first of three lines comes within the margin of the others' crossing, as its offset
+// goes from one value to another.
+pub spec fn Multigrid.meets_between(self, trio: [Line; 3], from: Int, to: Int) -> Bool {
+  @is_trio(trio)
+    and lines.meets_between(
+      @placed(trio[1]),
+      @placed(trio[2]),
+      @placed(trio[0]),
+      min(from, to),
+      max(from, to),
+    )
 }

@@ -55,7 +55,7 @@ pub fn can_cross(a: Direction, b: Direction) -> Bool { sine(a, b).abs() >= least
 // c.
 pub fn gap(a: Placed, b: Placed, c: Placed) -> i128 {
   claim if can_cross(a.direction, b.direction) {
-    size_of(result * exact_step - exact_gap(a, b, c)) < margin(a, b, c) * exact_step
+    2 * size_of(result * exact_step - exact_gap(a, b, c)) < margin(a, b, c) * exact_step
   }
 
   proof weighted_is_near(a, b.direction, c.direction)
@@ -89,6 +89,9 @@ pub fn locate(a: Placed, b: Placed, family: Family) -> Strip? {
 
   // No line of the family is within the margin then.
   claim if result is some(strip) and strip.too_close is none { is_clear(a, b, family, strip.next) }
+
+  // Even a guess goes by the gaps, so it never moves back as an offset slides.
+  claim if result is some(strip) { is_guess(a, b, family, strip.next) }
 
   // It only declines to make one for a line that really is close, or beyond the last lines.
   claim if result is some(strip) and strip.too_close is some(near) {
@@ -124,10 +127,15 @@ pub fn locate(a: Placed, b: Placed, family: Family) -> Strip? {
 // The crossing has to be within a few lines of c.
 pub fn meeting_offset(a: Placed, b: Placed, c: Placed) -> (Int, Int) {
   require can_cross(a.direction, b.direction)
+  proved require is_near(a, b, c)
+
+  claim meets_within(a, b, c, result.0, result.1)
+  claim if gap(a, b, c) < 0 { result.0 >= c.offset } else { result.0 <= c.offset }
 
   spacing = sine(a.direction, b.direction).abs()
   offset = c.offset - gap(a, b, c) * offset_unit / spacing
   doubt = i128(margin(a, b, c)) * offset_unit / spacing + 2
+  proof meeting_is_near(a, b, c, offset, doubt)
   (Int(offset), Int(doubt))
 }
 
@@ -166,6 +174,38 @@ pub spec fn is_clear(a: Placed, b: Placed, family: Family, next: Int) -> Bool {
 // Whether three lines come within twice the margin of meeting.
 pub spec fn is_close(a: Placed, b: Placed, c: Placed) -> Bool {
   size_of(exact_gap(a, b, c)) < 2 * margin(a, b, c) * exact_step
+}
+
+// Whether the rounded gaps put a crossing between a family's lines `next - 1` and `next`.
+pub spec fn is_guess(a: Placed, b: Placed, family: Family, next: Int) -> Bool {
+  -max_line < next <= max_line
+    and gap(a, b, family.line(next - 1)) < 0
+    and gap(a, b, family.line(next)) >= 0
+}
+
+// Whether c is within two lines of the crossing of a and b.
+pub spec fn is_near(a: Placed, b: Placed, c: Placed) -> Bool {
+  size_of(gap(a, b, c)) <= 2 * size_of(sine(a.direction, b.direction))
+}
+
+// The exact gap that c would have at another offset.
+pub spec fn gap_at(a: Placed, b: Placed, c: Placed, offset: Int) -> Int {
+  exact_gap(a, b, Placed { ..c, offset: 0 }) + offset * size_of(cross(a.direction, b.direction))
+}
+
+// Whether c comes within the margin of the crossing of a and b at some offset in a range.
+pub spec fn meets_between(a: Placed, b: Placed, c: Placed, low: Int, high: Int) -> Bool {
+  gap_at(a, b, c, low) < margin(a, b, c) * exact_step
+    and gap_at(a, b, c, high) > -margin(a, b, c) * exact_step
+}
+
+// Whether c is within the margin at an offset, and passes right through within `doubt` of it.
+pub spec fn meets_within(a: Placed, b: Placed, c: Placed, offset: Int, doubt: Int) -> Bool {
+  size_of(offset) <= 2 * max_offset * offset_unit
+    and 0 <= doubt <= offset_unit
+    and meets_between(a, b, c, offset, offset)
+    and gap_at(a, b, c, offset - doubt) < 0
+    and gap_at(a, b, c, offset + doubt) > 0
 }
 
 pub spec fn size_of(n: Int) -> Int { max(n, -n) }

@@ -285,3 +285,51 @@ proof fn laying_is_kept(grid: Multigrid, other: Multigrid, tile: Tile, family: I
     edges_are_kept(grid, other, tile.corner(index), tile.base.size)
   }
 }
+
+// Whether a pass is one of those on the way from one offset to another.
+spec fn Multigrid.has_pass(self, pass: Pass, family: Int, from: Int, to: Int) -> Bool {
+  @has_flip(pass.flip, family, from < to)
+    and @meets_between(pass.flip.lines, from, to)
+    and @is_timed(pass, from, from < to)
+}
+
+// Whether a pass has its flip's offset, which is on the way from another.
+spec fn Multigrid.is_timed(self, pass: Pass, from: Int, is_rising: Bool) -> Bool {
+  trio = pass.flip.lines
+  @is_trio(trio)
+    and identical(pass.flip.offset, from_steps(pass.offset))
+    and lines.meets_within(
+      @placed(trio[1]),
+      @placed(trio[2]),
+      @placed(trio[0]),
+      pass.offset,
+      pass.doubt,
+    )
+    and if is_rising { pass.offset >= from } else { pass.offset <= from }
+}
+
+// A pass on one leg of a slide is a pass of the whole slide.
+proof fn pass_is_kept(
+  leg: Multigrid,
+  grid: Multigrid,
+  pass: Pass,
+  family: Int,
+  at: Int,
+  next: Int,
+  start: Int,
+  end: Int,
+) {
+  require leg.has_pass(pass, family, at, next), grid.is_moved(leg, family)
+  require start <= at < next <= end or start >= at > next >= end
+
+  claim grid.has_pass(pass, family, start, end)
+
+  flip_is_kept(leg, grid, pass.flip, family, start < end)
+  trio = pass.flip.lines
+  prove trio[0].family == family
+  (a, b, c) = (grid.placed(trio[1]), grid.placed(trio[2]), grid.placed(trio[0]))
+  prove leg.placed(trio[1]) == a and leg.placed(trio[2]) == b
+  prove Placed { ..leg.placed(trio[0]), offset: 0 } == Placed { ..c, offset: 0 }
+  lines.gap_grows_with_offset(a, b, c, min(start, end), min(at, next))
+  lines.gap_grows_with_offset(a, b, c, max(at, next), max(start, end))
+}

@@ -19,6 +19,12 @@ proof fn product_is_bounded(a: Int, b: Int, bound: Int) {
   claim size_of(a * b) <= bound * size_of(b)
 }
 
+proof fn quotient_is_bounded(a: Int, b: Int, bound: Int) {
+  require b > 0, size_of(a) <= bound * b
+
+  claim size_of(a / b) <= bound
+}
+
 proof fn gaps_are_evenly_spaced(a: Placed, b: Placed, family: Family, number: LineNumber) {
   spec spacing = size_of(sine(a.direction, b.direction))
   claim gap(a, b, family.line(number)) == gap(a, b, family.line(0)) + number * spacing
@@ -162,4 +168,93 @@ proof fn distances_add_up(path: Placed, a: Placed, b: Placed, c: Placed) {
   claim determinant(path, a, c) * cross(path.direction, b.direction)
     == determinant(path, a, b) * cross(path.direction, c.direction)
       + determinant(path, b, c) * cross(path.direction, a.direction)
+}
+
+proof fn gap_at_own_offset(a: Placed, b: Placed, c: Placed) {
+  claim gap_at(a, b, c, c.offset) == exact_gap(a, b, c)
+}
+
+pub proof fn gap_grows_with_offset(a: Placed, b: Placed, c: Placed, low: Int, high: Int) {
+  require low <= high
+
+  claim gap_at(a, b, c, low) <= gap_at(a, b, c, high)
+}
+
+// The gap's own rounding is at most half of the margin. The sine's and the division's are far less.
+proof fn meeting_is_near(a: Placed, b: Placed, c: Placed, offset: Int, doubt: Int) {
+  spec spacing = size_of(sine(a.direction, b.direction))
+
+  require can_cross(a.direction, b.direction), is_near(a, b, c)
+  require offset == c.offset - gap(a, b, c) * offset_unit / spacing
+  require doubt == margin(a, b, c) * offset_unit / spacing + 2
+
+  claim meets_within(a, b, c, offset, doubt)
+
+  gap_at_own_offset(a, b, c)
+  (slope, shift) = (size_of(cross(a.direction, b.direction)), c.offset - offset)
+  error = slope - spacing * (1 << 64)
+  prove size_of(error) <= 1 << 63
+  prove size_of(shift * spacing - gap(a, b, c) * offset_unit) < spacing
+  quotient_is_bounded(gap(a, b, c) * offset_unit, spacing, 2 * offset_unit)
+  product_is_bounded(error, shift, 1 << 63)
+  prove gap_at(a, b, c, offset) == exact_gap(a, b, c) - shift * spacing * (1 << 64) - error * shift
+  prove 4 * size_of(gap_at(a, b, c, offset)) < 3 * margin(a, b, c) * exact_step
+
+  prove 0 <= doubt <= offset_unit and doubt * spacing >= margin(a, b, c) * offset_unit
+  product_is_bounded(error, doubt, 1 << 63)
+  prove doubt * slope == doubt * spacing * (1 << 64) + error * doubt
+  prove 4 * doubt * slope >= 3 * margin(a, b, c) * exact_step
+}
+
+// A line that the guesses at two nearby offsets differ on is one that passes the crossing.
+pub proof fn line_is_passing(
+  a: Placed,
+  b: Placed,
+  family: Family,
+  to: Offset,
+  before: Int,
+  after: Int,
+  number: LineNumber,
+) {
+  spec (line, moved) = (family.line(number), Family { ..family, offset: to })
+
+  require can_cross(a.direction, b.direction), size_of(to - family.offset) <= offset_unit
+  require is_guess(a, b, family, before), is_guess(a, b, moved, after)
+  require min(before, after) <= number < max(before, after)
+
+  claim is_near(a, b, line) and (gap(a, b, line) < 0) == (to > family.offset)
+  claim meets_between(a, b, line, min(family.offset, to), max(family.offset, to))
+
+  guess_gives_side(a, b, family, before, number)
+  guess_gives_side(a, b, moved, after, number)
+  gap_follows_offset(a, b, line, to)
+  gap_at_own_offset(a, b, line)
+  gap_at_own_offset(a, b, moved.line(number))
+}
+
+proof fn guess_gives_side(a: Placed, b: Placed, family: Family, next: Int, number: LineNumber) {
+  require is_guess(a, b, family, next)
+
+  claim (gap(a, b, family.line(number)) < 0) == (number < next)
+
+  gaps_are_evenly_spaced(a, b, family, number)
+  gaps_are_evenly_spaced(a, b, family, next)
+  gaps_are_evenly_spaced(a, b, family, next - 1)
+}
+
+proof fn gap_follows_offset(a: Placed, b: Placed, c: Placed, to: Offset) {
+  require can_cross(a.direction, b.direction), size_of(to - c.offset) <= offset_unit
+
+  spec change = gap(a, b, Placed { ..c, offset: to }) - gap(a, b, c)
+  claim if to > c.offset { change >= 0 } else { change <= 0 }
+  claim size_of(change) <= 2 * size_of(sine(a.direction, b.direction))
+
+  spacing = size_of(sine(a.direction, b.direction))
+  prove change == spacing * to / offset_unit - spacing * c.offset / offset_unit
+  product_is_bounded(to - c.offset, spacing, offset_unit)
+  prove if to > c.offset {
+    spacing * to >= spacing * c.offset
+  } else {
+    spacing * to <= spacing * c.offset
+  }
 }
