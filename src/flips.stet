@@ -46,6 +46,14 @@ pub fn Multigrid.slide(self, family: Int, to: F64, window: Window) -> Slide fail
     }
   }
 
+  claim if succeeds {
+    every j in 0..result.flips.size {
+      every i in 0..j {
+        @is_in_order(result.flips[i], result.flips[j], @is_below(result.grid, family))
+      }
+    }
+  }
+
   @check_family(family)
   end = to_steps(to) else fail :bad_offset
   end_grid = @moved(family, end)
@@ -55,9 +63,16 @@ pub fn Multigrid.slide(self, family: Int, to: F64, window: Window) -> Slide fail
   start = @families[family].offset
   var passes = @passes_to(family, end, window)
   sort_from(start, edit passes)
+  prove every pass in passes { @has_pass(pass, family, start, end) }
+  prove is_one_way(passes, start < end)
   @check_order(passes)
   prove @is_below(end_grid, family) == (start < end)
-  prove every pass in passes { @has_pass(pass, family, start, end) }
+  prove every j in 0..passes.size {
+    every i in 0..j { @is_in_order(passes[i].flip, passes[j].flip, start < end) }
+  } by {
+    order_is_exact(self, passes[i], passes[j], family, start, end)
+  }
+
   flips = flips_of(passes)
   prove every flip in flips { @has_flip(flip, family, start < end) }
   Slide { flips, grid: end_grid }
@@ -114,7 +129,16 @@ fn Multigrid.passes_to(self, family: Size, end: Offset, window: Window) -> List<
 }
 
 fn sort_from(start: Offset, edit passes: List<Pass>) {
+  proved require every pass in passes {
+    lines.size_of(pass.offset) <= 2 * lines.max_offset * lines.offset_unit
+  }
+
   claim is_permutation(passes, old passes)
+  claim every j in 0..passes.size {
+    every i in 0..j {
+      lines.size_of(passes[i].offset - start) <= lines.size_of(passes[j].offset - start)
+    }
+  }
 
   passes.sort_by_int(pass => (pass.offset - start).abs())
 }
@@ -245,14 +269,37 @@ fn Multigrid.tile_at(self, corner: [Int], a: Line, b: Line) -> Tile {
 // Two flips of one tile have to be made in the right order. If that's too close to call, then so is
 // the place where their four lines come together.
 fn Multigrid.check_order(self, passes: [Pass]) fails Refusal {
+  proved require is_one_way(passes, true) or is_one_way(passes, false)
+
+  claim if succeeds { are_apart(passes, passes.size) }
+
+  // It's only refused for a real tie, and the spot names the lines of both flips.
+  claim if fails Refusal.too_close(spot) {
+    any earlier in passes {
+      any later in passes { earlier.is_tied(later, spot.lines) }
+    }
+  }
+
   var latest = Map<TileId, Size>()
   for index, pass in passes {
-    for tile in pass.flip.before {
+    invariant are_apart(passes, index) and has_latest(passes, index, 0, latest)
+
+    for slot, tile in pass.flip.before {
+      invariant has_latest(passes, index, slot, latest)
+
       if latest.get(tile.id) is some(previous) {
         earlier = passes[previous]
         if (pass.offset - earlier.offset).abs() <= pass.doubt + earlier.doubt {
-          meeting = Set.of(pass.flip.lines).union(Set.of(earlier.flip.lines)).keys()
-          fail :too_close(@spot_of(meeting, pass.flip.removed))
+          meeting =
+            pass.flip.lines + earlier.flip.lines.filter(line => not pass.flip.lines.has(line))
+          spot = @spot_of(meeting, pass.flip.removed)
+          prove every line: Line {
+            meeting.has(line) == (earlier.flip.lines.has(line) or pass.flip.lines.has(line))
+          }
+
+          prove every line: Line { spot.lines.has(line) == meeting.has(line) }
+          prove earlier.is_tied(pass, spot.lines)
+          fail :too_close(spot)
         }
       }
 
@@ -372,4 +419,29 @@ pub spec fn Multigrid.meets_between(self, trio: [Line; 3], from: Int, to: Int) -
       min(from, to),
       max(from, to),
     )
+}
+
+// Whether one flip may be listed before another. If they share a tile, exact arithmetic has to have
+// an offset at which the first has happened and the second hasn't.
+pub spec fn Multigrid.is_in_order(self, first: Flip, second: Flip, is_rising: Bool) -> Bool {
+  opaque
+  (low, high) = if is_rising { (first, second) } else { (second, first) }
+  low.offset <= high.offset
+    and @is_trio(low.lines)
+    and @is_trio(high.lines)
+    and (not first.shares_tile(second) or any offset: Int {
+      @gap_at(low.lines, offset) > 0 and @gap_at(high.lines, offset) < 0
+    })
+}
+
+pub spec fn Multigrid.gap_at(self, trio: [Line; 3], offset: Int) -> Int {
+  require @is_trio(trio)
+
+  lines.gap_at(@placed(trio[1]), @placed(trio[2]), @placed(trio[0]), offset)
+}
+
+pub spec fn Flip.shares_tile(self, other: Flip) -> Bool {
+  any i in 0..3 {
+    any j in 0..3 { @before[i].id == other.before[j].id }
+  }
 }

@@ -333,3 +333,88 @@ proof fn pass_is_kept(
   lines.gap_grows_with_offset(a, b, c, min(start, end), min(at, next))
   lines.gap_grows_with_offset(a, b, c, max(at, next), max(start, end))
 }
+
+spec fn is_one_way(passes: [Pass], is_rising: Bool) -> Bool {
+  (every pass in passes { pass.doubt >= 0 }) and every j in 0..passes.size {
+    every i in 0..j {
+      if is_rising {
+        passes[i].offset <= passes[j].offset
+      } else {
+        passes[i].offset >= passes[j].offset
+      }
+    }
+  }
+}
+
+spec fn Pass.is_apart(self, other: Pass) -> Bool {
+  lines.size_of(@offset - other.offset) > @doubt + other.doubt
+}
+
+// Whether two flips of one tile are too close to put in order, and these are their lines.
+spec fn Pass.is_tied(self, other: Pass, meeting: [Line]) -> Bool {
+  opaque
+  @flip.shares_tile(other.flip) and not @is_apart(other) and every line: Line {
+    meeting.has(line) == (@flip.lines.has(line) or other.flip.lines.has(line))
+  }
+}
+
+// Whether each two of the first few passes are clearly apart, if they share a tile.
+spec fn are_apart(passes: [Pass], count: Int) -> Bool {
+  count <= passes.size and every j in 0..count {
+    every i in 0..j {
+      not passes[i].flip.shares_tile(passes[j].flip) or passes[i].is_apart(passes[j])
+    }
+  }
+}
+
+// Whether a Map has each tile's latest pass, up to a tile of the one at `index`, and the tile's
+// earlier passes are apart from that.
+spec fn has_latest(passes: [Pass], index: Int, slot: Int, latest: Map<TileId, Size>) -> Bool {
+  (every id, last in latest {
+    last <= index and last < passes.size and any k in 0..3 { passes[last].flip.before[k].id == id }
+  })
+    and every i in 0..passes.size {
+      every k in 0..3 {
+        if i < index or (i == index and k < slot) {
+          latest.get(passes[i].flip.before[k].id) is some(last)
+            and last < passes.size
+            and (last == i or (last > i and passes[i].is_apart(passes[last])))
+        }
+      }
+    }
+}
+
+proof fn steps_keep_order(low: Int, high: Int) {
+  require Int.min_value() <= low <= high <= Int.max_value()
+
+  claim from_steps(low) <= from_steps(high)
+}
+
+proof fn order_is_exact(
+  grid: Multigrid,
+  first: Pass,
+  second: Pass,
+  family: Int,
+  start: Int,
+  end: Int,
+) {
+  require grid.has_pass(first, family, start, end), grid.has_pass(second, family, start, end)
+  require if start < end { first.offset <= second.offset } else { first.offset >= second.offset }
+  require not first.flip.shares_tile(second.flip) or first.is_apart(second)
+
+  claim grid.is_in_order(first.flip, second.flip, start < end)
+
+  (low, high) = if start < end { (first, second) } else { (second, first) }
+  steps_keep_order(low.offset, high.offset)
+  if first.is_apart(second) {
+    (between, trio) = (low.offset + low.doubt, high.flip.lines)
+    lines.gap_grows_with_offset(
+      grid.placed(trio[1]),
+      grid.placed(trio[2]),
+      grid.placed(trio[0]),
+      between,
+      high.offset - high.doubt,
+    )
+    prove grid.gap_at(low.flip.lines, between) > 0 and grid.gap_at(trio, between) < 0
+  }
+}
