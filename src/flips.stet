@@ -54,6 +54,8 @@ pub fn Multigrid.slide(self, family: Int, to: F64, window: Window) -> Slide fail
     }
   }
 
+  claim if succeeds { @has_no_spot(window) and result.grid.has_no_spot(window) }
+
   @check_family(family)
   end = to_steps(to) else fail :bad_offset
   end_grid = @moved(family, end)
@@ -91,8 +93,19 @@ fn Multigrid.moved(self, family: Size, offset: Offset) -> Multigrid {
 
 // Refuses the window if `tiles` would.
 fn Multigrid.check_window(self, window: Window) fails Refusal {
+  claim if succeeds { @has_no_spot(window) }
+  claim if fails Refusal.too_close(spot) {
+    any id: TileId { @is_refused_at(window, id, spot) }
+  }
+
   if not window.is_valid() { fail :bad_window }
-  for id in @search(window).ids() { _ = @tile_in(window, id) }
+  for id in @search(window).ids() {
+    invariant every done: TileId {
+      if @search(window).proposes(done) and not _rest.has_left(done) { @is_no_spot(window, done) }
+    }
+
+    _ = @tile_in(window, id)
+  }
 }
 
 // The flips in a window as a family slides to an offset, in no particular order.

@@ -29,6 +29,8 @@ pub fn Multigrid.tiles(self, window: Window) -> List<Tile> fails Refusal {
     }
   }
 
+  // A spot refuses the window if it reaches it, and only then.
+  claim if succeeds { @has_no_spot(window) }
   claim if fails Refusal.too_close(spot) {
     any id: TileId { @is_refused_at(window, id, spot) }
   }
@@ -52,7 +54,7 @@ pub fn Multigrid.tiles(self, window: Window) -> List<Tile> fails Refusal {
 
     invariant every done: TileId {
       if @search(window).proposes(done) and not _rest.has_left(done) {
-        @is_settled(window, done, tiles)
+        @is_settled(window, done, tiles) and @is_no_spot(window, done)
       }
     }
 
@@ -69,6 +71,7 @@ fn Multigrid.tile_in(self, window: Window, id: TileId) -> Tile? fails Refusal {
   }
 
   claim if succeeds and result is none { @misses(window, id) }
+  claim if succeeds { @is_no_spot(window, id) }
   claim if fails Refusal.too_close(spot) { @is_refused_at(window, id, spot) }
   claim never fails Refusal.bad_window
 
@@ -251,6 +254,17 @@ spec fn Multigrid.is_settled(self, window: Window, id: TileId, tiles: [Tile]) ->
 spec fn Multigrid.misses(self, window: Window, id: TileId) -> Bool {
   (@tile(id) returns tile and not @overlaps(window, tile))
     or (@tile(id) fails :too_close(spot) and not @reaches(window, spot))
+}
+
+// Whether no crossing that the search proposes is a spot that reaches the window.
+spec fn Multigrid.has_no_spot(self, window: Window) -> Bool {
+  every id: TileId {
+    if @search(window).proposes(id) { @is_no_spot(window, id) }
+  }
+}
+
+spec fn Multigrid.is_no_spot(self, window: Window, id: TileId) -> Bool {
+  @tile(id) succeeds or (@tile(id) fails :too_close(spot) and not @reaches(window, spot))
 }
 
 // Whether this is the spot that `tile` reports for a crossing, and it reaches a window.
