@@ -102,3 +102,21 @@ test "a ribbon is refused only for a spot that's on its line and in its window" 
     }
   }
 }
+
+test "a window that's a corner of a spot's hole is refused, however far away" (seed: u64) {
+  // Line 0 of the middle family halves the angle between the others, so it has a spot for each k.
+  var rng = random.new(seed)
+  (middle_angle, spread) = (F64(rng.below(360)), each(0.125, 10.0, 50.0))
+  degrees = [middle_angle - spread, middle_angle, middle_angle + spread]
+  grid = grid_of(Model { degrees, offsets: [0.0, 0.0, 0.0] })
+  k = rng.below([10, 1_000_000, 1_000_000_000, 900_000_000_000][rng.below(4)])
+  meeting = [line(0, k), line(1, 0), line(2, -k)]
+
+  // With its lines parted, three tiles fill the hole.
+  parted = grid.with_offsets([0.0, 0.01, 0.0])
+  for (a, b) in [(0, 1), (0, 2), (1, 2)] {
+    for corner in parted.tile(TileId(meeting[a], meeting[b])).outline {
+      expect grid.tiles(Window.around(corner, 0.0, 0.0)) fails :too_close(_)
+    }
+  }
+}

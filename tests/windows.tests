@@ -1,7 +1,7 @@
 import multigrid { Multigrid, Point, Tile, Window }
 import random
 import ./model { Model, area_inside }
-import ./samples { grid_of, random_model, random_window, singular_penrose, square }
+import ./samples { grid_of, random_id, random_model, random_window, singular_penrose, square }
 
 // The tiles' areas add up to the window's, and no edge has two tiles on the same side of it.
 fn expect_covered(tiles: [Tile], window: Window, tolerance: F64) {
@@ -133,5 +133,32 @@ test "no tile is missed far from the origin, where families are nearly parallel"
     for neighbor in grid.neighbors(tile.id) {
       expect tiles.has(neighbor) or area_inside(neighbor.outline, window) < 1e-14 * reach
     }
+  }
+}
+
+test "a window that barely reaches a tile's tip has it, however far away" (seed: u64) {
+  // The fewer the families, the nearer a tip is to the limit of what the search allows for.
+  var rng = random.new(seed)
+  angle = 360.0 * rng.float()
+  var degrees: List<F64> = [angle, angle + [0.0011, 1.0, 70.0][rng.below(3)], angle + 100.0]
+  degrees.truncate(2 + rng.below(2))
+  grid = grid_of(Model { degrees, offsets: degrees.map(_ => 2000.0 * rng.float() - 1000.0) })
+  id = random_id(edit rng, degrees.size, [10, 1_000_000, 100_000_000_000][rng.below(3)])
+  tile = grid.tile(id) catch :too_far { return }
+
+  size = tile.center().x.abs() + tile.center().y.abs() + 2.0
+  inward = 32.0 * F64.epsilon() * size / grid.sharp_angle(id).to_radians().sin()
+  if inward > 1.0 { return }  // The whole tile is thinner than the rounding.
+  for tip in tile.outline {
+    expect grid.tiles(Window.around(tip + (tile.center() - tip) * inward, 0.0, 0.0)) == [tile]
+  }
+}
+
+test "a window that only touches tiles has none, however far away" (seed: u64) {
+  var rng = random.new(seed)
+  grid = grid_of(random_model(edit rng))
+  tile = grid.tile(random_id(edit rng, grid.family_count(), each(10, 1_000_000_000)))
+  for corner in tile.outline {
+    expect grid.tiles(Window.around(corner, 0.0, 0.0)).is_empty()
   }
 }
