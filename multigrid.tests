@@ -10,6 +10,8 @@ test "an order that makes no tiling is refused" {
   expect Multigrid.symmetric(each(Int.min_value(), 0, 1, 2, 180_001)) fails :order_out_of_range
 }
 
+test "a high order has its families too" { expect Multigrid.symmetric(1002).family_count() == 501 }
+
 test "directions have to cross" {
   expect Multigrid.new([], []) fails :too_few_directions
   expect Multigrid.new(in_degrees([10.0]), [0.5]) fails :too_few_directions

@@ -18,8 +18,10 @@ test "a crossing is found between two lines of a third family" {
 test "a line within the margin is too close, on either side" {
   through = -0.5 / 2.0.sqrt()
   expect locate_among(family(45.0, through + each(-5e-13, 0.0, 5e-13)))?.too_close == 0
-  expect locate_among(family(45.0, through + 2e-12)) == Strip { next: 0, too_close: none }
-  expect locate_among(family(45.0, through - 2e-12)) == Strip { next: 1, too_close: none }
+  expect locate_among(family(45.0, through + each(1e-12, 2e-12)))
+    == Strip { next: 0, too_close: none }
+  expect locate_among(family(45.0, through - each(1e-12, 2e-12)))
+    == Strip { next: 1, too_close: none }
 }
 
 test "three lines that meet far from the origin are still seen to meet" (k: i32, m: i32) {

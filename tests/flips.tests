@@ -223,7 +223,8 @@ test "a slide is refused if two flips of one tile are too close to put in order"
 test "a slide's family, offset and window are checked" {
   grid = Multigrid.symmetric(5)
   window = square(0.0, 0.0, 4.0)
-  expect grid.slide(each(-1, 5), 0.3, window) fails :no_such_family(_)
+  family = each(-1, 5)
+  expect grid.slide(family, 0.3, window) fails :no_such_family(family)
   expect grid.slide(0, each(1000.5, F64.nan()), window) fails :bad_offset
   expect grid.slide(0, 0.3, square(0.0, 0.0, -1.0)) fails :bad_window
   expect grid.slide(0, 0.3, square(1e14, 0.0, 1.0)) fails :too_far
@@ -289,8 +290,9 @@ test "two flips that are too close to order are reported as the spot of their fo
   meeting =
     List.filled_by(5, other => line(other, shift)).filter(near => degrees[near.family] != 140.0)
 
-  window = Window.around(middle(model.hole(meeting)), 1.0, 1.0)
-  by = each(-0.001, 0.001)
+  // In the larger slide, other flips come before the tie.
+  (side, by) = each((1.0, -0.001), (1.0, 0.001), (12.0, 0.3))
+  window = Window.around(middle(model.hole(meeting)), side, side)
   grid = with_offset(grid_of(model), family, model.offsets[family] - by)
   expect grid.tiles(window) succeeds
   reported = refusal_of(() => grid.slide(family, model.offsets[family] + by, window))

@@ -81,3 +81,10 @@ test "a step near a spot is refused or right, however close the lines come" (see
     }
   }
 }
+
+test "a step past the last line is refused" {
+  grid = Multigrid.symmetric(4)
+  last = TileId(line(0, 1_000_000_000_000), line(1, -1_000_000_000_000))
+  expect grid.neighbor(last, each(0, 1)) fails :too_far
+  expect grid.neighbor(last, each(2, 3)) succeeds
+}

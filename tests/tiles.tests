@@ -57,6 +57,7 @@ test "a refusal says where and why" {
 test "a tile has to be of the grid's families, and within its lines" {
   grid = Multigrid.symmetric(5)
   expect grid.tile(TileId(line(0, 0), line(5, 0))) fails :no_such_family(5)
+  expect grid.sharp_angle(TileId(line(0, 0), line(5, 0))) fails :no_such_family(5)
   expect grid.tile(TileId(line(0, 1_000_000_000_000), line(2, 1_000_000_000_000))) fails :too_far
 }
 
