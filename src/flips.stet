@@ -36,7 +36,7 @@ pub fn Multigrid.slide(self, family: Int, to: F64, window: Window) -> Slide fail
     every flip in result.flips { @has_flip(flip, family, @is_below(result.grid, family)) }
   }
 
-  // Its line meets the crossing on the way, and does so at the offset that it gives.
+  // Each flip's line meets the crossing on the way, and does so at the offset that it gives.
   claim if succeeds {
     every flip in result.flips {
       @meets_between(flip.lines, @families[family].offset, result.grid.families[family].offset)
@@ -66,18 +66,17 @@ pub fn Multigrid.slide(self, family: Int, to: F64, window: Window) -> Slide fail
   var passes = @passes_to(family, end, window)
   sort_from(start, edit passes)
   prove every pass in passes { @has_pass(pass, family, start, end) }
+
+  // They're all on one side of the start, so that has sorted them by their offsets.
   prove is_one_way(passes, start < end)
   @check_order(passes)
-  prove @is_below(end_grid, family) == (start < end)
   prove every j in 0..passes.size {
     every i in 0..j { @is_in_order(passes[i].flip, passes[j].flip, start < end) }
   } by {
     order_is_exact(self, passes[i], passes[j], family, start, end)
   }
 
-  flips = flips_of(passes)
-  prove every flip in flips { @has_flip(flip, family, start < end) }
-  Slide { flips, grid: end_grid }
+  Slide { flips: flips_of(passes), grid: end_grid }
 }
 
 // A flip, with the offset at which it happens and how far out that may be, both in steps.
@@ -121,9 +120,6 @@ fn Multigrid.passes_to(self, family: Size, end: Offset, window: Window) -> List<
   start = @families[family].offset
   var passes = List<Pass>(), at = start
   while at != end {
-    invariant min(start, end) <= at <= max(start, end)
-    invariant every pass in passes { @has_pass(pass, family, start, end) }
-
     next = end.clamp(at - lines.offset_unit, at + lines.offset_unit)
     leg = @moved(family, at)
     leg.add_passes(family, next, window, edit passes)
@@ -178,11 +174,6 @@ fn Multigrid.add_passes(self, family: Size, to: Offset, window: Window, edit pas
   moving = @families[family]
   reach = Point { x: 1.0, y: 1.0 } * from_steps(to - moving.offset).abs()
   for id in @search(plane.widened(window, reach)).ids() {
-    invariant (old passes).is_prefix_of(passes)
-    invariant every i in (old passes).size..passes.size {
-      @has_pass(passes[i], family, moving.offset, to)
-    }
-
     if id.first.family == family or id.second.family == family { continue }
 
     // A line that's too close at `to` counts in just one of the two legs that meet there, since
@@ -191,11 +182,6 @@ fn Multigrid.add_passes(self, family: Size, to: Offset, window: Window, edit pas
     before = lines.locate(first, second, moving) else fail :too_far
     after = lines.locate(first, second, Family { ..moving, offset: to }) else fail :too_far
     for number in min(before.next, after.next)..max(before.next, after.next) {
-      invariant (old passes).is_prefix_of(passes)
-      invariant every i in (old passes).size..passes.size {
-        @has_pass(passes[i], family, moving.offset, to)
-      }
-
       proof lines.line_is_passing(first, second, moving, to, before.next, after.next, number)
       if @pass_in(window, Line { family, number }, id, to > moving.offset) is some(pass) {
         passes.push(pass)
@@ -311,7 +297,6 @@ fn Multigrid.check_order(self, passes: [Pass]) fails Refusal {
           }
 
           prove every line: Line { spot.lines.has(line) == meeting.has(line) }
-          prove earlier.is_tied(pass, spot.lines)
           fail :too_close(spot)
         }
       }
@@ -337,7 +322,8 @@ pub spec fn Multigrid.is_below(self, other: Multigrid, family: Int) -> Bool {
   @is_moved(other, family) and @families[family].offset < other.families[family].offset
 }
 
-// Whether a flip has the tiles that `tile` gives, at every offset that's near enough to it.
+// Whether a flip changes just one corner, and has the tiles that `tile` gives at every offset
+// that's near enough to it.
 pub spec fn Multigrid.has_flip(self, flip: Flip, family: Int, is_rising: Bool) -> Bool {
   opaque
   flip.lines[0].family == family
@@ -391,7 +377,7 @@ pub spec fn loses_only(tiles: [Tile; 3], others: [Tile; 3], lost: Corner) -> Boo
   }
 }
 
-// Whether no fourth line cuts the triangle among three. So it is, near where they meet.
+// Whether no fourth line cuts the triangle among three, as none does near a flip's offset.
 pub spec fn Multigrid.is_uncut(self, trio: [Line; 3]) -> Bool {
   @is_trio(trio) and every line: Line {
     if line.family < @families.size and not trio.has(line) {

@@ -110,7 +110,6 @@ pub fn locate(a: Placed, b: Placed, family: Family) -> Strip? {
 
   next = Int(number)
   proof gaps_are_evenly_spaced(a, b, family, next)
-  proof gaps_are_evenly_spaced(a, b, family, next - 1)
   gap_to_next = gap_at_zero + number * spacing
   too_close: LineNumber? = if gap_to_next <= margin(a, b, family.line(next)) {
     next

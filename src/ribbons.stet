@@ -65,8 +65,6 @@ fn Multigrid.sort_along(self, path: Line, edit tiles: List<Tile>) {
   }
 
   tiles.sort_by(tile => @progress(path, tile))
-  prove tiles.all_distinct(tile => tile.id)
-  prove every tile in tiles { @is_true_tile(tile) and tile.id.is_on(path) }
   prove every j in 0..tiles.size {
     every i in 0..j {
       @progress_over(path, tiles[i], @families.size)
@@ -90,7 +88,6 @@ fn Multigrid.progress(self, path: Line, tile: Tile) -> i128 {
 
   var count: i128 = 0
   for family, number in tile.base {
-    invariant count == @progress_over(path, tile, family)
     invariant lines.size_of(count) <= family * (1 << 65)
 
     is_on_line = family == tile.id.first.family or family == tile.id.second.family

@@ -208,8 +208,6 @@ fn Multigrid.position(self, corner: [Int]) -> ExactPoint {
 
   var sum = ExactPoint { x: 0, y: 0 }
   for family, count in corner {
-    invariant (sum.x, sum.y) == @sum_of_edges(corner, family)
-
     edge = @edge(family)
     sum = sum.plus(ExactPoint { x: edge.x * count, y: edge.y * count })
   }

@@ -15,7 +15,7 @@ pub fn Multigrid.tiles(self, window: Window) -> List<Tile> fails Refusal {
     every tile in result { @has_tile(tile) and @overlaps(window, tile) }
   }
 
-  // So no tile is listed twice.
+  // The order is strict, so no tile is listed twice.
   claim if succeeds {
     every j in 0..result.size {
       every i in 0..j { result[i].id.precedes(result[j].id) }
@@ -41,7 +41,6 @@ pub fn Multigrid.tiles(self, window: Window) -> List<Tile> fails Refusal {
 
   var tiles = List<Tile>()
   for id in @search(window).ids() {
-    invariant every tile in tiles { @has_tile(tile) and @overlaps(window, tile) }
     invariant every j in 0..tiles.size {
       every i in 0..j { tiles[i].id.precedes(tiles[j].id) }
     }
@@ -180,6 +179,7 @@ SearchIds is Iterator {
     }
 
     while @second.number >= @second.last {
+      // Turning a slower wheel skips no crossing.
       invariant every id: TileId { @has_left(id) == (old self).has_left(id) }
 
       if @second.family + 1 < @search.courses.size {

@@ -119,7 +119,6 @@ proof fn hexagon_is_true(
           }
         }
 
-        prove tile.base == tiles[index].base
         laid_alike(grid, other, tiles[index], tile)
       }
     }
@@ -176,14 +175,11 @@ proof fn inner_number(
   side_of_line(grid, on_third, right, third.number)
   prove third.number <= number <= third.number + 1
 
-  side_of_line(grid, id, third, number)
   families_cross(grid, trio[0], trio[1])
-  families_cross(grid, trio[1], trio[2])
   families_cross(grid, trio[2], trio[0])
   (a, b, c) = (grid.placed(trio[0]), grid.placed(trio[1]), grid.placed(trio[2]))
   lines.sides_of_triangle(a, b, c)
   lines.crossing_is_symmetric(a, b, c)
-  lines.crossing_is_symmetric(c, a, b)
 }
 
 // The two inner corners differ for all three lines, and each outer one is like both in some way.
@@ -202,10 +198,6 @@ proof fn only_inner_corner_moves(
 
   claim loses_only(tiles, others, lost)
 
-  prove every corner: Corner {
-    grid.is_in_hexagon(corner, lost, trio) == grid.is_in_hexagon(corner, gained, trio)
-  }
-
   prove every i, tile in tiles { tile.corners().has(lost) } by {
     corners_in_hexagon(grid, tiles, lost, trio, is_left, i, lost)
   }
@@ -219,8 +211,6 @@ proof fn only_inner_corner_moves(
     corners_in_hexagon(grid, others, gained, trio, not is_left, 0, corner)
     corners_in_hexagon(grid, others, gained, trio, not is_left, 1, corner)
     corners_in_hexagon(grid, others, gained, trio, not is_left, 2, corner)
-    prove grid.is_in_hexagon(corner, lost, trio) and grid.is_in_hexagon(corner, gained, trio)
-    prove (corner == lost) == every line in trio { corner[line.family] == lost[line.family] }
   }
 }
 
@@ -254,12 +244,8 @@ proof fn corners_in_hexagon(
   claim tiles[index].corners().has(corner)
     == (grid.is_in_hexagon(corner, inner, trio) and corner[third] == inner[third])
 
-  corners_are_listed(grid, tiles[index], corner)
-  prove grid.is_laid_at(tiles[index], inner)
   prove tiles[index].is_corner(corner)
-      == (grid.is_in_hexagon(corner, inner, trio) and corner[third] == inner[third]) by {
-    cases index
-  }
+    == (grid.is_in_hexagon(corner, inner, trio) and corner[third] == inner[third])
 }
 
 // A flip doesn't depend on where its own family is.
@@ -272,7 +258,7 @@ proof fn flip_is_kept(grid: Multigrid, other: Multigrid, flip: Flip, family: Int
     other.is_laid(flip.before[index]) and other.is_laid(flip.after[index])
   } by {
     laying_is_kept(grid, other, flip.before[index], family)
-    laying_is_kept(grid, other, flip.after[index], family)
+    laying_is_kept(grid, other, flip.after[index], family)  // The same goes for these.
   }
 }
 
@@ -326,10 +312,8 @@ proof fn pass_is_kept(
 
   flip_is_kept(leg, grid, pass.flip, family, start < end)
   trio = pass.flip.lines
-  prove trio[0].family == family
   (a, b, c) = (grid.placed(trio[1]), grid.placed(trio[2]), grid.placed(trio[0]))
   prove leg.placed(trio[1]) == a and leg.placed(trio[2]) == b
-  prove Placed { ..leg.placed(trio[0]), offset: 0 } == Placed { ..c, offset: 0 }
   lines.gap_grows_with_offset(a, b, c, min(start, end), min(at, next))
   lines.gap_grows_with_offset(a, b, c, max(at, next), max(start, end))
 }
@@ -415,6 +399,5 @@ proof fn order_is_exact(
       between,
       high.offset - high.doubt,
     )
-    prove grid.gap_at(low.flip.lines, between) > 0 and grid.gap_at(trio, between) < 0
   }
 }

@@ -46,7 +46,6 @@ pub proof fn exact_gaps_grow(
   spec spacing = size_of(cross(a.direction, b.direction))
   prove exact_gap(a, b, family.line(high)) - exact_gap(a, b, family.line(low))
     == (high - low) * offset_unit * spacing
-  prove spacing >= (least_sine - 1) * (1 << 64)
 }
 
 // A crossing is on both of its lines.
@@ -63,13 +62,6 @@ pub proof fn crossing_is_symmetric(a: Placed, b: Placed, c: Placed) {
   claim gap(a, b, c) == gap(b, a, c) and exact_gap(a, b, c) == exact_gap(b, a, c)
 
   sine_is_odd(a.direction, b.direction)
-  weighted_is_odd(a, sine(b.direction, c.direction))
-}
-
-proof fn weighted_is_odd(line: Placed, weight: Int) {
-  require size_of(weight) <= 2 * sine_unit
-
-  claim weighted(line, -weight) == -weighted(line, weight)
 }
 
 // If the two nearest lines of a family are outside the margin, then so are all the others.
@@ -117,17 +109,6 @@ pub proof fn sides_of_triangle(a: Placed, b: Placed, c: Placed) {
     == if (sine(c.direction, a.direction) > 0) == turns_left { gap } else { -gap }
   claim exact_gap(a, b, c)
     == if (sine(a.direction, b.direction) > 0) == turns_left { gap } else { -gap }
-
-  gap_is_a_determinant(a, b, c)
-  gap_is_a_determinant(b, c, a)
-  gap_is_a_determinant(c, a, b)
-}
-
-proof fn gap_is_a_determinant(a: Placed, b: Placed, c: Placed) {
-  require can_cross(a.direction, b.direction)
-
-  claim exact_gap(a, b, c)
-    == if sine(a.direction, b.direction) > 0 { determinant(a, b, c) } else { -determinant(a, b, c) }
 }
 
 proof fn lead_is_a_determinant(path: Placed, is_forward: Bool, a: Placed, b: Placed) {
@@ -144,9 +125,6 @@ pub proof fn lead_is_odd(path: Placed, is_forward: Bool, a: Placed, b: Placed) {
   require can_cross(path.direction, a.direction), can_cross(path.direction, b.direction)
 
   claim lead(path, is_forward, a, b) == -lead(path, is_forward, b, a)
-
-  lead_is_a_determinant(path, is_forward, a, b)
-  lead_is_a_determinant(path, is_forward, b, a)
 }
 
 pub proof fn lead_is_transitive(path: Placed, is_forward: Bool, a: Placed, b: Placed, c: Placed) {
@@ -193,17 +171,12 @@ proof fn meeting_is_near(a: Placed, b: Placed, c: Placed, offset: Int, doubt: In
   gap_at_own_offset(a, b, c)
   (slope, shift) = (size_of(cross(a.direction, b.direction)), c.offset - offset)
   error = slope - spacing * (1 << 64)
-  prove size_of(error) <= 1 << 63
-  prove size_of(shift * spacing - gap(a, b, c) * offset_unit) < spacing
   quotient_is_bounded(gap(a, b, c) * offset_unit, spacing, 2 * offset_unit)
   product_is_bounded(error, shift, 1 << 63)
-  prove gap_at(a, b, c, offset) == exact_gap(a, b, c) - shift * spacing * (1 << 64) - error * shift
   prove 4 * size_of(gap_at(a, b, c, offset)) < 3 * margin(a, b, c) * exact_step
 
   prove 0 <= doubt <= offset_unit and doubt * spacing >= margin(a, b, c) * offset_unit
   product_is_bounded(error, doubt, 1 << 63)
-  prove doubt * slope == doubt * spacing * (1 << 64) + error * doubt
-  prove 4 * doubt * slope >= 3 * margin(a, b, c) * exact_step
 }
 
 // A line that the guesses at two nearby offsets differ on is one that passes the crossing.
@@ -228,7 +201,6 @@ pub proof fn line_is_passing(
   guess_gives_side(a, b, family, before, number)
   guess_gives_side(a, b, moved, after, number)
   gap_follows_offset(a, b, line, to)
-  gap_at_own_offset(a, b, line)
   gap_at_own_offset(a, b, moved.line(number))
 }
 
@@ -236,10 +208,6 @@ proof fn guess_gives_side(a: Placed, b: Placed, family: Family, next: Int, numbe
   require is_guess(a, b, family, next)
 
   claim (gap(a, b, family.line(number)) < 0) == (number < next)
-
-  gaps_are_evenly_spaced(a, b, family, number)
-  gaps_are_evenly_spaced(a, b, family, next)
-  gaps_are_evenly_spaced(a, b, family, next - 1)
 }
 
 proof fn gap_follows_offset(a: Placed, b: Placed, c: Placed, to: Offset) {
@@ -250,11 +218,5 @@ proof fn gap_follows_offset(a: Placed, b: Placed, c: Placed, to: Offset) {
   claim size_of(change) <= 2 * size_of(sine(a.direction, b.direction))
 
   spacing = size_of(sine(a.direction, b.direction))
-  prove change == spacing * to / offset_unit - spacing * c.offset / offset_unit
   product_is_bounded(to - c.offset, spacing, offset_unit)
-  prove if to > c.offset {
-    spacing * to >= spacing * c.offset
-  } else {
-    spacing * to <= spacing * c.offset
-  }
 }

@@ -53,9 +53,7 @@ proof fn side_along(grid: Multigrid, path: Line, tile: Tile, line: Line) {
   claim (gap < 0) == (line.number < tile.base[line.family])
   claim (gap == 0) == (is_own and line.number == tile.base[line.family])
 
-  families_cross(grid, path, across)
   side_of_line(grid, tile.id, line, tile.base[line.family])
-  lines.crossing_is_symmetric(grid.placed(path), grid.placed(across), grid.placed(line))
 }
 
 // A line that the walk has reached at one tile is behind it at a later one.
@@ -69,18 +67,14 @@ proof fn family_progresses(grid: Multigrid, path: Line, a: Tile, b: Tile, family
     grid.progress_in(path, a, family) < grid.progress_in(path, b, family)
   }
 
-  prove grid.is_next_left(a.id, family, a.base[family])
-    and grid.is_next_left(b.id, family, b.base[family])
   if family == path.family { return }
 
   number = if grid.sine(family, path.family) > 0 { b.base[family] } else { a.base[family] }
   line = Line { family, number }
   families_cross(grid, path, line)
   families_cross(grid, path, at_a)
-  families_cross(grid, path, at_b)
   side_along(grid, path, a, line)
   side_along(grid, path, b, line)
-  side_along(grid, path, b, at_a)
   if lines.lead(grid.placed(path), true, grid.placed(line), grid.placed(at_a)) >= 0 {
     lines.lead_is_transitive(
       grid.placed(path),
@@ -122,7 +116,8 @@ proof fn progress_gives_order(grid: Multigrid, path: Line, a: Tile, b: Tile) {
   families_cross(grid, path, at_a)
   families_cross(grid, path, at_b)
   side_along(grid, path, b, at_a)
-  prove grid.is_next_left(b.id, at_a.family, b.base[at_a.family])
+
+  // If a isn't first, then b is, and would have less progress.
   lines.lead_is_odd(grid.placed(path), true, grid.placed(at_a), grid.placed(at_b))
   if grid.meets_first(path, b.id, a.id) { progress_grows(grid, path, b, a, count) }
 }

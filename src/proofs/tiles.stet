@@ -22,6 +22,7 @@ pub proof fn identity_decides(grid: Multigrid, a: Tile, b: Tile) {
     }
   }
 
+  // With the same corners, they have the same outline.
   laid_alike(grid, grid, a, b)
 }
 
@@ -41,12 +42,10 @@ proof fn spot_is_complete(grid: Multigrid, crossing: Crossing, meeting: [Line]) 
 
   claim grid.is_spot_at(id, meeting)
 
-  prove meeting.has(crossing.too_close[0])
   prove every line: Line { not grid.passes_through(id, line) or meeting.has(line) } by {
     if grid.passes_through(id, line) {
       if crossing.too_close.first_where(near => near.family == line.family) is some(near) {
         only_line_through(grid, id, line, near)
-        prove meeting.has(near)
       } else if line.family == id.first.family {
         only_line_through(grid, id, line, id.first)
       } else if line.family == id.second.family {
@@ -68,6 +67,8 @@ proof fn only_line_through(grid: Multigrid, id: TileId, line: Line, near: Line) 
   (a, b, family) = (grid.placed(id.first), grid.placed(id.second), grid.families[line.family])
   families_cross(grid, id.first, id.second)
   lines.own_gaps_are_zero(a, b)
+
+  // Any other line of the family is at least a whole spacing away, on one side or the other.
   if near.number < line.number {
     lines.exact_gaps_grow(a, b, family, near.number, line.number)
   }
@@ -88,9 +89,7 @@ proof fn side_of_line(grid: Multigrid, id: TileId, line: Line, next: Int) {
 
   (a, b, family) = (grid.placed(id.first), grid.placed(id.second), grid.families[line.family])
   families_cross(grid, id.first, id.second)
-  lines.own_gaps_are_zero(a, b)
   if line.number > next { lines.exact_gaps_grow(a, b, family, next, line.number) }
-  if is_own and line.number < next { lines.exact_gaps_grow(a, b, family, line.number, next) }
   if line.number < next - 1 { lines.exact_gaps_grow(a, b, family, line.number, next - 1) }
 }
 
@@ -135,10 +134,6 @@ proof fn corners_are_placed(grid: Multigrid, tile: Tile, points: [ExactPoint; 4]
     edge_is_added(grid, tile.base, tile.corner(1), along, count)
     edge_is_added(grid, tile.corner(1), tile.corner(2), up, count)
     edge_is_added(grid, tile.base, tile.corner(3), up, count)
-    prove tile.corner(0) == tile.base
-    prove every index in 0..4 {
-      (points[index].x, points[index].y) == grid.sum_of_edges(tile.corner(index), count)
-    }
   }
 }
 
@@ -152,7 +147,6 @@ proof fn laid_alike(grid: Multigrid, other: Multigrid, a: Tile, b: Tile) {
   claim identical(a, b)
 
   prove every index in 0..4 { identical(a.outline[index], b.outline[index]) } by {
-    prove a.corner(index) == b.corner(index)
     edges_are_kept(grid, other, a.corner(index), a.base.size)
   }
 }
