@@ -61,16 +61,34 @@ Three lines are too close when one's distance from the crossing of the others, t
 A window's size has no limit but memory. A million sevenfold tiles take about 0.4 s and 200 MB, and a million flips about 4 s and 2 GB. Take a larger area in pieces, and match the tiles by identity. Even a small window takes time that grows with the cube of the order, which is 2 s at order 501 and 23 s at 1001.
 
 ## What's proved
-These hold of calls that return, for directions as they're stored, to 62 bits, and offsets to 50 binary places.
+These hold for directions as they're stored, to 62 bits, and offsets to 50 binary places. They say what a call gives or why it's refused, and not that it never panics.
+
+**Tiles**
 - No tile is placed by a guess. The corner identities of each tile from `tile`, `tiles`, `ribbon`, `neighbor` and `neighbors` are those that arithmetic with no rounding gives, and no third line passes through its crossing.
+- Each point of an outline is the exact sum of the edges that its corner's identity counts, and is only then turned into floats.
 - Two such tiles with the same identity, from the same grid, have the same corners and the same outline, whichever windows or steps they came from.
 - A neighbor has the two corner identities of the side that it's across, and neither of the tile's other two.
-- `tile` only refuses a tile as too close if a third line is within twice the distance given above.
+
+**Spots**
+- `tile` only refuses a tile as too close if a third line is within twice the distance given above. The spot names the tile's two lines, every line that passes exactly through their crossing, and none that's further off than that.
+- `tiles` and `ribbon` only refuse a window as too close for a spot that reaches it, and report it just as `tile` does. A ribbon's spot is on its own line.
+
+**Windows and ribbons.** A search in floats proposes the crossings to try, and a test in floats says whether a shape overlaps or reaches the window. The proofs stop at those two, which are only tested.
+- Every tile listed overlaps the window, and none is listed twice. A window's come in order of identity. A ribbon's are on its line, in the order that exact arithmetic has the line meet them.
+- No crossing that's proposed leaves a hole. If its tile overlaps the window it's listed, and if it's a spot that reaches the window, the call is refused.
+
+**Slides.** These are about the flips that are listed. That none is missing is only tested.
+- A slide changes just the one offset. It's refused if a proposed crossing is a spot that reaches the window at either end.
+- A flip's `before` and `after` are the very tiles that `tile` gives on either side of it, at any offset where `tile` gives one and no fourth line cuts the small triangle among the flip's three.
+- `removed` is a corner of all three tiles before and of none after, `added` is the reverse, and no other corner changes.
+- A flip's three lines are too close to call at its `offset`, and at some offset between the slide's ends.
+- Flips are in order of their offsets. Two that share a tile never happen at once, and are in the order that exact arithmetic gives.
 
 ## What's only tested
-- That a window's tiles are all found, and cover it with no gap or overlap. They're compared with a plain model that tries every crossing.
-- That an outline is where its corners' identities put it, and that the stored directions are accurate.
-- That a spot refuses just the windows and steps that reach it, and is reported with its lines and its place.
-- That nothing well within the limits is refused as too far.
-- A ribbon's order, and the symmetry of orders 3 to 32.
-- Everything about flips. They're made one by one, and the result is compared with the window's own tiles along the way.
+- That the search proposes every crossing that reaches a window, so that its tiles cover it with no gap or overlap. They're compared with a plain model that tries every crossing, and tried at the very tips of tiles and spots, up to hundreds of billions of lines out.
+- Whether a tile overlaps a window or a spot reaches it. That's compared with the model's clipped polygons.
+- A spot's `center`, and the spots that a slide meets on the way. They're compared with the hole that the model has for their lines.
+- That a slide lists every flip in the window and none outside it, and is refused only as NOTES.md says. The flips are made one by one, and the result is compared with the window's own tiles along the way, up to a trillion edges out.
+- That a step to a neighbor is refused only if it's into or out of a spot.
+- That nothing well within the limits is refused as too far. The proofs would allow any call to be.
+- That the stored directions and offsets are accurate, and the symmetry of orders 3 to 32.
