@@ -81,7 +81,7 @@ These hold for directions as they're stored, to 62 bits, and offsets to 50 binar
 - A slide changes just the one offset. It's refused if a proposed crossing is a spot that reaches the window at either end.
 - A flip's `before` and `after` are the very tiles that `tile` gives on either side of it, at any offset where `tile` gives one and no fourth line cuts the small triangle among the flip's three.
 - `removed` is a corner of all three tiles before and of none after, `added` is the reverse, and no other corner changes.
-- A flip's three lines are too close to call at its `offset`, and at some offset between the slide's ends.
+- A flip's three lines are within the distance given above at its `offset`, and at some offset between the slide's ends.
 - Flips are in order of their offsets. Two that share a tile never happen at once, and are in the order that exact arithmetic gives.
 
 ## What's only tested
