@@ -120,3 +120,14 @@ test "a window that's a corner of a spot's hole is refused, however far away" (s
     }
   }
 }
+
+test "a ribbon between nearly parallel families is refused at the tip of a distant spot" {
+  degrees = [180.01, 180.01999999999998, 180.0]
+  offsets = [-0.36096880643424, -0.7566113757558304, 0.0360387780664464]
+  grid = grid_of(Model { degrees, offsets })
+  spot = refusal_of(() => grid.tile(TileId(line(0, 1), line(2, 138_724_748_998))))
+  expect spot is not none
+
+  tip = Window.around(Point { x: -48424071.49552805, y: -8457.59493403246 }, 0.0, 0.0)
+  expect refusal_of(() => grid.ribbon(line(0, 1), tip))?.lines == spot?.lines
+}

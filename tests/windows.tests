@@ -1,7 +1,7 @@
-import multigrid { Multigrid, Point, Tile, Window }
+import multigrid { Multigrid, Point, Tile, TileId, Window }
 import random
 import ./model { Model, area_inside }
-import ./samples { grid_of, random_id, random_model, random_window, singular_penrose, square }
+import ./samples { grid_of, line, random_id, random_model, random_window, singular_penrose, square }
 
 // The tiles' areas add up to the window's, and no edge has two tiles on the same side of it.
 fn expect_covered(tiles: [Tile], window: Window, tolerance: F64) {
@@ -161,4 +161,10 @@ test "a window that only touches tiles has none, however far away" (seed: u64) {
   for corner in tile.outline {
     expect grid.tiles(Window.around(corner, 0.0, 0.0)).is_empty()
   }
+}
+
+test "a distant window has the tiles of a family that lies between nearly parallel ones" {
+  grid = grid_of(Model { degrees: [59.001, 59.0, 59.002], offsets: [0.0, 0.0, 0.3] })
+  tile = grid.tile(TileId(line(0, 100_000_000_000), line(1, 100_000_000_000)))
+  expect grid.tiles(Window.around(tile.outline[0], 0.02, 0.02)).has(tile)
 }
