@@ -1,0 +1,82 @@
+// The claims about windows, ribbons and slides stop at the crossings that the search proposes.
+// These tests ask it about one crossing at a time, which is cheap enough to try on many odd grids.
+import random
+
+fn one_of<T: Copy>(edit rng: random.Rng, choices: [T]) -> T { choices[rng.below(choices.size)] }
+
+// Two to six families in any order, facing either way. Some or all of them are nearly parallel.
+fn bunched_grid(edit rng: random.Rng) -> Multigrid {
+  count = 2 + rng.below(5)
+  bunched = one_of(edit rng, [count, count, 1 + rng.below(count)])
+  step = one_of(edit rng, [0.001, 0.001, 0.01, 1.0])
+  start = one_of(edit rng, [0.0, 90.0, 360.0 * rng.float(), 360.0 * rng.float()])
+  var degrees = List.filled_by(count, i => {
+    apart = if i < bunched { step * F64(i) } else { 25.0 * (F64(i) + 0.5 * rng.float()) }
+    start + apart + 180.0 * F64(rng.below(2))
+  })
+
+  rng.shuffle(edit degrees)
+  reach = one_of(edit rng, [1.0, 990.0])
+  offsets = degrees.map(_ => reach * (2.0 * rng.float() - 1.0))
+  Multigrid.new(degrees.map(angle => Direction.degrees(angle)), offsets)
+}
+
+fn any_size(edit rng: random.Rng) -> Int {
+  reach = one_of(edit rng, [1, 1000, 1_000_000, 1_000_000_000, 450_000_000_000])
+  rng.below(2 * reach + 1) - reach
+}
+
+// Its two numbers may be unrelated, or nearly cancel each other.
+fn any_crossing(edit rng: random.Rng, count: Int) -> TileId {
+  (first, number) = (rng.below(count), any_size(edit rng))
+  second = (first + 1 + rng.below(count - 1)) % count
+  other = one_of(edit rng, [0, number, -number]) + any_size(edit rng)
+  TileId(Line { family: first, number }, Line { family: second, number: other })
+}
+
+// Moves a line of each other family to just inside or outside the margin of a crossing, which puts
+// its tile or spot as far from M p as it can be. Returns none if that's near the last lines.
+fn crowded(edit rng: random.Rng, take grid: Multigrid, id: TileId) -> Multigrid? {
+  (a, b) = (grid.placed(id.first), grid.placed(id.second))
+  var moved = grid
+  for index, family in grid.families {
+    if index == id.first.family or index == id.second.family { continue }
+    strip = try lines.locate(a, b, family)
+    if strip.next.abs() > 999_000_000_000 { return none }
+    (offset, doubt) = lines.meeting_offset(a, b, family.line(strip.next))
+    moved = moved.moved(index, offset + doubt * one_of(edit rng, [-101, -99, 99, 101]) / 100)
+  }
+
+  moved
+}
+
+// The places of the gaps around a crossing, which include each corner of its tile or its spot.
+fn points_around(grid: Multigrid, id: TileId) -> List<Point> {
+  crossing = grid.survey(id)
+  meeting = crossing.too_close + [id.first, id.second]
+  List.filled_by(1 << meeting.size, sides => {
+    var corner = copy crossing.base
+    for i, line in meeting { corner[line.family] = line.number + ((sides >> i) & 1) }
+    grid.position(corner).point()
+  })
+}
+
+fn Numbers.has(self, line: Line) -> Bool { @first <= line.number <= @last }
+
+test "the search proposes a crossing for a window at any corner of its tile or spot" (seed: u64) {
+  var rng = random.new(seed)
+  for _ in 0..100 {
+    loose = bunched_grid(edit rng)
+    id = any_crossing(edit rng, loose.family_count())
+    grid = crowded(edit rng, loose, id) else continue
+    for point in points_around(grid, id) {
+      search = grid.search(Window.around(point, 0.0, 0.0))
+
+      // A ribbon can come to it along either line.
+      for (line, other) in [(id.first, id.second), (id.second, id.first)] {
+        expect search.lines_of(line.family).has(line)
+        expect search.lines_across(line, other.family).has(other)
+      }
+    }
+  }
+}
