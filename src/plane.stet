@@ -9,7 +9,7 @@ pub fn Point.distance_to(self, other: Point) -> F64 { (@x - other.x).hypot(@y - 
 fn Point.cross(self, other: Point) -> F64 { @x * other.y - @y * other.x }
 
 // The sum of the coordinates' sizes, which is what a rounding error scales with.
-pub fn magnitude(point: Point) -> F64 { point.x.abs() + point.y.abs() }
+fn magnitude(point: Point) -> F64 { point.x.abs() + point.y.abs() }
 
 // An upright rectangle.
 pub data Window { left: F64, bottom: F64, right: F64, top: F64 }
@@ -27,11 +27,6 @@ pub fn Window.is_valid(self) -> Bool {
   [@left, @bottom, @right, @top].all(side => side.is_finite())
     and @left <= @right
     and @bottom <= @top
-}
-
-// The greatest magnitude of any of a window's points.
-pub fn extent(window: Window) -> F64 {
-  max(-window.left, window.right) + max(-window.bottom, window.top)
 }
 
 // Moves each side outward.

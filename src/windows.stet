@@ -101,6 +101,7 @@ data Search {
   area: Window,          // Where M p has to be.
   courses: List<Point>,  // M times each family's direction, which is the way that its ribbons run.
   determinant: F64,      // Of M.
+  slack: F64,            // Far more than the rounding in a course times a line's distance.
 }
 
 // The numbers from `first` to `last`, of which there may be none.
@@ -113,34 +114,45 @@ fn Multigrid.search(self, window: Window) -> Search {
 
   zero = Point { x: 0.0, y: 0.0 }
   var courses = List.filled(@families.size, zero), determinant = 0.0, shift = zero, stray = zero
+  var uncanceled = 0.0  // The most that the sizes of any one course's terms add up to.
   for family, offset in @offsets() {
     edge = @edge(family).point()
     shift += edge * (0.5 - offset)
     stray += Point { x: edge.x.abs(), y: edge.y.abs() } / 2.0
+    var sines = 0.0
     for other in 0..@families.size {
       sine = @float_sine(family, other)
       courses[other] += edge * sine
       determinant += sine * sine / 2.0
+      sines += sine.abs()
     }
+
+    uncanceled = max(uncanceled, sines)
   }
 
-  area = Window {
+  shifted = Window {
     left: window.left - shift.x,
     bottom: window.bottom - shift.y,
     right: window.right - shift.x,
     top: window.top - shift.y,
   }
 
-  stray += Point { x: 1.0, y: 1.0 } * slack(plane.extent(area))
-  Search { grid: self, area: plane.widened(area, stray), courses, determinant }
+  area = plane.widened(shifted, stray)
+  var furthest = 0.0  // The greatest distance from the origin of any line in the area.
+  for course in courses {
+    (low, high) = plane.span_across(area, course, zero)
+    furthest = max(furthest, max(-low, high) / determinant)
+  }
+
+  // Rounding goes by the sizes of a sum's terms. The sum itself can be far smaller, as a course is
+  // if its family lies between nearly parallel ones, and as M p is if their distances cancel.
+  slack = uncanceled * (1e-6 + 1e-12 * furthest)
+  Search { grid: self, area, courses, determinant, slack }
 }
 
 fn Multigrid.float_sine(self, from: Size, to: Size) -> F64 {
   F64(@sine(from, to)) / F64(lines.sine_unit)
 }
-
-// Far more than the search's rounding, on numbers of this size.
-fn slack(size: F64) -> F64 { 1e-6 + 1e-12 * size }
 
 // The crossings whose tiles or spots may reach the window, in order of their identities.
 fn Search.ids(take self) -> SearchIds {
@@ -204,7 +216,10 @@ SearchIds is Iterator {
 // The lines of a family whose ribbons may reach the window.
 fn Search.lines_of(self, family: Size) -> Numbers fails Refusal {
   (low, high) = plane.span_across(@area, @courses[family], Point { x: 0.0, y: 0.0 })
-  @numbers_between(family, low / @determinant, high / @determinant)
+
+  // That multiplied a course by M p, which is the sum of a distance for each family.
+  slack = @slack * F64(@courses.size)
+  @numbers_between(family, (low - slack) / @determinant, (high + slack) / @determinant)
 }
 
 // The lines of a family that may cross this line in the window.
@@ -215,7 +230,7 @@ fn Search.lines_across(self, line: Line, family: Size) -> Numbers fails Refusal 
   start = @courses[family] * (distance / sine)
   step = -@courses[line.family] / sine
 
-  area = plane.widened(@area, Point { x: 1.0, y: 1.0 } * slack(plane.magnitude(start)))
+  area = plane.widened(@area, Point { x: 1.0, y: 1.0 } * (@slack / sine.abs()))
   (low, high) = plane.clip(area, start, step) else return no_numbers
   @numbers_between(family, low, high)
 }
