@@ -1,4 +1,4 @@
-import multigrid { Multigrid }
+import multigrid { Multigrid, Window }
 import random
 import ./samples { grid_of, line, random_model, random_window, singular_penrose, square }
 
@@ -38,4 +38,11 @@ test "a ribbon is refused for a spot on its line, a bad window or an unknown fam
   expect grid.ribbon(line(0, 0), square(0.0, 0.0, 10.0)) fails :too_close(_)
   expect grid.ribbon(line(0, 0), square(0.0, 0.0, -1.0)) fails :bad_window
   expect grid.ribbon(line(5, 0), square(0.0, 0.0, 10.0)) fails :no_such_family(5)
+}
+
+test "a ribbon crosses a strip that's as good as endless" {
+  (grid, path) = (Multigrid.symmetric(5), line(1, 0))
+  end = each(1e20, 1e300)
+  expect grid.ribbon(path, Window { left: -end, bottom: 0.0, right: end, top: 10.0 })
+    == grid.ribbon(path, Window { left: -100.0, bottom: 0.0, right: 100.0, top: 10.0 })
 }
