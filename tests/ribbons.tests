@@ -1,4 +1,4 @@
-import multigrid { Multigrid, Window }
+import multigrid { Multigrid, Point, Window }
 import random
 import ./samples { grid_of, line, random_model, random_window, singular_penrose, square }
 
@@ -45,4 +45,30 @@ test "a ribbon crosses a strip that's as good as endless" {
   end = each(1e20, 1e300)
   expect grid.ribbon(path, Window { left: -end, bottom: 0.0, right: end, top: 10.0 })
     == grid.ribbon(path, Window { left: -100.0, bottom: 0.0, right: 100.0, top: 10.0 })
+}
+
+// Draws a window out at both ends, along whichever axis a course is further from.
+fn strip_across(course: Point, window: Window, low: F64, high: F64) -> Window {
+  if course.x.abs() < course.y.abs() {
+    Window { ..window, left: window.left - low, right: window.right + high }
+  } else {
+    Window { ..window, bottom: window.bottom - low, top: window.top + high }
+  }
+}
+
+// From a thousand edges to the largest float.
+fn any_length(edit rng: random.Rng) -> F64 {
+  [10.0.powi(3 + rng.below(20)), 10.0.powi(3 + rng.below(306)), F64.max_value()][rng.below(3)]
+}
+
+test "a ribbon doesn't depend on how far off the sides are that it never reaches" (seed: u64) {
+  var rng = random.new(seed)
+  grid = grid_of(random_model(edit rng))
+  window = random_window(edit rng, each(3.0, 1e9))
+  path = grid.tiles(window)[0].id.first
+  stretch = grid.ribbon(path, square(window.left, window.bottom, 60.0))
+  course = stretch[stretch.size - 1].center() - stretch[0].center()
+
+  long = strip_across(course, window, any_length(edit rng), any_length(edit rng))
+  expect grid.ribbon(path, long) == grid.ribbon(path, strip_across(course, window, 100.0, 100.0))
 }
