@@ -19,7 +19,7 @@
 - A window's tiles come in order of their identities. If it has several spots, only the first in that order is reported.
 - A neighbor is returned whether or not it's in any window. `neighbors` is refused if any of the four is part of a spot.
 - A spot's lines come in order of their families.
-- A ribbon is refused only for a spot on its own line.
+- A ribbon is refused only for a spot on its own line. Its window may reach past the last lines, as an endless strip does, so long as the ribbon's part in it doesn't.
 - A symmetric grid's family j runs at j / order of a turn. An odd order has that many families, with offsets of 0.2, and an even order half as many, with offsets of 0.5. The order is from 3 to 180,000.
 - A flip is listed if its hexagon overlaps the window, so some of its tiles may be outside. Flips that happen at once share no tile, and come in no particular order.
 - A slide is refused if a spot reaches the window at either end, if it carries a spot of the other families into the window, or if two flips of one tile are too close to put in order. A spot that's carried in is reported with the moving line that's passing it, and a tie with the four lines of its two flips.

@@ -144,6 +144,9 @@ fn Multigrid.search(self, window: Window) -> Search {
     furthest = max(furthest, max(-low, high) / determinant)
   }
 
+  // A ribbon's window may go on past the last lines, but there's nothing to allow for out there.
+  furthest = min(furthest, F64(lines.max_line))
+
   // Rounding goes by the sizes of a sum's terms. The sum itself can be far smaller, as a course is
   // if its family lies between nearly parallel ones, and as M p is if their distances cancel.
   slack = uncanceled * (1e-6 + 1e-12 * furthest)
