@@ -1,15 +1,28 @@
-// A step to a neighbor looks at each family a few times, so it should cost a few tiles at any
-// order.
+// A step to a neighbor should cost no more than a few tiles, however high the order.
 import multigrid { Line, Multigrid, TileId }
+import random
 
 data TooSlow { id: TileId, tile: Duration, neighbors: Duration }
+
+const order = 4001
 
 // Four steps cost about as much as 15 tiles.
 const most_tiles = 150
 
 fn main() {
-  grid = Multigrid.symmetric(4001)
+  grid = Multigrid.symmetric(order)
   check(grid, TileId(Line { family: 0, number: 0 }, Line { family: 1, number: 0 }))
+
+  // The order in which a walk would meet the other families depends on where it is.
+  var rng = random.new(1)
+  for reach in [0, 1, 10, 1000] {
+    for _ in 0..10 {
+      first = rng.below(order)
+      second = (first + 1 + rng.below(order - 1)) % order
+      (a, b) = (rng.below(2 * reach + 1) - reach, rng.below(2 * reach + 1) - reach)
+      check(grid, TileId(Line { family: first, number: a }, Line { family: second, number: b }))
+    }
+  }
 }
 
 fn check(grid: Multigrid, id: TileId) {
