@@ -73,8 +73,10 @@ fn Multigrid.first_exit(self, path: Line, exits: [Exit]) -> Line {
   // One pass isn't enough: an exit that tied with an early choice may be clearly before a later
   // one.
   var first = exits[0].line
-  while exits.first_where(exit => @is_clearly_before(path, exit, first)) is some(earlier) {
-    first = earlier.line
+  while exits.any(exit => @is_clearly_before(path, exit, first)) {
+    for exit in exits {
+      if @is_clearly_before(path, exit, first) { first = exit.line }
+    }
   }
 
   first

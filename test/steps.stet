@@ -6,7 +6,7 @@ data TooSlow { id: TileId, tile: Duration, neighbors: Duration }
 
 const order = 4001
 
-// Four steps cost about as much as 15 tiles.
+// Four steps cost about as much as 12 tiles.
 const most_tiles = 150
 
 fn main() {
