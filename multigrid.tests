@@ -28,6 +28,16 @@ test "each direction needs an offset that's in range" {
   expect grid.with_offsets([0.5, bad]) fails :offset_out_of_range(1)
 }
 
+test "an offset is kept to the nearest of 50 binary places" (steps: i32) {
+  (kept, step) = (F64(steps).ldexp(-50), 1.0.ldexp(-50))
+  given = kept + each(-0.49, 0.0, 0.49) * step
+  grid = Multigrid.symmetric(4)
+  expect grid.with_offsets([given, 0.5]).offsets() == [kept, 0.5]
+  expect grid.slide(0, given, Window { left: 0.0, bottom: 0.0, right: 1.0, top: 1.0 }).grid
+      .offsets()
+    == [kept, 0.5]
+}
+
 test "offsets that are read from a grid give the same grid again" (offset: F64) {
   grid = Multigrid.symmetric(4).with_offsets([offset, 0.2]) catch _ { return }
   expect grid.with_offsets(grid.offsets()) == grid
