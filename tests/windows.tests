@@ -1,7 +1,9 @@
 import multigrid { Multigrid, Point, Tile, TileId, Window }
 import random
 import ./model { Model, area_inside }
-import ./samples { grid_of, line, random_id, random_model, random_window, singular_penrose, square }
+import ./samples {
+  grid_of, line, random_id, random_model, random_window, refusal_of, singular_penrose, square,
+}
 
 // The tiles' areas add up to the window's, and no edge has two tiles on the same side of it.
 fn expect_covered(tiles: [Tile], window: Window, tolerance: F64) {
@@ -167,4 +169,32 @@ test "a distant window has the tiles of a family that lies between nearly parall
   grid = grid_of(Model { degrees: [59.001, 59.0, 59.002], offsets: [0.0, 0.0, 0.3] })
   tile = grid.tile(TileId(line(0, 100_000_000_000), line(1, 100_000_000_000)))
   expect grid.tiles(Window.around(tile.outline[0], 0.02, 0.02)).has(tile)
+}
+
+// A window that's just so far out in some direction that its furthest line is at this distance.
+fn window_at_line(model: Model, radians: F64, distance: F64) -> Window {
+  normals = List.filled_by(model.degrees.size, family => model.normal(family))
+  levels = normals.map(normal => normal.x * radians.cos() + normal.y * radians.sin())
+  scale = distance / (levels.map(level => level.abs()).max() else panic("there are families"))
+  var center = Point { x: 0.0, y: 0.0 }
+  for family, normal in normals { center += normal * (levels[family] * scale) }
+  Window.around(center, 2.0, 2.0)
+}
+
+test "a call is too far just past the last lines, and not just short of them" (seed: u64) {
+  var rng = random.new(seed)
+  (model, radians) = (random_model(edit rng), (360.0 * rng.float()).to_radians())
+  (grid, family) = (grid_of(model), rng.below(model.degrees.size))
+  to = model.offsets[family] + 0.1
+
+  past = window_at_line(model, radians, 1e12 + 1000.0)
+  expect grid.tiles(past) fails :too_far
+  expect grid.slide(family, to, past) fails :too_far
+
+  // This far out there's a spot now and then, but that's the only refusal that's let by.
+  short = window_at_line(model, radians, 1e12 - 1000.0)
+  tiles = grid.tiles(short) catch :too_close(_) { return }
+  expect grid.ribbon(tiles[0].id.second, short).has(tiles[0])
+  _ = refusal_of(() => grid.neighbors(tiles[0].id))
+  _ = refusal_of(() => grid.slide(family, to, short))
 }
