@@ -77,6 +77,11 @@ fn weighted(line: Placed, weight: Int) -> i128 {
 // A gap no larger than this is too close to call. Each sine is off by less than one step, and is
 // multiplied by a line's number.
 pub fn margin(a: Placed, b: Placed, c: Placed) -> Int {
+  // The claims on refusals go by the margin, so it's held to the figure that users are given: at
+  // most 1e-12, and 1e-18 for each unit of the lines' numbers.
+  claim result * 1_000_000_000_000_000_000
+    <= sine_unit * (1_000_000 + size_of(a.number) + size_of(b.number) + size_of(c.number))
+
   least_margin + a.number.abs() + b.number.abs() + c.number.abs()
 }
 
