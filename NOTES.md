@@ -4,6 +4,7 @@
 - **Is a window a piece of the tiling, or of the plane of lines?** It's taken to be a rectangle of the finished tiling, since that's what a designer cuts out.
 - **How close is too close to call?** The spec gives no distance. It's taken to be about as small as the arithmetic can answer for, so that as few offsets as possible are refused. README.md has the figure.
 - **Is a tile's whole-number identity one number?** It's taken to be several: a family and a number for each of its two lines. One Int couldn't hold them far from the origin.
+- **How high does "any rotational order" have to go?** It's taken to mean orders that a designer could see, up to the hundreds. Higher ones are accepted, but a window is slow (README.md has the times), and by order 64,001 the default offsets leave spots at the origin. A faster window would need another kind of search.
 
 ## Rules that must always hold
 1. The tiles of a window cover it, with no gap and no overlap.
@@ -14,7 +15,7 @@
 6. Making a slide's flips in the order listed turns the tiling before it into the tiling after it.
 
 ## Other rules that a user would notice
-- A tile that only touches a window's border, to within rounding, is left out. A spot that touches the border refuses the window.
+- A tile that only touches a window's border, to within rounding, is left out. Rounding is about 1e-15 of the distance from the origin, so a window that's smaller than that may have no tiles. A spot that touches the border refuses the window.
 - A window may have no width or height. It then has the tiles whose insides it meets.
 - A window's tiles come in order of their identities. If it has several spots, only the first in that order is reported.
 - A neighbor is returned whether or not it's in any window. `neighbors` is refused if any of the four is part of a spot.

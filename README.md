@@ -56,16 +56,16 @@ demo/ is a program that draws a tiling:
 ## Limits
 Lines are numbered up to a trillion either way, offsets are from -1000 to 1000, and directions have to be a thousandth of a degree from parallel. Anything else is refused.
 
-Three lines are too close when one's distance from the crossing of the others, times the sine between those two, is within about 1e-12, plus 1e-18 for each unit of their line numbers. So chance refusals are rare until a large window nears the last lines. Points are floats, good to about 16 digits, and identities are exact.
+Three lines are too close when one's distance from the crossing of the others, times the sine between those two, is within about 1e-12, plus 1e-18 for each unit of their line numbers. So chance refusals grow with a window's size and its distance. Of windows with a million sevenfold tiles, about one in ten is refused at 1e11 edges out, and more than half at 1e12. Points are floats, good to about 16 digits, and identities are exact.
 
-A window's size has no limit but memory. A million sevenfold tiles take about 0.4 s and 200 MB, and a million flips about 4 s and 2 GB. Take a larger area in pieces, and match the tiles by identity. Even a small window takes time that grows with the cube of the order, which is 2 s at order 501 and 23 s at 1001.
+A window's size has no limit but memory. A million sevenfold tiles take about 0.4 s and 200 MB, and a million flips about 4 s and 2 GB. Take a larger area in pieces, and match the tiles by identity. Even a small window takes time that grows with the cube of the order, which is 2 s at order 501 and 23 s at 1001. Making a grid grows with the square, and takes 15 s at order 64,001. `tile` and `neighbor` grow with the order itself.
 
 ## What's proved
 These hold for directions as they're stored, to 62 bits, and offsets to 50 binary places. They say what a call gives or why it's refused, and not that it never panics.
 
 **Tiles**
 - No tile is placed by a guess. The corner identities of each tile from `tile`, `tiles`, `ribbon`, `neighbor` and `neighbors` are those that arithmetic with no rounding gives, and no third line passes through its crossing.
-- Each point of an outline is the exact sum of the edges that its corner's identity counts, and is only then turned into floats.
+- Each point of an outline is the exact sum of the edges that its corner's identity counts, and is only then turned into floats. That last step is only tested.
 - Two such tiles with the same identity, from the same grid, have the same corners and the same outline, whichever windows or steps they came from.
 - A neighbor has the two corner identities of the side that it's across, and neither of the tile's other two.
 
@@ -85,10 +85,10 @@ These hold for directions as they're stored, to 62 bits, and offsets to 50 binar
 - Flips are in order of their offsets. Two that share a tile never happen at once, and are in the order that exact arithmetic gives.
 
 ## What's only tested
-- That the search proposes every crossing that reaches a window, so that its tiles cover it with no gap or overlap. They're compared with a plain model that tries every crossing, and tried at the very tips of tiles and spots, up to hundreds of billions of lines out.
+- That the search proposes every crossing that reaches a window, so that its tiles cover it with no gap or overlap. They're compared with a plain model that tries every crossing, and tried at the very tips of tiles and spots, out to the last lines, with up to six nearly parallel families.
 - Whether a tile overlaps a window or a spot reaches it. That's compared with the model's clipped polygons.
 - A spot's `center`, and the spots that a slide meets on the way. They're compared with the hole that the model has for their lines.
 - That a slide lists every flip in the window and none outside it, and is refused only as NOTES.md says. The flips are made one by one, and the result is compared with the window's own tiles along the way, up to a trillion edges out.
 - That a step to a neighbor is refused only if it's into or out of a spot.
-- That nothing well within the limits is refused as too far. The proofs would allow any call to be.
+- That nothing well within the limits is refused as too far. The proofs would allow any call to be. It's tried a thousand lines short of the last, and with ribbons across endless strips.
 - That the stored directions and offsets are accurate, and the symmetry of orders 3 to 32.
