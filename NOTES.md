@@ -1,20 +1,23 @@
 # Notes
 
 ## Open questions about the spec
-- **Is a window a piece of the tiling, or of the plane of lines?** It's taken to be a rectangle of the finished tiling, since that's what a designer cuts out.
-- **How close is too close to call?** The spec gives no distance. It's taken to be about as small as the arithmetic can answer for, so that as few offsets as possible are refused. README.md has the figure.
-- **Is a tile's whole-number identity one number?** It's taken to be several: a family and a number for each of its two lines. One Int couldn't hold them far from the origin.
-- **How high does "any rotational order" have to go?** It's taken to mean orders that a designer could see, up to the hundreds. Higher ones are accepted, but a window is slow (README.md has the times), and by order 64,001 the default offsets leave spots at the origin. A faster window would need another kind of search.
+- **What does a rectangle that's thinner than rounding have?** It has to have the same tiles as its window, and yet a sliver isn't a piece. Both are kept, so its tiles are cut and have no pieces. Any other panel leaves out a tile that has only slivers in it.
+- **Does a ring touch another if it comes within rounding of it?** It's taken not to. A panel's points are taken at their word, so only rings that really share a point are refused.
 
 ## Rules that must always hold
 1. The tiles of a window cover it, with no gap and no overlap.
-2. A tile has the same identity, corners and place in every window.
+2. A tile has the same identity, corners and place in every panel and window, whether it's whole or cut.
 3. Neighbors share exactly the same two corner identities.
-4. No tile is placed by a guess. Where three lines meet or come too close to call, the spot is reported and the window is refused.
-5. A spot refuses only the windows that it reaches.
+4. No tile is placed by a guess. Where three lines meet or come too close to call, the spot is reported and the window or panel is refused.
+5. A spot refuses just the windows and panels that it reaches.
 6. Making a slide's flips in the order listed turns the tiling before it into the tiling after it.
+7. A layout's whole tiles and pieces cover its panel, with no gap, no overlap and nothing outside, to within rounding.
 
 ## Other rules that a user would notice
+- A window is a part of the finished tiling, and not of the plane of lines.
+- Three lines are too close to call at the figure in README.md.
+- A tile's identity is several whole numbers: a family and a number for each of its two lines.
+- Orders up to the hundreds are enough. Higher ones are accepted, but a window is slow, and by order 64,001 the default offsets leave spots at the origin.
 - A tile that only touches a window's border, to within rounding, is left out. Rounding is about 1e-15 of the distance from the origin, so a window that's smaller than that may have no tiles. A spot that touches the border refuses the window.
 - A window may have no width or height. It then has the tiles whose insides it meets.
 - A window's tiles come in order of their identities. If it has several spots, only the first in that order is reported.
@@ -25,3 +28,15 @@
 - A flip is listed if its hexagon overlaps the window, so some of its tiles may be outside. Flips that happen at once share no tile, and come in no particular order.
 - A slide is refused if a spot reaches the window at either end, if it carries a spot of the other families into the window, or if two flips of one tile are too close to put in order. A spot that's carried in is reported with the moving line that's passing it, and a tie with the four lines of its two flips.
 - `TileId(a, b)` panics if both lines are of one family, since they never cross.
+
+### Panels
+- A panel is an outline and any number of holes, each a ring that runs either way round. A point that repeats the one before it, or a last that repeats the first, is ignored.
+- A panel is refused, with the ring and the reason, if a ring has fewer than three different points or one that isn't finite, if a ring crosses or touches itself, or if a hole isn't strictly inside the outline or shares a point with another hole.
+- Of several faults, one in a ring's points is reported first, then a ring that meets itself, then two rings that meet, and then a hole in the wrong place. Holes are numbered from 0.
+- A layout has the tiles that overlap its panel, in order of identity, and a rectangle has the same tiles as its window. A tile is whole if none of it is outside, to within rounding, and any other is cut.
+- A cut tile's pieces are its connected parts in the panel, in no particular order. Parts that meet only at a point are separate, and a sliver thinner than rounding isn't a piece.
+- A piece's outline runs counterclockwise, and its holes clockwise. A hole that touches the tile's edge at just one point is still a hole.
+- A cut list has a row for each shape, thinnest first, and counts a cut tile once. Tiles are one shape if their sharp angles agree to a billionth of a degree. That carries on from one angle to the next, and the row gives the least of them.
+- A spot that overlaps or touches a panel refuses it, and one that's wholly in a hole or a notch doesn't.
+- Ribbons and slides follow the same rules in a panel as in a window. So a ribbon's panel may reach past the last lines, but a layout's or a slide's is refused as too far.
+- A layout's time and memory follow the number of tiles in the panel, and not the rectangle around it or its distance from the origin.
