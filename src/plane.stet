@@ -6,10 +6,10 @@ pub Point is vector
 
 pub fn Point.distance_to(self, other: Point) -> F64 { (@x - other.x).hypot(@y - other.y) }
 
-fn Point.cross(self, other: Point) -> F64 { @x * other.y - @y * other.x }
+internal fn Point.cross(self, other: Point) -> F64 { @x * other.y - @y * other.x }
 
 // The sum of the coordinates' sizes, which is what a rounding error scales with.
-fn magnitude(point: Point) -> F64 { point.x.abs() + point.y.abs() }
+pub fn magnitude(point: Point) -> F64 { point.x.abs() + point.y.abs() }
 
 // An upright rectangle.
 pub data Window { left: F64, bottom: F64, right: F64, top: F64 }
@@ -37,6 +37,11 @@ pub fn widened(window: Window, by: Point) -> Window {
     right: window.right + by.x,
     top: window.top + by.y,
   }
+}
+
+// Whether two windows share any point.
+pub fn windows_meet(a: Window, b: Window) -> Bool {
+  a.left <= b.right and b.left <= a.right and a.bottom <= b.top and b.bottom <= a.top
 }
 
 // The least and greatest t for which `start + t * step` is in the window, if there are any.
