@@ -39,6 +39,16 @@ pub fn widened(window: Window, by: Point) -> Window {
   }
 }
 
+// The smallest window that holds two others.
+pub fn joined(a: Window, b: Window) -> Window {
+  Window {
+    left: min(a.left, b.left),
+    bottom: min(a.bottom, b.bottom),
+    right: max(a.right, b.right),
+    top: max(a.top, b.top),
+  }
+}
+
 // Whether two windows share any point.
 pub fn windows_meet(a: Window, b: Window) -> Bool {
   a.left <= b.right and b.left <= a.right and a.bottom <= b.top and b.bottom <= a.top
