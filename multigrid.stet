@@ -15,6 +15,7 @@ part src/proofs/flips
 
 import ./src/direction
 import ./src/lines { Family, Offset, Placed }
+import ./src/panels
 import ./src/plane { Zonogon }
 
 pub type Direction = direction.Direction
@@ -22,6 +23,9 @@ pub type BadAngle = direction.BadAngle
 pub type LineNumber = lines.LineNumber
 pub type Point = plane.Point
 pub type Window = plane.Window
+pub type Panel = panels.Panel
+pub type Ring = panels.Ring
+pub type BadPanel = panels.BadPanel
 
 // Families of parallel lines, numbered from 0 in the order that their directions were given.
 // Looking along its direction, a family's line k passes k + offset to the left of the origin.

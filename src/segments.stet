@@ -88,6 +88,19 @@ pub fn sides_of(ring: [Point]) -> List<Segment> {
   List.filled_by(ring.size, i => Segment { from: ring[i], to: ring[(i + 1) % ring.size] })
 }
 
+// At its leftmost point, a ring turns the way that it runs.
+pub fn is_counterclockwise(ring: [Point]) -> Bool {
+  tip = ring.find_min_by(point => (point.x, point.y)) else panic("a ring has points")
+  (before, after) = (ring[(tip + ring.size - 1) % ring.size], ring[(tip + 1) % ring.size])
+  Segment { from: before, to: ring[tip] }.turn(after) > 0
+}
+
+// Whether a point is inside a ring. One that's on a side counts as nudged off it.
+pub fn encloses(ring: [Segment], point: Point) -> Bool {
+  outside = Point { x: F64.max_value(), y: point.y }
+  ring.count(side => side.is_crossed(point, outside)) % 2 == 1
+}
+
 // The number digits * 2^exponent.
 data Scaled { digits: i128, exponent: Int }
 

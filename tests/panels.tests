@@ -1,0 +1,153 @@
+// Which panels are refused, and why.
+import multigrid { BadPanel, Panel, Point }
+import random
+import ./shapes { at, box, ring }
+
+fn floor() -> List<Point> { box(0.0, 0.0, 10.0, 10.0) }
+
+test "a ring needs three different points" {
+  few = each(
+    ring([]),
+    ring([(1.0, 1.0)]),
+    ring([(0.0, 0.0), (1.0, 0.0), (0.0, 0.0)]),
+    ring([(0.0, 0.0), (1.0, 0.0), (-0.0, 0.0), (1.0, 0.0)]),
+  )
+
+  expect Panel(few) fails :too_few_points(:outline)
+  expect Panel(floor(), [box(2.0, 2.0, 3.0, 3.0), few]) fails :too_few_points(:hole(1))
+}
+
+test "a ring's points have to be finite" {
+  bad = each(F64.nan(), F64.infinity(), -F64.infinity())
+  expect Panel(box(0.0, 0.0, bad, 1.0)) fails :not_finite(:outline)
+  expect Panel(floor(), [box(1.0, bad, 2.0, 2.0)]) fails :not_finite(:hole(0))
+}
+
+test "repeated points and points along a side are let by" {
+  expect Panel(ring([
+    (0.0, 0.0),
+    (0.0, 0.0),
+    (1.0, 0.0),
+    (2.0, 0.0),
+    (0.0, 2.0),
+    (0.0, 0.0),
+    (0.0, 0.0),
+  ])) succeeds
+}
+
+test "a ring can't cross or touch itself" {
+  bad = each(
+    ring([(0.0, 0.0), (2.0, 2.0), (2.0, 0.0), (0.0, 2.0)]),
+    ring([(0.0, 0.0), (1.0, 1.0), (2.0, 2.0)]),
+    ring([(0.0, 0.0), (4.0, 0.0), (4.0, 4.0), (2.0, 0.0), (0.0, 4.0)]),
+    ring([(0.0, 0.0), (2.0, 2.0), (4.0, 0.0), (4.0, 4.0), (2.0, 2.0), (0.0, 4.0)]),
+    ring([(0.0, 0.0), (4.0, 0.0), (3.0, 0.0), (0.0, 4.0)]),
+  )
+
+  expect Panel(bad) fails :meets_itself(:outline)
+  expect Panel(floor(), [bad]) fails :meets_itself(:hole(0))
+}
+
+test "a hole has to be strictly inside the outline" {
+  hole = each(
+    box(0.0, 4.0, 2.0, 6.0),
+    box(-1.0, 4.0, 2.0, 6.0),
+    box(11.0, 4.0, 12.0, 6.0),
+    box(-1.0, -1.0, 11.0, 11.0),
+    ring([(9.0, 8.0), (10.0, 10.0), (8.0, 9.0)]),
+    floor(),
+  )
+
+  expect Panel(floor(), [hole]) fails :hole_not_inside(0)
+  expect Panel(floor(), [box(5e-324, 4.0, 10.0.nextafter(0.0), 6.0)]) succeeds
+}
+
+test "holes can't share a point" {
+  (a, b) = (box(1.0, 1.0, 5.0, 5.0), each(box(2.0, 2.0, 3.0, 3.0), box(5.0, 5.0, 6.0, 6.0)))
+  expect Panel(floor(), [a, b]) fails :holes_meet(0, 1)
+  expect Panel(floor(), [b, box(7.0, 7.0, 8.0, 8.0), a]) fails :holes_meet(0, 2)
+}
+
+test "a refusal says which ring and why" {
+  expect "{BadPanel.too_few_points(:outline)}"
+    == "the outline has fewer than three different points"
+  expect "{BadPanel.meets_itself(:hole(2))}" == "hole 2 crosses or touches itself"
+}
+
+// The rest is a plain model, for rings whose points are small whole numbers.
+
+fn turn(a: Point, b: Point, c: Point) -> F64 {
+  (b.x - a.x) * (c.y - a.y) - (b.y - a.y) * (c.x - a.x)
+}
+
+fn sides(points: [Point]) -> List<(Point, Point)> {
+  List.filled_by(points.size, i => (points[i], points[(i + 1) % points.size]))
+}
+
+// Whether any point of a ring is on a side of another, or their sides cross. A ring's own corners
+// are let off for the two sides that end at them.
+fn rings_meet(first: [Point], second: [Point], is_same: Bool) -> Bool {
+  for i, (a, b) in sides(first) {
+    for j, (c, d) in sides(second) {
+      if turn(a, b, c) * turn(a, b, d) < 0.0 and turn(c, d, a) * turn(c, d, b) < 0.0 { return true }
+      is_own = is_same and (j == i or j == (i + 1) % first.size)
+      is_between = (a.x - c.x) * (b.x - c.x) + (a.y - c.y) * (b.y - c.y) <= 0.0
+      if not is_own and turn(a, b, c) == 0.0 and is_between { return true }
+    }
+  }
+
+  false
+}
+
+fn winds_around(points: [Point], center: Point) -> Bool {
+  radians = sides(points).sum(((a, b)) => {
+    turn(center, a, b)
+      .atan2((a.x - center.x) * (b.x - center.x) + (a.y - center.y) * (b.y - center.y))
+  })
+
+  radians.abs() > 3.0
+}
+
+fn is_sound(rings: [List<Point>]) -> Bool {
+  for i, first in rings {
+    for j, second in rings {
+      if rings_meet(first, second, i == j) { return false }
+      if i != j and winds_around(first, second[0]) != (i == 0) { return false }
+    }
+  }
+
+  true
+}
+
+fn lattice_ring(edit rng: random.Rng, low: Int, span: Int) -> List<Point> {
+  var points = List<Point>()
+  count = 3 + rng.below(3)
+  while points.size < count {
+    point = at(F64(low + rng.below(span)), F64(low + rng.below(span)))
+    if points.last() != point and points.first() != point { points.push(point) }
+  }
+
+  points
+}
+
+test "a panel is refused just if a plain model finds a fault, at any scale" (seed: u64) {
+  var rng = random.new(seed)
+  for _ in 0..30 {
+    outline = if rng.below(2) == 0 { floor() } else { lattice_ring(edit rng, -5, 21) }
+    holes = List.filled_by(rng.below(4), _ => {
+      span = 2 + rng.below(7)
+      lattice_ring(edit rng, rng.below(11 - span), span)
+    })
+
+    scale = 1.0.ldexp([0, -1070, 1019][rng.below(3)])
+    (given, cut_out) = (outline.map(p => p * scale), holes.map(hole => hole.map(p => p * scale)))
+    is_made = {
+      _ = Panel(given, cut_out)
+      true
+    } catch _ {
+      false
+    }
+
+    expect is_made == is_sound([outline] + holes)
+  }
+}
