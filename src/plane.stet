@@ -8,6 +8,8 @@ pub fn Point.distance_to(self, other: Point) -> F64 { (@x - other.x).hypot(@y - 
 
 internal fn Point.cross(self, other: Point) -> F64 { @x * other.y - @y * other.x }
 
+internal fn Point.dot(self, other: Point) -> F64 { @x * other.x + @y * other.y }
+
 // The sum of the coordinates' sizes, which is what a rounding error scales with.
 pub fn magnitude(point: Point) -> F64 { point.x.abs() + point.y.abs() }
 
@@ -47,6 +49,10 @@ pub fn joined(a: Window, b: Window) -> Window {
     right: max(a.right, b.right),
     top: max(a.top, b.top),
   }
+}
+
+pub fn nearest_in(window: Window, point: Point) -> Point {
+  Point { x: point.x.clamp(window.left, window.right), y: point.y.clamp(window.bottom, window.top) }
 }
 
 // Whether two windows share any point.

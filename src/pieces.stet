@@ -1,0 +1,230 @@
+// Cuts a tile along a panel's border.
+//
+// Which parts there are is settled exactly, but for the tile's core, which is the tile less a
+// margin for rounding all round. So a border that runs along an edge leaves no sliver, and parts
+// that are joined only at an edge come apart. Each part is then drawn out to the tile's own edges.
+
+import arrays
+import ./plane { Point }
+import ./segments { Segment }
+
+// A connected part of a tile that's in a panel.
+pub data Piece {
+  area: F64,
+  outline: List<Point>,      // Counterclockwise.
+  holes: List<List<Point>>,  // Clockwise.
+}
+
+pub type Cutter {
+  corners: [Point; 4],
+  core: [Segment; 4],  // Edge i of the core is beside the tile's edge from corner i to the next.
+  margin: F64,
+}
+
+// A stretch of the border that passes through the core, from one edge of the tile to another.
+data Chain { points: List<Point>, entry: Gate, exit: Gate }
+
+// Where a side crosses an edge of the core. It's turned, if need be, to point inward.
+data Gate { edge: Int, inward: Segment }
+
+// A piece, and the length of the cut that frees it.
+data Part { piece: Piece, cut: F64 }
+
+// The corners are a rhombus's, counterclockwise, with edges 1 long. Returns none if the margin
+// leaves nothing of it.
+pub fn Cutter.new(corners: [Point; 4], margin: F64) -> Cutter? {
+  shrink = 2.0 * margin / area_of(corners)
+  if not (0.0 <= shrink < 1.0) { return none }
+
+  center = (corners[0] + corners[2]) / 2.0
+  [a, b, c, d] = arrays.map(corners, corner => corner + (center - corner) * shrink)
+  core = [
+    Segment { from: a, to: b },
+    Segment { from: b, to: c },
+    Segment { from: c, to: d },
+    Segment { from: d, to: a },
+  ]
+  if 4.any_below(edge => core[edge].turn(core[(edge + 1) % 4].to) <= 0) { return none }
+  Cutter { corners, core, margin }
+}
+
+// Whether any of a side is strictly inside the core.
+pub fn Cutter.is_entered(self, side: Segment) -> Bool {
+  @core.all(edge => edge.turn(side.from) > 0 or edge.turn(side.to) > 0)
+    and @core.any(edge => side.turn(edge.from) > 0)
+    and @core.any(edge => side.turn(edge.from) < 0)
+}
+
+fn Cutter.holds(self, point: Point) -> Bool { @core.all(edge => edge.turn(point) > 0) }
+
+// The parts of the tile that are to the left of a border, apart from slivers that are no thicker
+// than `rounding`. The sides are all of those that enter the core, in the order of their rings.
+pub fn Cutter.pieces(self, sides: [Segment], rounding: F64) -> List<Piece> {
+  (chains, rings) = @trace(sides)
+  var parts = @link(chains), holes = List<List<Point>>()
+  for ring in take rings {
+    if segments.is_counterclockwise(ring) {
+      parts.push(Part {
+        cut: perimeter_of(ring),
+        piece: Piece { area: area_of(ring), outline: ring, holes: [] },
+      })
+    } else {
+      holes.push(ring)
+    }
+  }
+
+  // If the border only makes holes, they're in the whole tile.
+  if parts.is_empty() and not holes.is_empty() {
+    parts.push(Part {
+      piece: Piece { area: area_of(@corners), outline: copy @corners[..], holes: [] },
+      cut: 0.0,
+    })
+  }
+
+  for hole in take holes {
+    edit owner = parts.max_by(part => hole.sum(point => depth_in(part.piece.outline, point)))
+      else panic("there's a part")
+    owner.piece.holes.push(hole)
+  }
+
+  for edit part in parts {
+    part.piece.holes.retain(hole => not is_sliver(-area_of(hole), perimeter_of(hole), rounding))
+    for hole in part.piece.holes {
+      part.piece.area += area_of(hole)
+      part.cut += perimeter_of(hole)
+    }
+  }
+
+  parts.retain(part => not is_sliver(part.piece.area, part.cut, rounding))
+  parts.map(part => part.piece)
+}
+
+// A strip between two cuts is this thick. It's also how far a tile's tip reaches past a cut.
+fn is_sliver(area: F64, cut: F64, rounding: F64) -> Bool { 2.0 * area <= rounding * cut }
+
+// Joins sides into the chains that pass through the core, and the rings that are wholly in it.
+fn Cutter.trace(self, sides: [Segment]) -> (List<Chain>, List<List<Point>>) {
+  var chains = List<Chain>(), rings = List<List<Point>>()
+  var head = List<Segment>()  // The run that starts a ring in the core, until its last run comes.
+  var start = 0
+  for index, side in sides {
+    ends_inside = @holds(side.to)
+    if ends_inside and sides.get(index + 1)?.from == side.to { continue }
+
+    run = sides[start..index + 1]
+    start = index + 1
+    match (@holds(run[0].from), ends_inside) {
+      (false, false) => chains.push(@chain(run))
+      (true, false) => head = copy run
+      (false, true) => chains.push(@chain(run + replace(edit head, [])))
+      (true, true) => rings.push(run.map(inner => inner.from))
+    }
+  }
+
+  (chains, rings)
+}
+
+fn Cutter.chain(self, run: [Segment]) -> Chain {
+  (entry, exit) = (@gate(run[0]), @gate(run[run.size - 1].reversed()))
+  var points: List<Point> = [@landing(entry)]
+  for side in run[1..] { points.push(side.from) }
+  points.push(@landing(exit))
+  Chain { points, entry, exit }
+}
+
+// A corner of the core belongs to the edge that starts there.
+fn Cutter.gate(self, inward: Segment) -> Gate {
+  edge = @core.find_where(edge => inward.turn(edge.from) >= 0 and inward.turn(edge.to) < 0)
+  Gate { edge: edge else panic("the side enters the core"), inward }
+}
+
+// Follows a side back from its gate to the tile's edge, or to its own end if that comes first.
+fn Cutter.landing(self, gate: Gate) -> Point {
+  (side, start, end) = (gate.inward, @corners[gate.edge], @corners[(gate.edge + 1) % 4])
+  var point = side.from
+  if 4.any_below(i => Segment { from: @corners[i], to: @corners[(i + 1) % 4] }.turn(point) < 0) {
+    (left, right) = (side.height(start), -side.height(end))
+    if left <= 0.0 { return start }
+    if right <= 0.0 { return end }
+
+    // This keeps a level or upright cut exactly so.
+    point = plane.nearest_in(side.bounds(), start + (end - start) * (left / (left + right)))
+  }
+
+  if point.distance_to(start) <= @margin { return start }
+  if point.distance_to(end) <= @margin { return end }
+  point
+}
+
+// Whether a walk counterclockwise from the core's corner 0 comes to this gate before another.
+fn Gate.precedes(self, other: Gate) -> Bool {
+  if @edge != other.edge { return @edge < other.edge }
+
+  // Sides never cross, so one of the two is wholly to one side of the other's line.
+  (a, b) = (@inward, other.inward)
+  turns = a.turn(b.from) + a.turn(b.to)
+  if turns != 0 { turns < 0 } else { b.turn(a.from) + b.turn(a.to) > 0 }
+}
+
+// Closes chains into parts, by going counterclockwise around the tile from each exit to the next
+// gate, which is always an entry.
+fn Cutter.link(self, chains: [Chain]) -> List<Part> {
+  var entries = List.filled_by(chains.size, index => index)
+  entries.sort_with((a, b) => chains[a].entry.precedes(chains[b].entry))
+
+  var parts = List<Part>(), is_used = List.filled(chains.size, false)
+  for first in entries {
+    if is_used[first] { continue }
+    var outline = List<Point>(), holes = List<List<Point>>(), cut = 0.0, index = first
+    while not is_used[index] {
+      is_used[index] = true
+      Chain { points, exit, .. } = chains[index]
+      if points[0].distance_to(points[points.size - 1]) <= @margin and area_of(points) < 0.0 {
+        holes.push(copy points[..points.size - 1])  // It only touches the edge.
+      } else {
+        outline.extend(points)
+        cut += length_of(points)
+      }
+
+      passed = entries.partition_point(other => chains[other].entry.precedes(exit))
+      index = entries[passed % entries.size]
+      last_edge = chains[index].entry.edge + if passed == entries.size { 4 } else { 0 }
+      for edge in exit.edge..last_edge { outline.push(@corners[(edge + 1) % 4]) }
+    }
+
+    outline.dedup()
+    if outline.size > 1 and outline.last() == outline[0] { _ = outline.pop() }
+    parts.push(Part { piece: Piece { area: area_of(outline), outline, holes }, cut })
+  }
+
+  parts
+}
+
+// A ring's area, which is negative if it runs clockwise.
+pub fn area_of(ring: [Point]) -> F64 {
+  var twice = 0.0
+  for i in 2..ring.size { twice += (ring[i - 1] - ring[0]).cross(ring[i] - ring[0]) }
+  twice / 2.0
+}
+
+fn length_of(path: [Point]) -> F64 {
+  var length = 0.0
+  for i in 1..path.size { length += path[i].distance_to(path[i - 1]) }
+  length
+}
+
+fn perimeter_of(ring: [Point]) -> F64 { length_of(ring) + ring[0].distance_to(ring[ring.size - 1]) }
+
+// How far a point is inside a ring, which is negative if it's outside. A hole's points may be just
+// outside their own piece, since drawing it out to the tile's edges moves it a little.
+fn depth_in(ring: [Point], point: Point) -> F64 {
+  sides = segments.sides_of(ring)
+  var nearest = F64.infinity()
+  for side in sides {
+    (step, reach) = (side.to - side.from, point - side.from)
+    share = (step.dot(reach) / step.dot(step)).clamp(0.0, 1.0)
+    nearest = nearest.min_ignoring_nan(reach.distance_to(step * share))
+  }
+
+  if segments.encloses(sides, point) { nearest } else { -nearest }
+}
