@@ -1,11 +1,18 @@
 // A shape to be tiled, with an outline and any number of holes.
 
 import ./border { Border }
-import ./plane { Point }
+import ./pieces { Cutter, Fit }
+import ./plane { Point, Window, Zonogon }
 import ./segments { Segment }
 
-// Each side of the border has the panel on its left, and a ring's sides come together, in order.
-pub type Panel { border: Border }
+pub type Panel {
+  // Each side has the panel on its left, and a ring's sides come together, in order.
+  border: Border,
+
+  // The same shape, if it's an upright rectangle. The window then says what's in it, so that the
+  // two agree to the last bit.
+  window: Window?,
+}
 
 // Holes are numbered from 0, in the order that they were given.
 pub type Ring = outline | hole(Size)
@@ -47,7 +54,17 @@ pub fn Panel.new(outline: [Point], holes: [List<Point>] = []) -> Panel fails Bad
   border = Border(rings.flat_map(ring => ring))
   check_meetings(border, rings)
   check_nesting(border, rings)
-  Panel { border }
+  bounds = border.bounds()
+  is_rectangle = border.sides.all(side => runs_along(side, bounds))
+  Panel { border, window: if is_rectangle { bounds } else { none } }
+}
+
+fn runs_along(side: Segment, window: Window) -> Bool {
+  own = side.bounds()
+  own.right == window.left
+    or own.left == window.right
+    or own.top == window.bottom
+    or own.bottom == window.top
 }
 
 // An outline's sides run counterclockwise, and a hole's clockwise.
@@ -114,4 +131,80 @@ fn check_nesting(border: Border, rings: [List<Segment>]) fails BadPanel {
       }
     }
   }
+}
+
+// How much of a tile is in a panel, or none if it at most touches it. The tile is given both as a
+// shape and by its corners.
+pub fn fit(panel: Panel, tile: Zonogon, corners: [Point; 4]) -> Fit? {
+  if panel.window is some(window) and not tile.overlaps(window) { return none }
+
+  (sides, rounding) = panel.sides_near(tile)
+  found: Fit? = match cutter_for(tile, corners, sides, rounding) {
+    some(cutter) => cutter.fit(rounding)
+    none => if panel.border.contains(tile.center) { :whole } else { none }
+  }
+
+  if found is not none or panel.window is none { return found }
+
+  // A window also has a tile that one of its corners only just reaches into.
+  :cut(Cutter(corners, sides, 0.0).map(cutter => cutter.pieces(rounding / 2.0)) else [])
+}
+
+// Returns none unless a side reaches into the tile by more than rounding, as a window has to.
+fn cutter_for(tile: Zonogon, corners: [Point; 4], sides: [Segment], rounding: F64) -> Cutter? {
+  if not sides.any(side => depth_of(side, tile) > rounding) { return none }
+
+  // A thin tile's tips are too narrow for a margin, and a side may cut off just one of those.
+  Cutter(corners, sides, rounding) else Cutter(corners, sides, 0.0)
+}
+
+// Whether a shape overlaps a panel or touches its border, or may do but for rounding.
+pub fn touches(panel: Panel, shape: Zonogon) -> Bool {
+  if panel.window is some(window) { return shape.touches(window) }
+
+  (sides, rounding) = panel.sides_near(shape)
+  sides.any(side => depth_of(side, shape) >= -rounding) or panel.border.contains(shape.center)
+}
+
+// The sides that may touch a shape, in order, and what counts as rounding between it and them.
+fn Panel.sides_near(self, shape: Zonogon) -> (List<Segment>, F64) {
+  (width, height) =
+    (shape.half_width(Point { x: 0.0, y: 1.0 }), shape.half_width(Point { x: 1.0, y: 0.0 }))
+  slack = 2.0 * shape.rounding() + most_blur
+  around = Window.around(shape.center, 2.0 * (width + slack), 2.0 * (height + slack))
+
+  var sides = List<Segment>(), blur = 0.0
+  for index in @border.sides_in(bounds => plane.windows_meet(bounds, around)) {
+    side = @border.sides[index]
+    if not side.meets_window(around) { continue }
+    sides.push(side)
+    blur = max(blur, blur_of(side, shape.center))
+  }
+
+  (sides, shape.rounding() + blur)
+}
+
+// About the rounding at the last lines. A side whose ends are further off follows no tile's edge.
+const most_blur = 0.001
+
+// How far the rounding of a slanting side's ends may have moved it, near a point. That matters
+// where a long side passes closer to the origin than its ends are.
+fn blur_of(side: Segment, point: Point) -> F64 {
+  along = side.direction()
+  to_end = min(
+    plane.magnitude(side.from / 4.0 - point / 4.0),
+    plane.magnitude(side.to / 4.0 - point / 4.0),
+  )
+  min(16.0 * F64.epsilon() * (along.x * along.y).abs() * to_end, most_blur)
+}
+
+// How far a shape would have to move to be clear of a side, which is negative if it already is.
+fn depth_of(side: Segment, shape: Zonogon) -> F64 {
+  var depth = shape.half_width(side.direction()) - side.height(shape.center).abs()
+  for edge in shape.edges {
+    (from, to) = (edge.cross(side.from - shape.center), edge.cross(side.to - shape.center))
+    depth = min(depth, shape.half_width(edge) + min(max(from, to), -min(from, to)))
+  }
+
+  min(depth, shape.depth_in(side.bounds()))
 }

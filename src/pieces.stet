@@ -15,10 +15,14 @@ pub data Piece {
   holes: List<List<Point>>,  // Clockwise.
 }
 
+// How much of a tile is in a panel.
+pub type Fit = whole | cut(List<Piece>)
+
 pub type Cutter {
   corners: [Point; 4],
   core: [Segment; 4],  // Edge i of the core is beside the tile's edge from corner i to the next.
   margin: F64,
+  sides: List<Segment>,  // Those that enter the core.
 }
 
 // A stretch of the border that passes through the core, from one edge of the tile to another.
@@ -30,9 +34,10 @@ data Gate { edge: Int, inward: Segment }
 // A piece, and the length of the cut that frees it.
 data Part { piece: Piece, cut: F64 }
 
-// The corners are a rhombus's, counterclockwise, with edges 1 long. Returns none if the margin
-// leaves nothing of it.
-pub fn Cutter.new(corners: [Point; 4], margin: F64) -> Cutter? {
+// The corners are a rhombus's, counterclockwise, with edges 1 long. The sides are all of a border's
+// that are near it, in the order of their rings. Returns none if the margin leaves no core, or no
+// side enters it.
+pub fn Cutter.new(corners: [Point; 4], near: [Segment], margin: F64) -> Cutter? {
   shrink = 2.0 * margin / area_of(corners)
   if not (0.0 <= shrink < 1.0) { return none }
 
@@ -45,22 +50,38 @@ pub fn Cutter.new(corners: [Point; 4], margin: F64) -> Cutter? {
     Segment { from: d, to: a },
   ]
   if 4.any_below(edge => core[edge].turn(core[(edge + 1) % 4].to) <= 0) { return none }
-  Cutter { corners, core, margin }
+
+  sides = near.filter(side => enters(side, core))
+  if sides.is_empty() { none } else { Cutter { corners, core, margin, sides } }
 }
 
-// Whether any of a side is strictly inside the core.
-pub fn Cutter.is_entered(self, side: Segment) -> Bool {
-  @core.all(edge => edge.turn(side.from) > 0 or edge.turn(side.to) > 0)
-    and @core.any(edge => side.turn(edge.from) > 0)
-    and @core.any(edge => side.turn(edge.from) < 0)
+// Whether any of a side is strictly inside a convex ring.
+fn enters(side: Segment, ring: [Segment]) -> Bool {
+  ring.all(edge => edge.turn(side.from) > 0 or edge.turn(side.to) > 0)
+    and ring.any(edge => side.turn(edge.from) > 0)
+    and ring.any(edge => side.turn(edge.from) < 0)
 }
 
 fn Cutter.holds(self, point: Point) -> Bool { @core.all(edge => edge.turn(point) > 0) }
 
-// The parts of the tile that are to the left of a border, apart from slivers that are no thicker
-// than `rounding`. The sides are all of those that enter the core, in the order of their rings.
-pub fn Cutter.pieces(self, sides: [Segment], rounding: F64) -> List<Piece> {
-  (chains, rings) = @trace(sides)
+// It's none if the border has only slivers on its left, and whole if it has only slivers on its
+// right.
+pub fn Cutter.fit(self, rounding: F64) -> Fit? {
+  pieces = @pieces(rounding)
+  if pieces.is_empty() { return none }
+
+  // If more is missing than slivers could add up to, there's no need to look at the offcuts.
+  missing = area_of(@corners) - pieces.sum(piece => piece.area)
+  if missing > rounding * F64(2 * @sides.size + 4) { return :cut(pieces) }
+  offcuts =
+    Cutter { ..self, sides: @sides.reversed().map(side => side.reversed()) }.pieces(rounding)
+  if offcuts.is_empty() { :whole } else { :cut(pieces) }
+}
+
+// The parts of the tile that are to the left of the border, apart from slivers that are no thicker
+// than `rounding`.
+pub fn Cutter.pieces(self, rounding: F64) -> List<Piece> {
+  (chains, rings) = @trace()
   var parts = @link(chains), holes = List<List<Point>>()
   for ring in take rings {
     if segments.is_counterclockwise(ring) {
@@ -74,7 +95,7 @@ pub fn Cutter.pieces(self, sides: [Segment], rounding: F64) -> List<Piece> {
   }
 
   // If the border only makes holes, they're in the whole tile.
-  if parts.is_empty() and not holes.is_empty() {
+  if parts.is_empty() {
     parts.push(Part {
       piece: Piece { area: area_of(@corners), outline: copy @corners[..], holes: [] },
       cut: 0.0,
@@ -102,16 +123,16 @@ pub fn Cutter.pieces(self, sides: [Segment], rounding: F64) -> List<Piece> {
 // A strip between two cuts is this thick. It's also how far a tile's tip reaches past a cut.
 fn is_sliver(area: F64, cut: F64, rounding: F64) -> Bool { 2.0 * area <= rounding * cut }
 
-// Joins sides into the chains that pass through the core, and the rings that are wholly in it.
-fn Cutter.trace(self, sides: [Segment]) -> (List<Chain>, List<List<Point>>) {
+// Joins the sides into the chains that pass through the core, and the rings that are wholly in it.
+fn Cutter.trace(self) -> (List<Chain>, List<List<Point>>) {
   var chains = List<Chain>(), rings = List<List<Point>>()
   var head = List<Segment>()  // The run that starts a ring in the core, until its last run comes.
   var start = 0
-  for index, side in sides {
+  for index, side in @sides {
     ends_inside = @holds(side.to)
-    if ends_inside and sides.get(index + 1)?.from == side.to { continue }
+    if ends_inside and @sides.get(index + 1)?.from == side.to { continue }
 
-    run = sides[start..index + 1]
+    run = @sides[start..index + 1]
     start = index + 1
     match (@holds(run[0].from), ends_inside) {
       (false, false) => chains.push(@chain(run))

@@ -9,10 +9,9 @@ fn box(left: F64, bottom: F64, right: F64, top: F64) -> List<Point> {
 // The pieces of the unit square that are to the left of some rings, smallest first.
 fn cut(rings: [List<Point>]) -> List<Piece> {
   [a, b, c, d] = box(0.0, 0.0, 1.0, 1.0) else panic("it has four corners")
-  cutter = Cutter([a, b, c, d], rounding) else panic("a square has a core")
-  sides =
-    rings.flat_map(points => segments.sides_of(points)).filter(side => cutter.is_entered(side))
-  cutter.pieces(sides, rounding).sorted_by(piece => piece.area)
+  sides = rings.flat_map(points => segments.sides_of(points))
+  cutter = Cutter([a, b, c, d], sides, rounding) else panic("a side enters the square")
+  cutter.pieces(rounding).sorted_by(piece => piece.area)
 }
 
 // Each piece's area to nine places, how many points its outline has, and how many holes.
@@ -75,6 +74,7 @@ test "a sliver across the middle isn't a piece or a hole" {
 test "a tile that's no thicker than its margins has no core" {
   [a, b, c, d] =
     ring([(0.0, 0.0), (1.0, 0.0), (2.0, 1e-5), (1.0, 1e-5)]) else panic("there are four")
-  expect Cutter([a, b, c, d], 4e-6) is not none
-  expect Cutter([a, b, c, d], each(6e-6, 1.0)) is none
+  sides = segments.sides_of(box(-1.0, -1.0, 1.0, 1.0))
+  expect Cutter([a, b, c, d], sides, 4e-6) is not none
+  expect Cutter([a, b, c, d], sides, each(6e-6, 1.0)) is none
 }

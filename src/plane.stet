@@ -91,13 +91,13 @@ pub fn Zonogon.overlaps(self, window: Window) -> Bool { @depth_in(window) > @rou
 // Whether it overlaps a window or touches its border, or may do but for rounding.
 pub fn Zonogon.touches(self, window: Window) -> Bool { @depth_in(window) >= -@rounding() }
 
-fn Zonogon.rounding(self) -> F64 {
+pub fn Zonogon.rounding(self) -> F64 {
   4.0 * F64.epsilon() * (magnitude(@center) + F64(@edges.size))
 }
 
 // How far it would have to move to be clear of a window, which is negative if it already is. Two
 // convex shapes that are apart have a side of one or the other between them.
-fn Zonogon.depth_in(self, window: Window) -> F64 {
+pub fn Zonogon.depth_in(self, window: Window) -> F64 {
   var depth = @depth_across(Point { x: 1.0, y: 0.0 }, window)
   depth = min(depth, @depth_across(Point { x: 0.0, y: 1.0 }, window))
   for edge in @edges { depth = min(depth, @depth_across(edge, window)) }
@@ -105,8 +105,13 @@ fn Zonogon.depth_in(self, window: Window) -> F64 {
 }
 
 fn Zonogon.depth_across(self, side: Point, window: Window) -> F64 {
-  var half_width = 0.0
-  for edge in @edges { half_width += side.cross(edge).abs() / 2.0 }
   (low, high) = span_across(window, side, @center)
-  half_width + min(high, -low)
+  @half_width(side) + min(high, -low)
+}
+
+// How far it reaches to either side of a line through its center.
+pub fn Zonogon.half_width(self, direction: Point) -> F64 {
+  var half_width = 0.0
+  for edge in @edges { half_width += direction.cross(edge).abs() / 2.0 }
+  half_width
 }
