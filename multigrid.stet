@@ -5,6 +5,7 @@ pub module
 
 part src/tiles
 part src/windows
+part src/panel_search
 part src/neighbors
 part src/ribbons
 part src/flips
@@ -17,6 +18,7 @@ import ./src/direction
 import ./src/lines { Family, Offset, Placed }
 import ./src/panels
 import ./src/plane { Zonogon }
+import ./src/segments { Segment }
 
 pub type Direction = direction.Direction
 pub type BadAngle = direction.BadAngle

@@ -68,7 +68,8 @@ pub fn clip(window: Window, start: Point, step: Point) -> (F64, F64)? {
   if low > high { none } else { (low, high) }
 }
 
-fn clip_between(low: F64, high: F64, step: F64) -> (F64, F64)? {
+// The least and greatest t for which `t * step` is in a range, if there are any.
+pub fn clip_between(low: F64, high: F64, step: F64) -> (F64, F64)? {
   if step > 0.0 { return (low / step, high / step) }
   if step < 0.0 { return (high / step, low / step) }
   if low <= 0.0 <= high { (-F64.infinity(), F64.infinity()) } else { none }

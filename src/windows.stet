@@ -98,7 +98,9 @@ fn Multigrid.reaches(self, window: Window, spot: Spot) -> Bool {
 
 data Search {
   grid: read Multigrid,
-  area: Window,          // Where M p has to be.
+  area: Window,  // Where M p has to be.
+  shift: Point,
+  stray: Point,          // How far a tile or a spot can reach from M p + shift.
   courses: List<Point>,  // M times each family's direction, which is the way that its ribbons run.
   determinant: F64,      // Of M.
   slack: F64,            // Far more than the rounding in a course times a line's distance.
@@ -130,14 +132,7 @@ fn Multigrid.search(self, window: Window) -> Search {
     uncanceled = max(uncanceled, sines)
   }
 
-  shifted = Window {
-    left: window.left - shift.x,
-    bottom: window.bottom - shift.y,
-    right: window.right - shift.x,
-    top: window.top - shift.y,
-  }
-
-  area = plane.widened(shifted, stray)
+  area = area_for(window, shift, stray)
   var furthest = 0.0  // The greatest distance from the origin of any line in the area.
   for course in courses {
     (low, high) = plane.span_across(area, course, zero)
@@ -150,7 +145,18 @@ fn Multigrid.search(self, window: Window) -> Search {
   // Rounding goes by the sizes of a sum's terms. The sum itself can be far smaller, as a course is
   // if its family lies between nearly parallel ones, and as M p is if their distances cancel.
   slack = uncanceled * (1e-6 + 1e-12 * furthest)
-  Search { grid: self, area, courses, determinant, slack }
+  Search { grid: self, area, shift, stray, courses, determinant, slack }
+}
+
+fn area_for(window: Window, shift: Point, stray: Point) -> Window {
+  shifted = Window {
+    left: window.left - shift.x,
+    bottom: window.bottom - shift.y,
+    right: window.right - shift.x,
+    top: window.top - shift.y,
+  }
+
+  plane.widened(shifted, stray)
 }
 
 fn Multigrid.float_sine(self, from: Size, to: Size) -> F64 {
@@ -227,15 +233,24 @@ fn Search.lines_of(self, family: Size) -> Numbers fails Refusal {
 
 // The lines of a family that may cross this line in the window.
 fn Search.lines_across(self, line: Line, family: Size) -> Numbers fails Refusal {
-  // If the other line is d from the origin, their crossing has M p = start + d * step.
-  sine = @grid.float_sine(line.family, family)
-  distance = F64(line.number) + from_steps(@grid.families[line.family].offset)
-  start = @courses[family] * (distance / sine)
-  step = -@courses[line.family] / sine
-
-  area = plane.widened(@area, Point { x: 1.0, y: 1.0 } * (@slack / sine.abs()))
+  Track { start, step, slack } = @track(line, family)
+  area = plane.widened(@area, slack)
   (low, high) = plane.clip(area, start, step) else return no_numbers
   @numbers_between(family, low, high)
+}
+
+// Where another family's line crosses one, M p is within `slack` of `start + d * step`, if that
+// line is d from the origin.
+data Track { start: Point, step: Point, slack: Point }
+
+fn Search.track(self, line: Line, family: Size) -> Track {
+  sine = @grid.float_sine(line.family, family)
+  distance = F64(line.number) + from_steps(@grid.families[line.family].offset)
+  Track {
+    start: @courses[family] * (distance / sine),
+    step: -@courses[line.family] / sine,
+    slack: Point { x: 1.0, y: 1.0 } * (@slack / sine.abs()),
+  }
 }
 
 // The lines of a family whose distances from the origin are in a range.

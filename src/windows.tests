@@ -80,3 +80,37 @@ test "the search proposes a crossing for a window at any corner of its tile or s
     }
   }
 }
+
+// A thin triangle that points at a place, or a square whose hole does.
+fn panel_touching(edit rng: random.Rng, point: Point) -> Panel? {
+  (radians, size) = (6.3 * rng.float(), one_of(edit rng, [0.01, 1.0, 1000.0]))
+  tip = [point]
+    + [radians, radians + 0.2].map(angle => point + Point { x: angle.cos(), y: angle.sin() } * size)
+  corners = [(-2.0, -2.0), (2.0, -2.0), (2.0, 2.0), (-2.0, 2.0)]
+  square = corners.map(((x, y)) => point + Point { x, y } * size)
+  (if rng.below(2) == 0 { Panel(tip) } else { Panel(square, [tip]) }) catch _ { none }
+}
+
+test "the search proposes a crossing for a panel at any corner of its tile or spot" (seed: u64) {
+  var rng = random.new(seed)
+  for _ in 0..10 {
+    loose = bunched_grid(edit rng)
+    id = any_crossing(edit rng, loose.family_count())
+    grid = crowded(edit rng, loose, id) else continue
+    points = points_around(grid, id)
+    panel = panel_touching(edit rng, one_of(edit rng, points)) else continue
+    search = grid.panel_search(panel, 0.0)
+    for (line, other) in [(id.first, id.second), (id.second, id.first)] {
+      expect search.lines()[line.family].has(line)
+      expect search.stretches(line).any(part => part.lines_across(line, other.family).has(other))
+    }
+  }
+}
+
+test "a slanting panel has few more crossings proposed than an upright one, and none twice" {
+  grid = Multigrid.symmetric(7)
+  strip = [(0.0, 0.0), (300.0, 400.0), (296.0, 403.0), (-4.0, 3.0)].map(((x, y)) => Point { x, y })
+  ids = grid.panel_search(Panel(strip), 0.0).ids()
+  upright = grid.search(Window { left: 0.0, bottom: 0.0, right: 500.0, top: 5.0 }).ids().count()
+  expect ids.size < upright * 3 / 2 and Set.of(ids).size == ids.size
+}

@@ -1,0 +1,92 @@
+// Proposes the crossings for a panel, in a time that doesn't depend on the rectangle around it.
+//
+// A ribbon keeps close to a straight track. So each line's track is cut down to the stretches that
+// are near the panel, and a window's search is aimed at each of those in turn.
+
+part of multigrid
+
+data PanelSearch {
+  panel: read Panel,
+  reach: Point,    // How far outside the panel to look, along each axis.
+  search: Search,  // For the rectangle around all of that.
+
+  // For each family, the one that crosses it most squarely, and so gives its truest track.
+  guides: List<Size>,
+}
+
+fn Multigrid.panel_search(self, panel: Panel, reach: F64) -> PanelSearch {
+  both_ways = Point { x: reach, y: reach }
+  guides: List<Size> = List.filled_by(@families.size, family => {
+    sines = List.filled_by(@families.size, other => @sine(family, other).abs())
+    sines.find_max_by(sine => sine) else panic("a grid has families")
+  })
+
+  search = @search(plane.widened(panels.bounds_of(panel), both_ways))
+  PanelSearch { panel, reach: both_ways, search, guides }
+}
+
+// The crossings whose tiles or spots may reach the panel, in order of their identities.
+fn PanelSearch.ids(self) -> List<TileId> fails Refusal {
+  var ids = List<TileId>()
+  for family, numbers in @lines() {
+    for number in numbers.first..numbers.last + 1 {
+      first = Line { family, number }
+      for second in @lines_across(first, family + 1) { ids.push(TileId { first, second }) }
+    }
+  }
+
+  ids
+}
+
+// Each family's lines whose ribbons may reach the panel. The furthest of them pass by its points,
+// so a panel that's too far is refused here, before any time is spent on it.
+fn PanelSearch.lines(self) -> List<Numbers> fails Refusal {
+  var found = List.filled(@guides.size, Numbers { first: lines.max_line, last: -lines.max_line })
+  for point in panels.points_of(@panel) {
+    window = plane.widened(Window.around(point, 0.0, 0.0), @reach)
+    search = Search { ..@search, area: area_for(window, @search.shift, @search.stray) }
+    for family, edit numbers in found {
+      own = search.lines_of(family)
+      numbers = Numbers { first: min(numbers.first, own.first), last: max(numbers.last, own.last) }
+    }
+  }
+
+  found
+}
+
+// The lines that may cross this one in the panel, in order, from the families that aren't before
+// `first_family`.
+fn PanelSearch.lines_across(self, line: Line, first_family: Size) -> List<Line> fails Refusal {
+  searches = @stretches(line)
+  var found = List<Line>()
+  for family in first_family..@guides.size {
+    if family == line.family { continue }
+
+    // Two stretches may propose the same line.
+    var next = -lines.max_line
+    for numbers in searches
+        .map(search => search.lines_across(line, family))
+        .sorted_by(numbers => numbers.first) {
+      for number in max(next, numbers.first)..numbers.last + 1 {
+        found.push(Line { family, number })
+      }
+
+      next = max(next, numbers.last + 1)
+    }
+  }
+
+  found
+}
+
+// A search for each stretch of a line's ribbon that's near the panel.
+fn PanelSearch.stretches(self, line: Line) -> List<Search> fails Refusal {
+  guide = @guides[line.family]
+  Track { start, step, slack } = @search.track(line, guide)
+  reach = @search.stray + @reach + slack
+  panels.stretches(@panel, start + @search.shift, step, reach).map(((low, high)) => {
+    // Far past the last lines, rounding could lose a stretch where it should be refused.
+    _ = @search.numbers_between(guide, low, high)
+    ends = Segment { from: start + step * low, to: start + step * high }
+    Search { ..@search, area: plane.widened(ends.bounds(), slack) }
+  })
+}
