@@ -4,8 +4,10 @@
 pub module
 
 part src/tiles
+part src/regions
 part src/windows
 part src/panel_search
+part src/layouts
 part src/neighbors
 part src/ribbons
 part src/flips
@@ -17,6 +19,7 @@ part src/proofs/flips
 import ./src/direction
 import ./src/lines { Family, Offset, Placed }
 import ./src/panels
+import ./src/pieces
 import ./src/plane { Zonogon }
 import ./src/segments { Segment }
 
@@ -28,6 +31,8 @@ pub type Window = plane.Window
 pub type Panel = panels.Panel
 pub type Ring = panels.Ring
 pub type BadPanel = panels.BadPanel
+pub type Fit = pieces.Fit
+pub type Piece = pieces.Piece
 
 // Families of parallel lines, numbered from 0 in the order that their directions were given.
 // Looking along its direction, a family's line k passes k + offset to the left of the origin.

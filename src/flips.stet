@@ -94,16 +94,18 @@ fn Multigrid.moved(self, family: Size, offset: Offset) -> Multigrid {
 fn Multigrid.check_window(self, window: Window) fails Refusal {
   claim if succeeds { @has_no_spot(window) }
   claim if fails Refusal.too_close(spot) {
-    any id: TileId { @is_refused_at(window, id, spot) }
+    any id: TileId { @is_refused_at(:window(window), id, spot) }
   }
 
   if not window.is_valid() { fail :bad_window }
   for id in @search(window).ids() {
     invariant every done: TileId {
-      if @search(window).proposes(done) and not _rest.has_left(done) { @is_no_spot(window, done) }
+      if @search(window).proposes(done) and not _rest.has_left(done) {
+        @is_no_spot(:window(window), done)
+      }
     }
 
-    _ = @tile_in(window, id)
+    _ = @tile_in(:window(window), id)
   }
 }
 
@@ -207,7 +209,7 @@ fn Multigrid.pass_in(self, window: Window, line: Line, id: TileId, is_rising: Bo
   crossing.too_close.retain(near => near.family != line.family)
   if not crossing.too_close.is_empty() {
     crossing.too_close.push(line)
-    @refuse_if_reached(window, @spot(crossing))
+    @refuse_if_reached(:window(window), @spot(crossing))
     return none
   }
 
@@ -215,8 +217,8 @@ fn Multigrid.pass_in(self, window: Window, line: Line, id: TileId, is_rising: Bo
   removed = @inner_corner(crossing.base, trio, is_rising)
   added = @inner_corner(crossing.base, trio, not is_rising)
   (before, after) = (@tiles_around(removed, trio), @tiles_around(added, trio))
-  is_in_view =
-    before.any(tile => @overlaps(window, tile)) or after.any(tile => @overlaps(window, tile))
+  is_in_view = before.any(tile => @overlaps(:window(window), tile))
+    or after.any(tile => @overlaps(:window(window), tile))
   if not is_in_view { return none }
 
   (offset, doubt) = lines.meeting_offset(@placed(id.first), @placed(id.second), @placed(line))

@@ -8,7 +8,7 @@ part of multigrid
 pub fn Multigrid.ribbon(self, line: Line, window: Window) -> List<Tile> fails Refusal {
   claim if succeeds {
     every tile in result {
-      @has_tile(tile) and @overlaps(window, tile) and tile.id.is_on(line)
+      @has_tile(tile) and @overlaps(:window(window), tile) and tile.id.is_on(line)
     }
   }
 
@@ -23,13 +23,14 @@ pub fn Multigrid.ribbon(self, line: Line, window: Window) -> List<Tile> fails Re
   claim if succeeds {
     every other: Line {
       if other.family != line.family and @search(window).proposes_across(line, other) {
-        @is_settled(window, TileId(line, other), result)
+        @is_settled(:window(window), TileId(line, other), result)
       }
     }
   }
 
   claim if fails Refusal.too_close(spot) {
-    spot.lines.has(line) and any id: TileId { id.is_on(line) and @is_refused_at(window, id, spot) }
+    spot.lines.has(line)
+      and any id: TileId { id.is_on(line) and @is_refused_at(:window(window), id, spot) }
   }
 
   claim (fails Refusal.bad_window) == (line.family < @families.size and not window.is_valid())
@@ -47,7 +48,9 @@ pub fn Multigrid.ribbon(self, line: Line, window: Window) -> List<Tile> fails Re
     for number in crossed.first..crossed.last + 1 {
       invariant @has_ribbon_up_to(window, line, tiles, family, number)
 
-      if @tile_in(window, TileId(line, Line { family, number })) is some(tile) { tiles.push(tile) }
+      if @tile_in(:window(window), TileId(line, Line { family, number })) is some(tile) {
+        tiles.push(tile)
+      }
     }
   }
 

@@ -12,7 +12,7 @@ part of multigrid
 pub fn Multigrid.tiles(self, window: Window) -> List<Tile> fails Refusal {
   // A tile is the same in every window, since it's the one that its identity alone gives.
   claim if succeeds {
-    every tile in result { @has_tile(tile) and @overlaps(window, tile) }
+    every tile in result { @has_tile(tile) and @overlaps(:window(window), tile) }
   }
 
   // The order is strict, so no tile is listed twice.
@@ -25,14 +25,14 @@ pub fn Multigrid.tiles(self, window: Window) -> List<Tile> fails Refusal {
   // No crossing that the search proposes leaves a hole, whether as a missing tile or as a spot.
   claim if succeeds {
     every id: TileId {
-      if @search(window).proposes(id) { @is_settled(window, id, result) }
+      if @search(window).proposes(id) { @is_settled(:window(window), id, result) }
     }
   }
 
   // A spot refuses the window if it reaches it, and only then.
   claim if succeeds { @has_no_spot(window) }
   claim if fails Refusal.too_close(spot) {
-    any id: TileId { @is_refused_at(window, id, spot) }
+    any id: TileId { @is_refused_at(:window(window), id, spot) }
   }
 
   claim (fails Refusal.bad_window) == not window.is_valid()
@@ -53,47 +53,14 @@ pub fn Multigrid.tiles(self, window: Window) -> List<Tile> fails Refusal {
 
     invariant every done: TileId {
       if @search(window).proposes(done) and not _rest.has_left(done) {
-        @is_settled(window, done, tiles) and @is_no_spot(window, done)
+        @is_settled(:window(window), done, tiles) and @is_no_spot(:window(window), done)
       }
     }
 
-    if @tile_in(window, id) is some(tile) { tiles.push(tile) }
+    if @tile_in(:window(window), id) is some(tile) { tiles.push(tile) }
   }
 
   tiles
-}
-
-// The tile with this identity, if it overlaps the window.
-fn Multigrid.tile_in(self, window: Window, id: TileId) -> Tile? fails Refusal {
-  claim if succeeds and result is some(tile) {
-    tile.id == id and @has_tile(tile) and @overlaps(window, tile)
-  }
-
-  claim if succeeds and result is none { @misses(window, id) }
-  claim if succeeds { @is_no_spot(window, id) }
-  claim if fails Refusal.too_close(spot) { @is_refused_at(window, id, spot) }
-  claim never fails Refusal.bad_window
-
-  tile = @tile(id) catch :too_close(spot) {
-    @refuse_if_reached(window, spot)
-    return none
-  }
-
-  if @overlaps(window, tile) { tile } else { none }
-}
-
-fn Multigrid.overlaps(self, window: Window, tile: Tile) -> Bool {
-  edges = [@edge(tile.id.first.family).point(), @edge(tile.id.second.family).point()]
-  Zonogon { center: tile.center(), edges }.overlaps(window)
-}
-
-fn Multigrid.refuse_if_reached(self, window: Window, spot: Spot) fails Refusal {
-  if @reaches(window, spot) { fail :too_close(spot) }
-}
-
-fn Multigrid.reaches(self, window: Window, spot: Spot) -> Bool {
-  edges = spot.lines.map(line => @edge(line.family).point())
-  Zonogon { center: spot.center, edges }.touches(window)
 }
 
 data Search {
@@ -278,34 +245,11 @@ spec fn Search.proposes_across(self, line: Line, other: Line) -> Bool {
     and crossed.first <= other.number <= crossed.last
 }
 
-// Whether a crossing's tile is listed, unless it has no part in the window.
-spec fn Multigrid.is_settled(self, window: Window, id: TileId, tiles: [Tile]) -> Bool {
-  @misses(window, id) or any tile in tiles { tile.id == id }
-}
-
-// Whether a crossing makes a tile that's outside a window, or else a spot that doesn't reach it.
-spec fn Multigrid.misses(self, window: Window, id: TileId) -> Bool {
-  (@tile(id) returns tile and not @overlaps(window, tile))
-    or (@tile(id) fails :too_close(spot) and not @reaches(window, spot))
-}
-
 // Whether no crossing that the search proposes is a spot that reaches the window.
 spec fn Multigrid.has_no_spot(self, window: Window) -> Bool {
   every id: TileId {
-    if @search(window).proposes(id) { @is_no_spot(window, id) }
+    if @search(window).proposes(id) { @is_no_spot(:window(window), id) }
   }
-}
-
-spec fn Multigrid.is_no_spot(self, window: Window, id: TileId) -> Bool {
-  @tile(id) succeeds or (@tile(id) fails :too_close(spot) and not @reaches(window, spot))
-}
-
-// Whether this is the spot that `tile` reports for a crossing, and it reaches a window.
-spec fn Multigrid.is_refused_at(self, window: Window, id: TileId, spot: Spot) -> Bool {
-  @tile(id) fails :too_close(own)
-    and identical(own, spot)
-    and @is_spot_at(id, spot.lines)
-    and @reaches(window, spot)
 }
 
 spec fn TileId.precedes(self, other: TileId) -> Bool {

@@ -19,7 +19,7 @@ spec fn Multigrid.has_ribbon_up_to(
       if other.family != line.family
           and other.is_before(family, number)
           and @search(window).proposes_across(line, other) {
-        @is_settled(window, TileId(line, other), tiles)
+        @is_settled(:window(window), TileId(line, other), tiles)
       }
     }
 }

@@ -1,0 +1,77 @@
+// What windows and panels have in common: which tiles are in one, and which spots refuse it.
+
+part of multigrid
+
+type Region = window(Window) | panel(read Panel)
+
+// The tile with this identity, if it overlaps the region.
+fn Multigrid.tile_in(self, region: Region, id: TileId) -> Tile? fails Refusal {
+  claim if succeeds and result is some(tile) {
+    tile.id == id and @has_tile(tile) and @overlaps(region, tile)
+  }
+
+  claim if succeeds and result is none { @misses(region, id) }
+  claim if succeeds { @is_no_spot(region, id) }
+  claim if fails Refusal.too_close(spot) { @is_refused_at(region, id, spot) }
+  claim never fails Refusal.bad_window
+
+  tile = @tile(id) catch :too_close(spot) {
+    @refuse_if_reached(region, spot)
+    return none
+  }
+
+  if @overlaps(region, tile) { tile } else { none }
+}
+
+fn Multigrid.overlaps(self, region: Region, tile: Tile) -> Bool {
+  match region {
+    :window(window) => Zonogon { center: tile.center(), edges: @edges_of(tile) }.overlaps(window)
+    :panel(panel) => @fit(panel, tile) is not none
+  }
+}
+
+fn Multigrid.fit(self, panel: Panel, tile: Tile) -> Fit? {
+  panels.fit(panel, Zonogon { center: tile.center(), edges: @edges_of(tile) }, tile.outline)
+}
+
+fn Multigrid.edges_of(self, tile: Tile) -> [Point; 2] {
+  [@edge(tile.id.first.family).point(), @edge(tile.id.second.family).point()]
+}
+
+fn Multigrid.refuse_if_reached(self, region: Region, spot: Spot) fails Refusal {
+  if @reaches(region, spot) { fail :too_close(spot) }
+}
+
+fn Multigrid.reaches(self, region: Region, spot: Spot) -> Bool {
+  edges = spot.lines.map(line => @edge(line.family).point())
+  shape = Zonogon { center: spot.center, edges }
+  match region {
+    :window(window) => shape.touches(window)
+    :panel(panel) => panels.touches(panel, shape)
+  }
+}
+
+// The claims are written in terms of these definitions, which are never built.
+
+// Whether a crossing's tile is listed, unless it has no part in the region.
+spec fn Multigrid.is_settled(self, region: Region, id: TileId, tiles: [Tile]) -> Bool {
+  @misses(region, id) or any tile in tiles { tile.id == id }
+}
+
+// Whether a crossing makes a tile that's outside a region, or else a spot that doesn't reach it.
+spec fn Multigrid.misses(self, region: Region, id: TileId) -> Bool {
+  (@tile(id) returns tile and not @overlaps(region, tile))
+    or (@tile(id) fails :too_close(spot) and not @reaches(region, spot))
+}
+
+spec fn Multigrid.is_no_spot(self, region: Region, id: TileId) -> Bool {
+  @tile(id) succeeds or (@tile(id) fails :too_close(spot) and not @reaches(region, spot))
+}
+
+// Whether this is the spot that `tile` reports for a crossing, and it reaches a region.
+spec fn Multigrid.is_refused_at(self, region: Region, id: TileId, spot: Spot) -> Bool {
+  @tile(id) fails :too_close(own)
+    and identical(own, spot)
+    and @is_spot_at(id, spot.lines)
+    and @reaches(region, spot)
+}

@@ -1,0 +1,93 @@
+// Layouts of particular panels.
+import multigrid { Layout, Multigrid, Panel, Piece, Window }
+import ./model { Model }
+import ./samples { expect_spot, grid_of, line, refusal_of, square }
+import ./shapes { at, box, ring, room }
+
+fn on_squares(panel: Panel) -> Layout { Multigrid.symmetric(4).layout(panel) }
+
+// How many tiles are whole, and how many are cut.
+fn counts(layout: Layout) -> (Int, Int) {
+  (layout.tiles.count(laid => laid.fit is :whole), layout.tiles.count(laid => laid.fit is :cut(_)))
+}
+
+fn pieces_by_tile(layout: Layout) -> List<List<Piece>> {
+  layout.tiles.filter_map(laid => if laid.fit is :cut(pieces) { pieces } else { none })
+}
+
+test "a border that follows the edges of squares cuts none, whichever way it's given" {
+  outline = ring([(0.0, 0.0), (3.0, 0.0), (3.0, 1.0), (1.0, 1.0), (1.0, 3.0), (0.0, 3.0)])
+  layout = on_squares(Panel(outline))
+  expect counts(layout) == (5, 0)
+  expect on_squares(Panel(each(outline.reversed(), outline + [at(0.0, 0.0)]))) == layout
+}
+
+test "a diagonal cuts squares into triangles" {
+  layout = on_squares(Panel(ring([(0.0, 0.0), (3.0, 0.0), (0.0, 3.0)])))
+  expect counts(layout) == (3, 3)
+  for pieces in pieces_by_tile(layout) {
+    expect pieces.map(piece => (piece.area, piece.outline.size, piece.holes.size)) == [(0.5, 3, 0)]
+  }
+}
+
+test "a distant tile's own outline has just that tile, whole" {
+  grid = Multigrid.symmetric(7)
+  for tile in grid.tiles(square(each(1e9, -1e12), each(0.0, 7e8), 4.0)) {
+    [laid] = grid.layout(Panel(tile.outline)).tiles else panic("there's one tile")
+    expect laid.tile == tile and laid.fit is :whole
+  }
+}
+
+test "a slot cuts one tile in two, and leaves the other in one piece" {
+  outline = [
+    (0.0, 0.0),
+    (1.0, 0.0),
+    (1.0, 2.0),
+    (0.6, 2.0),
+    (0.6, 0.5),
+    (0.4, 0.5),
+    (0.4, 2.0),
+    (0.0, 2.0),
+  ]
+  layout = on_squares(Panel(ring(outline)))
+  expect layout.tiles.map(laid => laid.tile.center().y) == [0.5, 1.5]
+  areas = pieces_by_tile(layout).map(pieces => pieces.map(piece => piece.area.round_to(12)))
+  expect areas == [[0.9], [0.4, 0.4]]
+}
+
+test "a piece keeps a hole that's inside it" {
+  layout = on_squares(Panel(box(0.0, 0.0, 2.0, 1.0), [box(0.25, 0.25, 0.75, 0.75)]))
+  expect counts(layout) == (1, 1)
+  [[piece]] = pieces_by_tile(layout) else panic("there's one piece")
+  expect piece.area == 0.75 and piece.holes == [box(0.25, 0.25, 0.75, 0.75).reversed()]
+}
+
+test "the room has so many whole and cut tiles, near and far" {
+  expect counts(Multigrid.symmetric(5).layout(room())) == (214, 106)
+  expect counts(Multigrid.symmetric(7).layout(room(1e9))) == (204, 122)
+}
+
+test "a rectangle has the same tiles as its window" {
+  grid = Multigrid.symmetric(5)
+  tiles = grid.layout(Panel(box(0.0, 0.0, 20.0, 15.0))).tiles.map(laid => laid.tile)
+  expect tiles.size == 419
+  expect tiles == grid.tiles(Window { left: 0.0, bottom: 0.0, right: 20.0, top: 15.0 })
+}
+
+test "a spot refuses a panel unless it's hidden in a hole" {
+  model = Model { degrees: [0.0, 50.0, 110.0], offsets: [0.0, 0.0, 0.0] }
+  (grid, floor) = (grid_of(model), box(-10.0, -10.0, 10.0, 10.0))
+  for panel in [Panel(floor), Panel(floor, [box(-1.0, -1.0, 3.0, 3.0)])] {
+    spot = refusal_of(() => grid.layout(panel))
+    expect_spot(spot, model, [line(0, 0), line(1, 0), line(2, 0)])
+    expect spot.map(found => found.center.distance_to(at(-0.85, 0.65)) < 0.01) == true
+  }
+
+  expect counts(grid.layout(Panel(floor, [box(-3.0, -3.0, 3.0, 3.0)]))) == (345, 153)
+}
+
+test "a layout that reaches past the last lines is refused at once" {
+  far = each(1e13, -1e20, 1e300, F64.max_value())
+  panel = each(Panel(ring([(0.0, 0.0), (far, far), (0.0, 1.0)])), Panel(box(-far, -far, far, far)))
+  expect Multigrid.symmetric(5).layout(panel) fails :too_far
+}
