@@ -159,22 +159,25 @@ fn Cutter.gate(self, inward: Segment) -> Gate {
   Gate { edge: edge else panic("the side enters the core"), inward }
 }
 
-// Follows a side back from its gate to the tile's edge, or to its own end if that comes first.
+// Follows a side back from its gate to the tile's edge. If it comes within the margin of one of the
+// tile's corners, or of its own end, it stops at that.
 fn Cutter.landing(self, gate: Gate) -> Point {
-  (side, start, end) = (gate.inward, @corners[gate.edge], @corners[(gate.edge + 1) % 4])
-  var point = side.from
-  if 4.any_below(i => Segment { from: @corners[i], to: @corners[(i + 1) % 4] }.turn(point) < 0) {
-    (left, right) = (side.height(start), -side.height(end))
-    if left <= 0.0 { return start }
-    if right <= 0.0 { return end }
+  (side, edge) = (gate.inward, @edge(gate.edge))
+  if side.from.distance_to(edge.from) <= @margin { return edge.from }
+  if side.from.distance_to(edge.to) <= @margin { return edge.to }
+  is_outside = 4.any_below(index => @edge(index).turn(side.from) < 0)
+  if not is_outside or distance_from(edge, side.from) <= @margin { return side.from }
 
-    // This keeps a level or upright cut exactly so.
-    point = plane.nearest_in(side.bounds(), start + (end - start) * (left / (left + right)))
-  }
+  (left, right) = (side.height(edge.from), -side.height(edge.to))
+  if left <= @margin { return edge.from }
+  if right <= @margin { return edge.to }
 
-  if point.distance_to(start) <= @margin { return start }
-  if point.distance_to(end) <= @margin { return end }
-  point
+  // This keeps a level or upright cut exactly so.
+  plane.nearest_in(side.bounds(), edge.from + (edge.to - edge.from) * (left / (left + right)))
+}
+
+fn Cutter.edge(self, index: Int) -> Segment {
+  Segment { from: @corners[index], to: @corners[(index + 1) % 4] }
 }
 
 // Whether a walk counterclockwise from the core's corner 0 comes to this gate before another.
@@ -201,7 +204,9 @@ fn Cutter.link(self, chains: [Chain]) -> List<Part> {
       is_used[index] = true
       Chain { points, exit, .. } = chains[index]
       if points[0].distance_to(points[points.size - 1]) <= @margin and area_of(points) < 0.0 {
-        holes.push(copy points[..points.size - 1])  // It only touches the edge.
+        // It's a hole that only touches the edge, perhaps at a corner.
+        holes.push(copy points[..points.size - 1])
+        outline.push(points[0])
       } else {
         outline.extend(points)
         cut += length_of(points)
@@ -240,12 +245,11 @@ fn perimeter_of(ring: [Point]) -> F64 { length_of(ring) + ring[0].distance_to(ri
 // outside their own piece, since drawing it out to the tile's edges moves it a little.
 fn depth_in(ring: [Point], point: Point) -> F64 {
   sides = segments.sides_of(ring)
-  var nearest = F64.infinity()
-  for side in sides {
-    (step, reach) = (side.to - side.from, point - side.from)
-    share = (step.dot(reach) / step.dot(step)).clamp(0.0, 1.0)
-    nearest = nearest.min_ignoring_nan(reach.distance_to(step * share))
-  }
-
+  nearest = sides.map(side => distance_from(side, point)).min() else F64.infinity()
   if segments.encloses(sides, point) { nearest } else { -nearest }
+}
+
+fn distance_from(side: Segment, point: Point) -> F64 {
+  (along, reach) = (side.direction(), point - side.from)
+  reach.distance_to(along * along.dot(reach).clamp(0.0, side.from.distance_to(side.to)))
 }

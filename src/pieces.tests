@@ -56,8 +56,12 @@ test "parts that meet at a point on an edge or a corner are separate, to within 
 
 test "a hole that touches an edge at a point is still a hole" {
   hole = ring([(0.5, each(0.0, 1e-13, -1e-13)), (0.25, 0.5), (0.75, 0.5)])
-  expect summary([hole]) == [(0.875, 4, 1)]
+  expect summary([hole]) == [(0.875, 5, 1)]
   expect cut([hole])[0].holes[0].size == 3
+}
+
+test "a hole that touches a corner leaves it in the outline" {
+  expect summary([ring([(0.0, 0.0), (0.25, 0.5), (0.5, 0.5)])]) == [(0.9375, 4, 1)]
 }
 
 test "a sliver along an edge doesn't join two pieces" {

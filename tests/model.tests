@@ -91,6 +91,41 @@ pub fn area_inside(polygon: [Point], window: Window) -> F64 {
   area(cut(rest, point => window.top - point.y)).abs()
 }
 
+// How much of any ring is inside a convex, counterclockwise one.
+pub fn area_shared(ring: [Point], convex: [Point]) -> F64 {
+  origin = convex[0]
+  var rest = ring.map(point => point - origin)
+  for (from, to) in sides(convex) {
+    rest = cut(rest, point => turn(from - origin, to - origin, point))
+  }
+
+  area(rest).abs()
+}
+
+pub fn sides(ring: [Point]) -> List<(Point, Point)> {
+  List.filled_by(ring.size, i => (ring[i], ring[(i + 1) % ring.size]))
+}
+
+pub fn turn(a: Point, b: Point, c: Point) -> F64 {
+  (b.x - a.x) * (c.y - a.y) - (b.y - a.y) * (c.x - a.x)
+}
+
+pub fn dot(a: Point, b: Point) -> F64 { a.x * b.x + a.y * b.y }
+
+pub fn winds_around(ring: [Point], center: Point) -> Bool {
+  sides(ring).sum(((a, b)) => turn(center, a, b).atan2(dot(a - center, b - center))).abs() > 3.0
+}
+
+// How far a point is from the nearest side of a ring.
+pub fn distance_from(ring: [Point], point: Point) -> F64 {
+  distances = sides(ring).map(((a, b)) => {
+    share = (dot(point - a, b - a) / dot(b - a, b - a)).clamp(0.0, 1.0)
+    (point - a).distance_to((b - a) * share)
+  })
+
+  distances.min() else panic("a ring has sides")
+}
+
 fn cut(polygon: [Point], height: fn(Point) -> F64) -> List<Point> {
   var kept = List<Point>()
   for i, from in polygon {

@@ -1,6 +1,7 @@
 // Which panels are refused, and why.
 import multigrid { BadPanel, Panel, Point }
 import random
+import ./model { dot, sides, turn, winds_around }
 import ./shapes { at, box, ring }
 
 fn floor() -> List<Point> { box(0.0, 0.0, 10.0, 10.0) }
@@ -76,14 +77,6 @@ test "a refusal says which ring and why" {
 
 // The rest is a plain model, for rings whose points are small whole numbers.
 
-fn turn(a: Point, b: Point, c: Point) -> F64 {
-  (b.x - a.x) * (c.y - a.y) - (b.y - a.y) * (c.x - a.x)
-}
-
-fn sides(points: [Point]) -> List<(Point, Point)> {
-  List.filled_by(points.size, i => (points[i], points[(i + 1) % points.size]))
-}
-
 // Whether any point of a ring is on a side of another, or their sides cross. A ring's own corners
 // are let off for the two sides that end at them.
 fn rings_meet(first: [Point], second: [Point], is_same: Bool) -> Bool {
@@ -91,21 +84,12 @@ fn rings_meet(first: [Point], second: [Point], is_same: Bool) -> Bool {
     for j, (c, d) in sides(second) {
       if turn(a, b, c) * turn(a, b, d) < 0.0 and turn(c, d, a) * turn(c, d, b) < 0.0 { return true }
       is_own = is_same and (j == i or j == (i + 1) % first.size)
-      is_between = (a.x - c.x) * (b.x - c.x) + (a.y - c.y) * (b.y - c.y) <= 0.0
+      is_between = dot(a - c, b - c) <= 0.0
       if not is_own and turn(a, b, c) == 0.0 and is_between { return true }
     }
   }
 
   false
-}
-
-fn winds_around(points: [Point], center: Point) -> Bool {
-  radians = sides(points).sum(((a, b)) => {
-    turn(center, a, b)
-      .atan2((a.x - center.x) * (b.x - center.x) + (a.y - center.y) * (b.y - center.y))
-  })
-
-  radians.abs() > 3.0
 }
 
 fn is_sound(rings: [List<Point>]) -> Bool {
