@@ -74,6 +74,21 @@ test "a layout covers its panel with a window's tiles, near or far" (seed: u64) 
   }
 }
 
+test "a cut list adds up its layout's tiles, shape by shape" (seed: u64) {
+  var rng = random.new(seed)
+  (grid, shape) = (Multigrid.symmetric(3 + rng.below(14)), loose_shape(edit rng, 100.0))
+  layout = grid.layout(shape.panel())
+  expect layout.cut_list.sum(row => row.whole + row.cut) == layout.tiles.size
+  expect layout.cut_list.sum(row => row.area).is_near(shape.area(), 1e-11)
+  for i, row in layout.cut_list {
+    expect i == 0 or layout.cut_list[i - 1].sharp_angle < row.sharp_angle
+    sine = row.sharp_angle.to_radians().sin()
+    own = layout.tiles.filter(laid => area(laid.tile.outline).is_near(sine, 1e-6))
+    expect row.whole == own.count(laid => laid.fit is :whole) and row.whole + row.cut == own.size
+    expect row.area.is_near(own.sum(laid => shape.area_of(laid.tile.outline)), 1e-11)
+  }
+}
+
 // Each tile's fit, by its place among the squares: whether it's whole, and how many points and
 // holes each of its pieces has.
 fn summary(layout: Layout, origin: Tile) -> List<(Int, Int, Bool, List<(Int, Int)>)> {

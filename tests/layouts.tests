@@ -11,6 +11,13 @@ fn counts(layout: Layout) -> (Int, Int) {
   (layout.tiles.count(laid => laid.fit is :whole), layout.tiles.count(laid => laid.fit is :cut(_)))
 }
 
+// The cut list, to four places.
+fn rows(layout: Layout) -> List<(F64, Int, Int, F64)> {
+  layout.cut_list.map(
+    row => (row.sharp_angle.round_to(4), row.whole, row.cut, row.area.round_to(4))
+  )
+}
+
 fn pieces_by_tile(layout: Layout) -> List<List<Piece>> {
   layout.tiles.filter_map(laid => if laid.fit is :cut(pieces) { pieces } else { none })
 }
@@ -53,6 +60,7 @@ test "a slot cuts one tile in two, and leaves the other in one piece" {
   expect layout.tiles.map(laid => laid.tile.center().y) == [0.5, 1.5]
   areas = pieces_by_tile(layout).map(pieces => pieces.map(piece => piece.area.round_to(12)))
   expect areas == [[0.9], [0.4, 0.4]]
+  expect rows(layout) == [(90.0, 0, 2, 1.7)]
 }
 
 test "a piece keeps a hole that's inside it" {
@@ -65,6 +73,26 @@ test "a piece keeps a hole that's inside it" {
 test "the room has so many whole and cut tiles, near and far" {
   expect counts(Multigrid.symmetric(5).layout(room())) == (214, 106)
   expect counts(Multigrid.symmetric(7).layout(room(1e9))) == (204, 122)
+}
+
+test "a cut list has a row for each shape, thinnest first" {
+  expect rows(Multigrid.symmetric(5).layout(room()))
+    == [(36.0, 79, 44, 60.4409), (72.0, 135, 62, 156.5591)]
+  expect rows(Multigrid.symmetric(7).layout(room(1e9)))
+    == [(25.7143, 38, 23, 22.5429), (51.4286, 69, 46, 74.8717), (77.1429, 97, 53, 119.5854)]
+}
+
+test "a cut list has no row for a shape that isn't in the panel" {
+  grid = Multigrid.symmetric(7)
+  tile = grid.tiles(square(5.0, 5.0, 1.0))[0]
+  expect grid.layout(Panel(tile.outline)).cut_list.map(row => (row.sharp_angle, row.whole, row.cut))
+    == [(grid.sharp_angle(tile.id), 1, 0)]
+}
+
+test "tiles are one shape if their angles agree to a billionth of a degree" {
+  (apart, shapes) = each((0.0, 2), (0.9e-9, 2), (-0.9e-9, 2), (1.1e-9, 3), (-1.1e-9, 3))
+  grid = grid_of(Model { degrees: [0.0, 40.0, 260.0 + apart], offsets: [0.1, 0.2, 0.4] })
+  expect grid.layout(room()).cut_list.size == shapes
 }
 
 test "a rectangle has the same tiles as its window" {
@@ -83,7 +111,9 @@ test "a spot refuses a panel unless it's hidden in a hole" {
     expect spot.map(found => found.center.distance_to(at(-0.85, 0.65)) < 0.01) == true
   }
 
-  expect counts(grid.layout(Panel(floor, [box(-3.0, -3.0, 3.0, 3.0)]))) == (345, 153)
+  layout = grid.layout(Panel(floor, [box(-3.0, -3.0, 3.0, 3.0)]))
+  expect counts(layout) == (345, 153)
+  expect layout.cut_list.sum(row => row.area).is_near(364.0, 1e-9)
 }
 
 test "a layout that reaches past the last lines is refused at once" {
