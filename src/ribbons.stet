@@ -58,6 +58,19 @@ pub fn Multigrid.ribbon(self, line: Line, window: Window) -> List<Tile> fails Re
   tiles
 }
 
+// The same for a panel. The ribbon may leave it and come back any number of times.
+pub fn Multigrid.panel_ribbon(self, line: Line, panel: Panel) -> List<Tile> fails Refusal {
+  @check_family(line.family)
+
+  var tiles = List<Tile>()
+  for other in @panel_search(panel, 0.0).lines_across(line, 0) {
+    if @tile_in(:panel(panel), TileId(line, other)) is some(tile) { tiles.push(tile) }
+  }
+
+  @sort_along(line, edit tiles)
+  tiles
+}
+
 fn Multigrid.sort_along(self, path: Line, edit tiles: List<Tile>) {
   proved require tiles.all_distinct(tile => tile.id)
   proved require every tile in tiles { @is_true_tile(tile) and tile.id.is_on(path) }

@@ -1,6 +1,8 @@
-import multigrid { Multigrid, Point, Window }
+import multigrid { Multigrid, Panel, Point, Window }
 import random
+import ./model { Model }
 import ./samples { grid_of, line, random_model, random_window, singular_penrose, square }
+import ./shapes { box, loose_shape, ring }
 
 test "a ribbon has just the window's tiles that are on its line" (seed: u64) {
   var rng = random.new(seed)
@@ -71,4 +73,60 @@ test "a ribbon doesn't depend on how far off the sides are that it never reaches
 
   long = strip_across(course, window, any_length(edit rng), any_length(edit rng))
   expect grid.ribbon(path, long) == grid.ribbon(path, strip_across(course, window, 100.0, 100.0))
+}
+
+test "a ribbon leaves a panel at a hole and comes back" {
+  panel = Panel(box(0.0, 0.0, 5.0, 3.0), [box(1.0, 1.0, 4.0, 2.0)])
+  expect Multigrid.symmetric(4).panel_ribbon(line(0, 1), panel).map(tile => tile.center())
+    == ring([(0.5, 1.5), (4.5, 1.5)])
+}
+
+test "a panel's ribbon has its layout's tiles, in the order that a window has them" (seed: u64) {
+  var rng = random.new(seed)
+  (grid, shape) = (grid_of(random_model(edit rng)), loose_shape(edit rng, each(3.0, 1e9)))
+  panel = shape.panel()
+  laid = grid.layout(panel).tiles.map(placed => placed.tile)
+  id = laid[rng.below(laid.size)].id
+  for path in [id.first, id.second, line(id.first.family, id.first.number + 2)] {
+    expect grid.panel_ribbon(path, panel)
+      == grid.ribbon(path, shape.surroundings()).filter(tile => laid.has(tile))
+  }
+}
+
+test "a panel's ribbon is refused only for a spot on its line and in the panel" {
+  grid = grid_of(Model { degrees: [0.0, 50.0, 110.0], offsets: [0.0, 0.0, 0.0] })
+  floor = box(-10.0, -10.0, 10.0, 10.0)
+  expect grid.panel_ribbon(line(0, 0), Panel(floor, [box(-1.0, -1.0, 3.0, 3.0)])) fails :too_close(
+    _
+  )
+  expect grid.panel_ribbon(line(0, 0), Panel(floor, [box(-3.0, -3.0, 3.0, 3.0)])).size > 10
+  expect grid.panel_ribbon(line(0, 1), Panel(floor)).size > 10
+  expect grid.panel_ribbon(line(3, 0), Panel(floor)) fails :no_such_family(3)
+}
+
+test "a ribbon's panel may reach past the last lines, if the ribbon's part in it doesn't" {
+  (grid, path) = (Multigrid.symmetric(5), line(1, 0))
+  end = each(1e13, 1e20, 1e300, F64.max_value())
+  roof = Panel(
+    ring([(-end, 0.0), (end, 0.0), (end, 10.0), (0.0, 10.0), (-end, 10.0), (-end, 5.0)]),
+    [box(900.0, 1.0, 901.0, 2.0)],
+  )
+  expect grid.panel_ribbon(path, roof)
+    == grid.ribbon(path, Window { left: -100.0, bottom: 0.0, right: 100.0, top: 10.0 })
+  expect grid.panel_ribbon(line(0, 1), roof) fails :too_far
+  expect grid.panel_ribbon(line(0, 50), roof) == []
+
+  wedge = Panel(ring([
+    (-end, end),
+    (-10.0, 10.0),
+    (10.0, -10.0),
+    (end, -end),
+    (end, 0.0),
+    (10.0, 0.0),
+    (0.0, 10.0),
+    (-end / 2.0, end),
+  ]))
+  near = Panel(ring([(-10.0, 10.0), (10.0, -10.0), (10.0, 0.0), (0.0, 10.0)]))
+  expect grid.panel_ribbon(path, wedge) == grid.panel_ribbon(path, near)
+  expect not grid.panel_ribbon(path, near).is_empty()
 }
