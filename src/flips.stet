@@ -28,42 +28,36 @@ pub data Slide {
 // It's refused if a spot reaches the window at either end, or a spot of the other families does on
 // the way.
 pub fn Multigrid.slide(self, family: Int, to: F64, window: Window) -> Slide fails Refusal {
+  claim if succeeds { @is_slide(result, family, to) }
   claim if succeeds {
-    @is_moved(result.grid, family) and to_steps(to) == result.grid.families[family].offset
+    @has_no_spot(:window(window)) and result.grid.has_no_spot(:window(window))
   }
 
+  @slide_in(family, to, :window(window))
+}
+
+// The same for a panel. A flip is listed if its hexagon overlaps the panel.
+pub fn Multigrid.panel_slide(self, family: Int, to: F64, panel: Panel) -> Slide fails Refusal {
+  claim if succeeds { @is_slide(result, family, to) }
   claim if succeeds {
-    every flip in result.flips { @has_flip(flip, family, @is_below(result.grid, family)) }
+    @has_no_spot(:panel(panel)) and result.grid.has_no_spot(:panel(panel))
   }
 
-  // Each flip's line meets the crossing on the way, and does so at the offset that it gives.
-  claim if succeeds {
-    every flip in result.flips {
-      @meets_between(flip.lines, @families[family].offset, result.grid.families[family].offset)
-        and any steps: Int {
-          identical(flip.offset, from_steps(steps)) and @meets_between(flip.lines, steps, steps)
-        }
-    }
-  }
+  @slide_in(family, to, :panel(panel))
+}
 
-  claim if succeeds {
-    every j in 0..result.flips.size {
-      every i in 0..j {
-        @is_in_order(result.flips[i], result.flips[j], @is_below(result.grid, family))
-      }
-    }
-  }
-
-  claim if succeeds { @has_no_spot(window) and result.grid.has_no_spot(window) }
+fn Multigrid.slide_in(self, family: Int, to: F64, region: Region) -> Slide fails Refusal {
+  claim if succeeds { @is_slide(result, family, to) }
+  claim if succeeds { @has_no_spot(region) and result.grid.has_no_spot(region) }
 
   @check_family(family)
   end = to_steps(to) else fail :bad_offset
   end_grid = @moved(family, end)
-  @check_window(window)
-  end_grid.check_window(window)
+  @check_region(region)
+  end_grid.check_region(region)
 
   start = @families[family].offset
-  var passes = @passes_to(family, end, window)
+  var passes = @passes_to(family, end, region)
   sort_from(start, edit passes)
   prove every pass in passes { @has_pass(pass, family, start, end) }
 
@@ -90,9 +84,18 @@ fn Multigrid.moved(self, family: Size, offset: Offset) -> Multigrid {
   Multigrid { families }
 }
 
-// Refuses the window if `tiles` would.
+// Refuses the region if `tiles` or `layout` would.
+fn Multigrid.check_region(self, region: Region) fails Refusal {
+  claim if succeeds { @has_no_spot(region) }
+
+  match region {
+    :window(window) => @check_window(window)
+    :panel(panel) => for id in @panel_search(panel, 0.0).ids() { _ = @tile_unless_spot(region, id) }
+  }
+}
+
 fn Multigrid.check_window(self, window: Window) fails Refusal {
-  claim if succeeds { @has_no_spot(window) }
+  claim if succeeds { @has_no_spot(:window(window)) }
   claim if fails Refusal.too_close(spot) {
     any id: TileId { @is_refused_at(:window(window), id, spot) }
   }
@@ -109,8 +112,8 @@ fn Multigrid.check_window(self, window: Window) fails Refusal {
   }
 }
 
-// The flips in a window as a family slides to an offset, in no particular order.
-fn Multigrid.passes_to(self, family: Size, end: Offset, window: Window) -> List<Pass>
+// The flips in a region as a family slides to an offset, in no particular order.
+fn Multigrid.passes_to(self, family: Size, end: Offset, region: Region) -> List<Pass>
     fails Refusal {
   require family < @families.size
 
@@ -124,7 +127,7 @@ fn Multigrid.passes_to(self, family: Size, end: Offset, window: Window) -> List<
   while at != end {
     next = end.clamp(at - lines.offset_unit, at + lines.offset_unit)
     leg = @moved(family, at)
-    leg.add_passes(family, next, window, edit passes)
+    leg.add_passes(family, next, region, edit passes)
     prove every pass: Pass {
       if leg.has_pass(pass, family, at, next) { @has_pass(pass, family, start, end) }
     } by {
@@ -162,8 +165,8 @@ fn flips_of(take passes: List<Pass>) -> List<Flip> {
   flips
 }
 
-// Adds the flips in a window as a family moves to a nearby offset, in no particular order.
-fn Multigrid.add_passes(self, family: Size, to: Offset, window: Window, edit passes: List<Pass>)
+// Adds the flips in a region as a family moves to a nearby offset, in no particular order.
+fn Multigrid.add_passes(self, family: Size, to: Offset, region: Region, edit passes: List<Pass>)
     fails Refusal {
   require family < @families.size
   proved require lines.size_of(to - @families[family].offset) <= lines.offset_unit
@@ -173,27 +176,52 @@ fn Multigrid.add_passes(self, family: Size, to: Offset, window: Window, edit pas
     @has_pass(passes[i], family, @families[family].offset, to)
   }
 
-  moving = @families[family]
-  reach = Point { x: 1.0, y: 1.0 } * from_steps(to - moving.offset).abs()
-  for id in @search(plane.widened(window, reach)).ids() {
-    if id.first.family == family or id.second.family == family { continue }
-
-    // A line that's too close at `to` counts in just one of the two legs that meet there, since
-    // both take the same guess.
-    (first, second) = (@placed(id.first), @placed(id.second))
-    before = lines.locate(first, second, moving) else fail :too_far
-    after = lines.locate(first, second, Family { ..moving, offset: to }) else fail :too_far
-    for number in min(before.next, after.next)..max(before.next, after.next) {
-      proof lines.line_is_passing(first, second, moving, to, before.next, after.next, number)
-      if @pass_in(window, Line { family, number }, id, to > moving.offset) is some(pass) {
-        passes.push(pass)
-      }
+  reach = from_steps(to - @families[family].offset).abs()
+  match region {
+    :window(window) => for id in @search(plane.widened(window, Point { x: reach, y: reach }))
+        .ids() {
+      @add_passes_over(id, family, to, region, edit passes)
+    }
+    :panel(panel) => for id in @panel_search(panel, reach).ids() {
+      @add_passes_over(id, family, to, region, edit passes)
     }
   }
 }
 
-// What happens when a line passes over a crossing, if it shows in the window.
-fn Multigrid.pass_in(self, window: Window, line: Line, id: TileId, is_rising: Bool) -> Pass?
+// The same, for just one crossing.
+fn Multigrid.add_passes_over(
+  self,
+  id: TileId,
+  family: Size,
+  to: Offset,
+  region: Region,
+  edit passes: List<Pass>,
+) fails Refusal {
+  require family < @families.size
+  proved require lines.size_of(to - @families[family].offset) <= lines.offset_unit
+
+  claim (old passes).is_prefix_of(passes)
+  claim every i in (old passes).size..passes.size {
+    @has_pass(passes[i], family, @families[family].offset, to)
+  }
+
+  if id.first.family == family or id.second.family == family { return }
+
+  // A line that's too close at `to` counts in just one of the two legs that meet there, since both
+  // take the same guess.
+  (first, second, moving) = (@placed(id.first), @placed(id.second), @families[family])
+  before = lines.locate(first, second, moving) else fail :too_far
+  after = lines.locate(first, second, Family { ..moving, offset: to }) else fail :too_far
+  for number in min(before.next, after.next)..max(before.next, after.next) {
+    proof lines.line_is_passing(first, second, moving, to, before.next, after.next, number)
+    if @pass_in(region, Line { family, number }, id, to > moving.offset) is some(pass) {
+      passes.push(pass)
+    }
+  }
+}
+
+// What happens when a line passes over a crossing, if it shows in the region.
+fn Multigrid.pass_in(self, region: Region, line: Line, id: TileId, is_rising: Bool) -> Pass?
     fails Refusal {
   proved require @is_trio([line, id.first, id.second])
   proved require lines.is_near(@placed(id.first), @placed(id.second), @placed(line))
@@ -209,7 +237,7 @@ fn Multigrid.pass_in(self, window: Window, line: Line, id: TileId, is_rising: Bo
   crossing.too_close.retain(near => near.family != line.family)
   if not crossing.too_close.is_empty() {
     crossing.too_close.push(line)
-    @refuse_if_reached(:window(window), @spot(crossing))
+    @refuse_if_reached(region, @spot(crossing))
     return none
   }
 
@@ -217,8 +245,8 @@ fn Multigrid.pass_in(self, window: Window, line: Line, id: TileId, is_rising: Bo
   removed = @inner_corner(crossing.base, trio, is_rising)
   added = @inner_corner(crossing.base, trio, not is_rising)
   (before, after) = (@tiles_around(removed, trio), @tiles_around(added, trio))
-  is_in_view = before.any(tile => @overlaps(:window(window), tile))
-    or after.any(tile => @overlaps(:window(window), tile))
+  is_in_view =
+    before.any(tile => @overlaps(region, tile)) or after.any(tile => @overlaps(region, tile))
   if not is_in_view { return none }
 
   (offset, doubt) = lines.meeting_offset(@placed(id.first), @placed(id.second), @placed(line))
@@ -309,6 +337,24 @@ fn Multigrid.check_order(self, passes: [Pass]) fails Refusal {
 }
 
 // The claims are written in terms of these definitions, which are never built.
+
+// Whether a slide moves just one offset, and its flips are true ones, in order.
+pub spec fn Multigrid.is_slide(self, slide: Slide, family: Int, to: F64) -> Bool {
+  is_rising = @is_below(slide.grid, family)
+  @is_moved(slide.grid, family)
+    and to_steps(to) == slide.grid.families[family].offset
+    and (every flip in slide.flips { @has_flip(flip, family, is_rising) })
+    // Each flip's line meets the crossing on the way, and does so at the offset that it gives.
+    and (every flip in slide.flips {
+      @meets_between(flip.lines, @families[family].offset, slide.grid.families[family].offset)
+        and any steps: Int {
+          identical(flip.offset, from_steps(steps)) and @meets_between(flip.lines, steps, steps)
+        }
+    })
+    and every j in 0..slide.flips.size {
+      every i in 0..j { @is_in_order(slide.flips[i], slide.flips[j], is_rising) }
+    }
+}
 
 // Whether another grid is this one, but for one family's offset.
 pub spec fn Multigrid.is_moved(self, other: Multigrid, family: Int) -> Bool {

@@ -26,21 +26,11 @@ const same_angle = 1e-9
 pub fn Multigrid.layout(self, panel: Panel) -> Layout fails Refusal {
   var tiles = List<PanelTile>()
   for id in @panel_search(panel, 0.0).ids() {
-    if @panel_tile(panel, id) is some(tile) { tiles.push(tile) }
+    tile = @tile_unless_spot(:panel(panel), id) else continue
+    if @fit(panel, tile) is some(fit) { tiles.push(PanelTile { tile, fit }) }
   }
 
   Layout { cut_list: @cut_list(tiles), tiles }
-}
-
-// The same as `tile_in`, but it keeps the pieces that it found.
-fn Multigrid.panel_tile(self, panel: Panel, id: TileId) -> PanelTile? fails Refusal {
-  tile = @tile(id) catch :too_close(spot) {
-    @refuse_if_reached(:panel(panel), spot)
-    return none
-  }
-
-  fit = try @fit(panel, tile)
-  PanelTile { tile, fit }
 }
 
 fn Multigrid.cut_list(self, tiles: [PanelTile]) -> List<CutRow> fails Refusal {

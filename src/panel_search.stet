@@ -42,9 +42,10 @@ fn PanelSearch.ids(self) -> List<TileId> fails Refusal {
 // so a panel that's too far is refused here, before any time is spent on it.
 fn PanelSearch.lines(self) -> List<Numbers> fails Refusal {
   var found = List.filled(@guides.size, Numbers { first: lines.max_line, last: -lines.max_line })
+  var search = copy @search
   for point in panels.points_of(@panel) {
     window = plane.widened(Window.around(point, 0.0, 0.0), @reach)
-    search = Search { ..@search, area: area_for(window, @search.shift, @search.stray) }
+    search.area = area_for(window, search.shift, search.stray)
     for family, edit numbers in found {
       own = search.lines_of(family)
       numbers = Numbers { first: min(numbers.first, own.first), last: max(numbers.last, own.last) }

@@ -15,12 +15,16 @@ fn Multigrid.tile_in(self, region: Region, id: TileId) -> Tile? fails Refusal {
   claim if fails Refusal.too_close(spot) { @is_refused_at(region, id, spot) }
   claim never fails Refusal.bad_window
 
-  tile = @tile(id) catch :too_close(spot) {
+  tile = try @tile_unless_spot(region, id)
+  if @overlaps(region, tile) { tile } else { none }
+}
+
+// The tile with this identity, or none if it's part of a spot that doesn't reach the region.
+inline fn Multigrid.tile_unless_spot(self, region: Region, id: TileId) -> Tile? fails Refusal {
+  @tile(id) catch :too_close(spot) {
     @refuse_if_reached(region, spot)
     return none
   }
-
-  if @overlaps(region, tile) { tile } else { none }
 }
 
 fn Multigrid.overlaps(self, region: Region, tile: Tile) -> Bool {
@@ -62,6 +66,17 @@ spec fn Multigrid.is_settled(self, region: Region, id: TileId, tiles: [Tile]) ->
 spec fn Multigrid.misses(self, region: Region, id: TileId) -> Bool {
   (@tile(id) returns tile and not @overlaps(region, tile))
     or (@tile(id) fails :too_close(spot) and not @reaches(region, spot))
+}
+
+// Whether no crossing that the search proposes is a spot that reaches the region.
+spec fn Multigrid.has_no_spot(self, region: Region) -> Bool {
+  match region {
+    :window(window) => every id: TileId {
+      if @search(window).proposes(id) { @is_no_spot(region, id) }
+    }
+    :panel(panel) => @panel_search(panel, 0.0).ids() returns ids
+      and every id in ids { @is_no_spot(region, id) }
+  }
 }
 
 spec fn Multigrid.is_no_spot(self, region: Region, id: TileId) -> Bool {

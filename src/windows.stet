@@ -30,7 +30,7 @@ pub fn Multigrid.tiles(self, window: Window) -> List<Tile> fails Refusal {
   }
 
   // A spot refuses the window if it reaches it, and only then.
-  claim if succeeds { @has_no_spot(window) }
+  claim if succeeds { @has_no_spot(:window(window)) }
   claim if fails Refusal.too_close(spot) {
     any id: TileId { @is_refused_at(:window(window), id, spot) }
   }
@@ -243,13 +243,6 @@ spec fn Search.proposes_across(self, line: Line, other: Line) -> Bool {
   other.family < @courses.size
     and @lines_across(line, other.family) returns crossed
     and crossed.first <= other.number <= crossed.last
-}
-
-// Whether no crossing that the search proposes is a spot that reaches the window.
-spec fn Multigrid.has_no_spot(self, window: Window) -> Bool {
-  every id: TileId {
-    if @search(window).proposes(id) { @is_no_spot(:window(window), id) }
-  }
 }
 
 spec fn TileId.precedes(self, other: TileId) -> Bool {

@@ -1,10 +1,11 @@
-import multigrid { Flip, Multigrid, Tile, TileId, Window }
+import multigrid { Flip, Multigrid, Panel, Tile, TileId, Window }
 import random
 import ./model { Model, area_inside, middle }
 import ./samples {
   expect_spot, grid_of, line, random_model, random_spot, random_window, refusal_of,
   singular_penrose, square,
 }
+import ./shapes { box, loose_shape, ring, room }
 
 fn with_offset(grid: Multigrid, family: Int, offset: F64) -> Multigrid {
   var offsets = grid.offsets()
@@ -297,4 +298,52 @@ test "two flips that are too close to order are reported as the spot of their fo
   expect grid.tiles(window) succeeds
   reported = refusal_of(() => grid.slide(family, model.offsets[family] + by, window))
   expect_spot(reported, model, meeting)
+}
+
+test "a slide in a panel leaves out the flips in its notch and its hole" {
+  grid = Multigrid.symmetric(5)
+  flips = grid.panel_slide(0, 0.3, room()).flips
+  expect flips.size == 25
+  expect (flips[0].offset.round_to(4), flips[24].offset.round_to(4)) == (0.2154, 0.2652)
+  expect grid.slide(0, 0.3, Window { left: 0.0, bottom: 0.0, right: 20.0, top: 15.0 }).flips.size
+    == 31
+}
+
+test "a panel's flips are those of a window around it whose hexagons overlap it" (seed: u64) {
+  var rng = random.new(seed)
+  (model, shape) = (random_model(edit rng), loose_shape(edit rng, [3.0, 1e6][rng.below(2)]))
+  (grid, family) = (grid_of(model), rng.below(model.degrees.size))
+  to = model.offsets[family] + 5.0 * rng.float() - 2.5
+  around = grid.slide(family, to, shape.surroundings())
+  slide = grid.panel_slide(family, to, shape.panel())
+  expect slide.grid == around.grid
+
+  // The model's areas are a little out, so a flip that it can hardly see may go either way.
+  expect slide.flips == around.flips.filter(flip => {
+    overlap = flip.before.sum(tile => shape.area_of(tile.outline))
+    overlap > 1e-14 or (overlap > 0.0 and slide.flips.has(flip))
+  })
+}
+
+test "a panel's slide is refused for a spot at either end or on the way, unless it's in a hole" {
+  // The first three families have one spot, which moves by an edge for each line that passes it.
+  grid = grid_of(Model { degrees: [0.0, 90.0, 40.0, 110.0], offsets: [0.0, 0.0, 0.0, -0.5] })
+  floor = box(-12.0, -12.0, 12.0, 12.0)
+  hidden = Panel(floor, [box(-4.0, -3.0, 3.0, 3.0)])
+  expect not grid.panel_slide(3, 0.5, hidden).flips.is_empty()
+  expect grid.panel_slide(3, 5.5, hidden) fails :too_close(_)
+  expect with_offset(grid, 3, 5.5).panel_slide(3, 0.5, hidden) fails :too_close(_)
+
+  on_the_way = Panel(ring([(-1.0, 0.5), (0.0, 0.5), (-0.5, 1.0)]))
+  start = with_offset(grid, 3, -5.5)
+  expect start.layout(on_the_way) succeeds
+  expect with_offset(grid, 3, 5.5).layout(on_the_way) succeeds
+  expect start.panel_slide(3, 5.5, on_the_way) fails :too_close(_)
+}
+
+test "a panel's slide has its family, offset and distance checked" {
+  grid = Multigrid.symmetric(5)
+  expect grid.panel_slide(5, 0.3, room()) fails :no_such_family(5)
+  expect grid.panel_slide(0, 1000.5, room()) fails :bad_offset
+  expect grid.panel_slide(0, 0.3, room(1e14)) fails :too_far
 }
