@@ -24,8 +24,50 @@ const same_angle = 1e-9
 // The tiles that overlap a panel. One that only touches its border is left out. The panel is
 // refused if a spot overlaps or touches it.
 pub fn Multigrid.layout(self, panel: Panel) -> Layout fails Refusal {
+  // A tile is the same in every panel and window, since it's the one that its identity alone gives.
+  claim if succeeds {
+    every laid in result.tiles { @has_tile(laid.tile) and @overlaps(:panel(panel), laid.tile) }
+  }
+
+  // The order is strict, so no tile is listed twice.
+  claim if succeeds {
+    every j in 0..result.tiles.size {
+      every i in 0..j { result.tiles[i].tile.id.precedes(result.tiles[j].tile.id) }
+    }
+  }
+
+  // No crossing that the search proposes leaves a hole, whether as a missing tile or as a spot.
+  claim if succeeds {
+    @panel_search(panel, 0.0).ids() returns ids and every id in ids {
+      @misses(:panel(panel), id) or any laid in result.tiles { laid.tile.id == id }
+    }
+  }
+
+  // A spot refuses the panel if it reaches it, and only then.
+  claim if succeeds { @has_no_spot(:panel(panel)) }
+  claim if fails Refusal.too_close(spot) {
+    any id: TileId { @is_refused_at(:panel(panel), id, spot) }
+  }
+
+  // Nobody orders too few tiles or too many.
+  claim if succeeds { counts_each_once(result.cut_list, result.tiles) }
+
+  ids = @panel_search(panel, 0.0).ids()
   var tiles = List<PanelTile>()
-  for id in @panel_search(panel, 0.0).ids() {
+  for index, id in ids {
+    invariant every j in 0..tiles.size {
+      every i in 0..j { tiles[i].tile.id.precedes(tiles[j].tile.id) }
+    }
+
+    invariant every laid in tiles {
+      every later in index..ids.size { laid.tile.id.precedes(ids[later]) }
+    }
+
+    invariant every done in ids[..index] {
+      @is_no_spot(:panel(panel), done)
+        and (@misses(:panel(panel), done) or any laid in tiles { laid.tile.id == done })
+    }
+
     tile = @tile_unless_spot(:panel(panel), id) else continue
     if @fit(panel, tile) is some(fit) { tiles.push(PanelTile { tile, fit }) }
   }
@@ -33,12 +75,17 @@ pub fn Multigrid.layout(self, panel: Panel) -> Layout fails Refusal {
   Layout { cut_list: @cut_list(tiles), tiles }
 }
 
-fn Multigrid.cut_list(self, tiles: [PanelTile]) -> List<CutRow> fails Refusal {
+fn Multigrid.cut_list(self, tiles: [PanelTile]) -> List<CutRow> {
+  claim counts_each_once(result, tiles)
+
   var rows = @rows_by_families(tiles)
   rows.sort_by(row => row.sharp_angle)
 
   var merged = List<CutRow>()
   for i, row in rows {
+    invariant merged.sum(shape => shape.whole) == rows[..i].sum(done => done.whole)
+    invariant merged.sum(shape => shape.cut) == rows[..i].sum(done => done.cut)
+
     if edit merged.last() is some(shape)
         and row.sharp_angle - rows[i - 1].sharp_angle <= same_angle {
       shape.whole += row.whole
@@ -53,12 +100,16 @@ fn Multigrid.cut_list(self, tiles: [PanelTile]) -> List<CutRow> fails Refusal {
 }
 
 // A row for each two families that have tiles.
-fn Multigrid.rows_by_families(self, tiles: [PanelTile]) -> List<CutRow> fails Refusal {
+fn Multigrid.rows_by_families(self, tiles: [PanelTile]) -> List<CutRow> {
+  claim counts_each_once(result, tiles)
+
   var rows = Map<(Size, Size), CutRow>()
-  for laid in tiles {
-    id = laid.tile.id
-    edit row = rows.get_or_insert_by((id.first.family, id.second.family), () => {
-      CutRow { sharp_angle: @sharp_angle(id), whole: 0, cut: 0, area: 0.0 }
+  for index, laid in tiles {
+    invariant counts_each_once(rows.values(), tiles[..index])
+
+    (first, second) = (laid.tile.id.first.family, laid.tile.id.second.family)
+    edit row = rows.get_or_insert_by((first, second), () => {
+      CutRow { sharp_angle: @angle_between(first, second), whole: 0, cut: 0, area: 0.0 }
     })
 
     match laid.fit {
@@ -76,4 +127,10 @@ fn Multigrid.rows_by_families(self, tiles: [PanelTile]) -> List<CutRow> fails Re
   }
 
   rows.values()
+}
+
+// Whether some rows count every whole tile once as whole, and every other once as cut.
+pub spec fn counts_each_once(rows: [CutRow], tiles: [PanelTile]) -> Bool {
+  rows.sum(row => row.whole) == tiles.count(laid => laid.fit is :whole)
+    and rows.sum(row => row.cut) == tiles.count(laid => laid.fit is :cut(_))
 }

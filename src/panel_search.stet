@@ -27,11 +27,18 @@ fn Multigrid.panel_search(self, panel: Panel, reach: F64) -> PanelSearch {
 
 // The crossings whose tiles or spots may reach the panel, in order of their identities.
 fn PanelSearch.ids(self) -> List<TileId> fails Refusal {
+  claim if fails { fails Refusal.too_far }
+  claim if succeeds { are_in_order(result) }
+
   var ids = List<TileId>()
   for family, numbers in @lines() {
+    invariant are_in_order(ids) and every id in ids { id.first.family < family }
+
     for number in numbers.first..numbers.last + 1 {
+      invariant are_in_order(ids) and every id in ids { id.first.is_before(family, number) }
+
       first = Line { family, number }
-      for second in @lines_across(first, family + 1) { ids.push(TileId { first, second }) }
+      ids.append(@lines_across(first, family + 1).map(second => TileId { first, second }))
     }
   }
 
@@ -58,9 +65,17 @@ fn PanelSearch.lines(self) -> List<Numbers> fails Refusal {
 // The lines that may cross this one in the panel, in order, from the families that aren't before
 // `first_family`.
 fn PanelSearch.lines_across(self, line: Line, first_family: Size) -> List<Line> fails Refusal {
+  claim if fails { fails Refusal.too_far }
+  claim if succeeds {
+    are_all_before(result, max(first_family, @guides.size), -lines.max_line)
+      and every other in result { other.family >= first_family and other.family != line.family }
+  }
+
   searches = @stretches(line)
   var found = List<Line>()
   for family in first_family..@guides.size {
+    invariant are_all_before(found, family, -lines.max_line)
+
     if family == line.family { continue }
 
     // Two stretches may propose the same line.
@@ -68,7 +83,11 @@ fn PanelSearch.lines_across(self, line: Line, first_family: Size) -> List<Line> 
     for numbers in searches
         .map(search => search.lines_across(line, family))
         .sorted_by(numbers => numbers.first) {
+      invariant are_all_before(found, family, next)
+
       for number in max(next, numbers.first)..numbers.last + 1 {
+        invariant are_all_before(found, family, number)
+
         found.push(Line { family, number })
       }
 
@@ -90,4 +109,20 @@ fn PanelSearch.stretches(self, line: Line) -> List<Search> fails Refusal {
     ends = Segment { from: start + step * low, to: start + step * high }
     Search { ..@search, area: plane.widened(ends.bounds(), slack) }
   })
+}
+
+// The claims are written in terms of these definitions, which are never built.
+
+spec fn are_in_order(ids: [TileId]) -> Bool {
+  every j in 0..ids.size {
+    every i in 0..j { ids[i].precedes(ids[j]) }
+  }
+}
+
+// Whether some lines are in order, and come before a given one.
+spec fn are_all_before(found: [Line], family: Int, number: Int) -> Bool {
+  every j, line in found {
+    line.is_before(family, number)
+      and every i in 0..j { found[i].is_before(line.family, line.number) }
+  }
 }

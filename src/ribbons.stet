@@ -60,10 +60,43 @@ pub fn Multigrid.ribbon(self, line: Line, window: Window) -> List<Tile> fails Re
 
 // The same for a panel. The ribbon may leave it and come back any number of times.
 pub fn Multigrid.panel_ribbon(self, line: Line, panel: Panel) -> List<Tile> fails Refusal {
+  claim if succeeds {
+    every tile in result {
+      @has_tile(tile) and @overlaps(:panel(panel), tile) and tile.id.is_on(line)
+    }
+  }
+
+  claim if succeeds {
+    every j in 0..result.size {
+      every i in 0..j { @meets_first(line, result[i].id, result[j].id) }
+    }
+  }
+
+  claim if succeeds {
+    @panel_search(panel, 0.0).lines_across(line, 0) returns crossed
+      and every other in crossed { @is_settled(:panel(panel), TileId(line, other), result) }
+  }
+
+  claim if fails Refusal.too_close(spot) {
+    spot.lines.has(line)
+      and any id: TileId { id.is_on(line) and @is_refused_at(:panel(panel), id, spot) }
+  }
+
   @check_family(line.family)
 
+  crossed = @panel_search(panel, 0.0).lines_across(line, 0)
   var tiles = List<Tile>()
-  for other in @panel_search(panel, 0.0).lines_across(line, 0) {
+  for index, other in crossed {
+    invariant tiles.all_distinct(tile => tile.id)
+    invariant every tile in tiles {
+      tile.id.is_on(line)
+        and every later in index..crossed.size { tile.id.across(line) != crossed[later] }
+    }
+
+    invariant every done in crossed[..index] {
+      @is_settled(:panel(panel), TileId(line, done), tiles)
+    }
+
     if @tile_in(:panel(panel), TileId(line, other)) is some(tile) { tiles.push(tile) }
   }
 

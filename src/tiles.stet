@@ -97,7 +97,11 @@ pub fn Multigrid.tile(self, id: TileId) -> Tile fails Refusal {
 // A tile's smaller angle in degrees, which tells its shape.
 pub fn Multigrid.sharp_angle(self, id: TileId) -> F64 fails Refusal {
   @check_family(id.second.family)
-  (a, b) = (@families[id.first.family].direction, @families[id.second.family].direction)
+  @angle_between(id.first.family, id.second.family)
+}
+
+fn Multigrid.angle_between(self, first: Size, second: Size) -> F64 {
+  (a, b) = (@families[first].direction, @families[second].direction)
   F64(lines.sine(a, b).abs()).atan2(F64(lines.sine(a, b.left()).abs())).to_degrees()
 }
 
