@@ -1,27 +1,60 @@
 // A program that uses the package. It draws a window of a tiling as an SVG picture, with one ribbon
-// picked out, and outlines the hexagons that would flip if that ribbon's family slid.
+// picked out, and outlines the hexagons that would flip if that ribbon's family slid. It can draw a
+// panel instead, with its cut tiles picked out, or print the panel's cut list.
 import cli
 import markup
-import multigrid { Flip, Line, Multigrid, Point, Tile, Window }
+import multigrid { Flip, Line, Multigrid, Panel, PanelTile, Point, Tile, Window }
 
 // Prints a tiling as an SVG picture.
 data Options {
-  order: Int = 7,      // the rotational order
-  width: F64 = 40.0,   // the window's width, in tile edges
+  order: Int = 7,  // the rotational order
+  width: F64 = 40.0,  // the window's width, in tile edges
   height: F64 = 28.0,  // the window's height
-  x: F64 = 0.0,        // how far right the window's center is
-  y: F64 = 0.0,        // how far up the window's center is
-  slide: F64?,         // show the flips as family 0 slides to this offset, and one of its ribbons
+  x: F64 = 0.0,  // how far right the window's center is
+  y: F64 = 0.0,  // how far up the window's center is
+  slide: F64?,  // show the flips as family 0 slides to this offset, and one of its ribbons
+  outline: Points? = none,  // lay out a panel in place of the window, as in "0,0 8,0 0,6"
+  holes: List<Points> = [],  // a hole in the panel
+  cut_list: Bool = false,  // print the panel's cut list in place of a picture
 }
 
-Options is cli.Cli
+Options is cli.Cli { holes as "--hole" }
+
+data Points { ring: List<Point> }
+
+Points is FromText {
+  fn read(text: Str) -> Points? {
+    var ring = List<Point>()
+    for word in text.words() {
+      (x, y) = word.cut(',')
+      ring.push(Point { x: try x.to_float(), y: try (try y).to_float() })
+    }
+
+    Points { ring }
+  }
+}
+
+Points is Shown {
+  fn text(self) -> Text { @ring.map(point => "{point.x},{point.y}").join(" ") }
+}
 
 const pixels_per_edge = 24.0
 
 fn main() -> u8 {
   options = cli.read<Options>("demo") catch e { return cli.report(e) }
-  Console.print(picture(options).text())
+  if options.outline is none and (options.cut_list or not options.holes.is_empty()) {
+    return cli.report(cli.invalid("demo", "--hole and --cut-list need an --outline"))
+  }
+
+  Console.print(output(options))
   0
+}
+
+fn output(options: Options) -> Text {
+  outline = options.outline else return picture(options).text()
+  panel = Panel(outline.ring, options.holes.map(hole => hole.ring))
+  if options.cut_list { return cut_list(Multigrid.symmetric(options.order), panel) }
+  panel_picture(options, panel, frame_around(outline.ring)).text()
 }
 
 fn picture(options: Options) -> Html {
@@ -31,14 +64,74 @@ fn picture(options: Options) -> Html {
   var shapes = tiles.map(tile => rhombus(tile, window, color(grid.sharp_angle(tile.id))))
 
   if options.slide is some(offset) {
-    if central_line(tiles, options) is some(line) {
+    if central_line(tiles, Point { x: options.x, y: options.y }) is some(line) {
       for tile in grid.ribbon(line, window) { shapes.push(rhombus(tile, window, "#d1495b")) }
     }
 
     for flip in grid.slide(0, offset, window).flips { shapes.push(marker(flip, window)) }
   }
 
-  (width, height) = (options.width * pixels_per_edge, options.height * pixels_per_edge)
+  svg(shapes, options.width, options.height)
+}
+
+fn panel_picture(options: Options, panel: Panel, frame: Window) -> Html {
+  grid = Multigrid.symmetric(options.order)
+  tiles = grid.layout(panel).tiles
+  var shapes = tiles.map(laid => panel_tile(laid, frame, color(grid.sharp_angle(laid.tile.id))))
+
+  if options.slide is some(offset) {
+    center = Point { x: frame.left + frame.right, y: frame.bottom + frame.top } / 2.0
+    if central_line(tiles.map(laid => laid.tile), center) is some(line) {
+      for tile in grid.panel_ribbon(line, panel) { shapes.push(rhombus(tile, frame, "#d1495b")) }
+    }
+
+    for flip in grid.panel_slide(0, offset, panel).flips { shapes.push(marker(flip, frame)) }
+  }
+
+  svg(shapes, frame.right - frame.left, frame.top - frame.bottom)
+}
+
+// It leaves room for the tiles that stick out of the panel.
+fn frame_around(ring: [Point]) -> Window {
+  var frame = Window.around(ring[0], 0.0, 0.0)
+  for point in ring {
+    frame = Window {
+      left: min(frame.left, point.x - 2.0),
+      bottom: min(frame.bottom, point.y - 2.0),
+      right: max(frame.right, point.x + 2.0),
+      top: max(frame.top, point.y + 2.0),
+    }
+  }
+
+  frame
+}
+
+// A cut tile's pieces are pink, and the rest of it is a faint outline.
+fn panel_tile(laid: PanelTile, frame: Window, fill: Str) -> Html {
+  :cut(pieces) = laid.fit else return rhombus(laid.tile, frame, fill)
+  rings = pieces.flat_map(piece => [piece.outline] + piece.holes)
+  path = rings.map(ring => "M{ring.map(point => pixel(point, frame)).join(" ")}Z").join("")
+  "<g stroke='#b8c0c6'>{rhombus(laid.tile, frame, "none")}</g><path d='{path}' fill='#d67fc0'/>\n"
+}
+
+fn cut_list(grid: Multigrid, panel: Panel) -> Text {
+  var lines: List<Text> = [columns(["angle", "whole", "cut", "area"])]
+  for row in grid.layout(panel).cut_list {
+    lines.push(columns([
+      row.sharp_angle.to_fixed(4),
+      "{row.whole}",
+      "{row.cut}",
+      row.area.to_fixed(4),
+    ]))
+  }
+
+  lines.join("\n")
+}
+
+fn columns(cells: [Text]) -> Text { cells.map(cell => cell.pad_start(11)).join(" ") }
+
+fn svg(shapes: [Html], edges_across: F64, edges_up: F64) -> Html {
+  (width, height) = (edges_across * pixels_per_edge, edges_up * pixels_per_edge)
   """
     <svg xmlns="http://www.w3.org/2000/svg" width="{width}" height="{height}">
     <g stroke="#1d2b36" stroke-linejoin="round">{shapes}</g>
@@ -46,9 +139,8 @@ fn picture(options: Options) -> Html {
     """
 }
 
-// The line of family 0 that passes nearest to the middle of the window.
-fn central_line(tiles: [Tile], options: Options) -> Line? {
-  center = Point { x: options.x, y: options.y }
+// The line of family 0 that passes nearest to the middle of the picture.
+fn central_line(tiles: [Tile], center: Point) -> Line? {
   candidates = tiles.filter(tile => tile.id.first.family == 0)
   candidates.min_by(tile => tile.center().distance_to(center))?.id.first
 }
