@@ -256,3 +256,30 @@ test "of several spots, a panel reports the one that its window does" {
   spot = spot_in(grid, panel)
   expect spot is not none and spot == refusal_of(() => grid.tiles(window))
 }
+
+test "a border that's a few roundings off the tiles' edges is covered to within rounding" (
+  seed: u64,
+) {
+  var rng = random.new(seed)
+  (grid, reach) = (grid_of(random_model(edit rng)), [1.0, 1e6, 1e10][rng.below(3)])
+  tiles = grid.tiles(square(reach, -0.3 * reach, 1.5))
+  rounding = 4.0 * F64.epsilon() * (1.3 * reach + 6.0)
+
+  // Points often all but repeat, which makes spikes and slits about as thick as rounding.
+  shape = random_shape(edit rng, (edit own) => {
+    (outline, side) = (tiles[own.below(tiles.size)].outline, own.below(4))
+    along = (outline[(side + 1) % 4] - outline[side]) * [0.0, 0.0, 0.5][own.below(3)]
+    outline[side]
+      + along
+      + at(own.float() - 0.5, own.float() - 0.5) * (rounding * F64(own.below(8)))
+  })
+
+  laid = Map.of(grid.layout(shape.panel()).tiles, placed => (placed.tile.id, placed))
+  side_count = shape.outline.size + shape.holes.sum(hole => hole.size)
+  for tile in grid.tiles(shape.surroundings()) {
+    parts = laid.get(tile.id).map(parts_of) else []
+    expect parts.all(part => area(part.outline) > 0.0) and parts.is_empty() != laid.has(tile.id)
+    missed = parts.sum(part => part.area()) - shape.area_of(tile.outline)
+    expect missed.abs() < rounding * F64(4 + side_count)
+  }
+}

@@ -1,5 +1,5 @@
 // Layouts of particular panels.
-import multigrid { Layout, Multigrid, Panel, Piece, Window }
+import multigrid { Layout, Multigrid, Panel, Piece, TileId, Window }
 import ./model { Model }
 import ./samples { expect_spot, grid_of, line, refusal_of, square }
 import ./shapes { at, box, ring, room }
@@ -120,4 +120,14 @@ test "a layout that reaches past the last lines is refused at once" {
   far = each(1e13, -1e20, 1e300, F64.max_value())
   panel = each(Panel(ring([(0.0, 0.0), (far, far), (0.0, 1.0)])), Panel(box(-far, -far, far, far)))
   expect Multigrid.symmetric(5).layout(panel) fails :too_far
+}
+
+test "a panel can run along the last lines, though the rectangle around it is past them" {
+  grid = grid_of(Model { degrees: [45.0, 135.0], offsets: [0.5, 0.5] })
+  corner = grid.tile(TileId(line(0, 999_999_999_900), line(1, 0))).outline[0]
+  strip =
+    ring([(0.0, 0.0), (500.0, 500.0), (500.0, 501.0), (0.0, 1.0)]).map(point => corner + point)
+  expect grid.layout(Panel(strip)).cut_list[0].area.is_near(500.0, 0.1)
+  expect grid.layout(Panel(strip.map(point => point + at(0.0, 200.0)))) fails :too_far
+  expect grid.tiles(Window.around(corner + at(250.0, 250.0), 500.0, 500.0)) fails :too_far
 }
