@@ -29,11 +29,38 @@ fn main() {
 }
 ```
 
-demo/ is a program that draws a tiling:
+A *panel* is any shape with straight sides, and may have holes. Its *layout* says which tiles to order, and how to cut them:
+
+```stet
+import patterns/multigrid { Multigrid, Panel, Point }
+
+fn ring(points: [(F64, F64)]) -> List<Point> { points.map(((x, y)) => Point { x, y }) }
+
+fn main() {
+  floor = ring([(0.0, 0.0), (20.0, 0.0), (20.0, 8.0), (9.0, 8.0), (9.0, 15.0), (0.0, 15.0)])
+  hearth = ring([(3.0, 3.0), (6.0, 3.0), (6.0, 5.0), (3.0, 5.0)])
+  layout = Multigrid.symmetric(5).layout(Panel(floor, [hearth]))
+
+  // 36 degrees: 79 whole, 44 cut
+  // 72 degrees: 135 whole, 62 cut
+  for row in layout.cut_list {
+    Console.print("{row.sharp_angle.to_fixed(0)} degrees: {row.whole} whole, {row.cut} cut")
+  }
+
+  for laid in layout.tiles {
+    :cut(pieces) = laid.fit else continue
+    for piece in pieces { Console.print("cut {laid.tile.id} to {piece.outline}") }
+  }
+}
+```
+
+demo/ is a program that draws a tiling or a panel, or prints a cut list:
 
     stet build demo/main.stet -o tmp/demo
     tmp/demo --order 12 > twelve.svg
     tmp/demo --order 5 --x 1e9 --slide 0.27 > flips.svg
+    tmp/demo --outline "0,0 20,0 20,8 9,8 9,15 0,15" --hole "3,3 6,3 6,5 3,5" > room.svg
+    tmp/demo --outline "0,0 20,0 20,8 9,8 9,15 0,15" --cut-list
 
 ## Calls
 | Call | What it gives |
@@ -47,11 +74,25 @@ demo/ is a program that draws a tiling:
 | `grid.ribbon(line, window)` | A line's tiles in a window, in order. |
 | `grid.sharp_angle(id)` | A tile's smaller angle in degrees, to color it by. |
 | `grid.slide(family, to, window)` | The `flips` in a window as one offset slides, in order, and the `grid` that it ends at. |
+| `Panel.new(outline, holes)` | A panel, from rings of points that run either way round. It fails with a `BadPanel` that says which ring and why, if one has too few points, isn't finite, or meets itself or another, or if a hole is out of place. |
+| `grid.layout(panel)` | The `tiles` that overlap a panel, in order of identity, and their `cut_list`. |
+| `grid.panel_ribbon(line, panel)`, `grid.panel_slide(family, to, panel)` | The same as `ribbon` and `slide`, in a panel. |
 
 - **Lines.** Each direction's lines are a *family*, and families are numbered from 0. Looking along its direction, line k passes k + offset to the left of the origin.
 - **Tiles.** A tile's `id` is its two lines, each a family and a number. Its edges are 1 long, and at right angles to those lines. `outline` has its four points, counterclockwise with y up, and `corners()` has their identities, each a whole number for every family. Side i runs from corner i to the next.
 - **Flips.** When a moving line passes over a crossing, three tiles change places in a hexagon. They keep their identities. A flip has the `offset` at which it happens, the tiles `before` and `after`, and the one corner that's `removed` and the one that's `added`.
-- **Spots.** Where three lines meet or come too close to call, a call fails with `:too_close(spot)`, which has the `lines` and the `center` of the hole that they leave. Windows that the spot doesn't reach still work. To get past it, move the offset of one of those lines' families by a little, such as 0.0001.
+- **Layouts.** Each of a layout's tiles has the `tile`, just as a window gives it, and its `fit`, which is `:whole` or `:cut(pieces)`. A piece has an `area`, a counterclockwise `outline` and clockwise `holes`. The cut list has a row for each shape, thinnest first, with its `sharp_angle`, how many tiles are `whole` and `cut`, and the `area` that they cover.
+- **Spots.** Where three lines meet or come too close to call, a call fails with `:too_close(spot)`, which has the `lines` and the `center` of the hole that they leave. Windows and panels that the spot doesn't reach still work, so a hole can hide one. To get past it, move the offset of one of those lines' families by a little, such as 0.0001.
+
+## Rounding in a panel
+Points are floats, so a border can't follow a tile's edge exactly. At a tile whose center is (x, y), *rounding* is about 1e-15 times |x| + |y| + 2, as it is for a window. That's a millionth of an edge at a billion edges out. Beside a slanting side it's more, by up to 6e-16 of the distance to that side's nearer end, since the ends were rounded too. That adds 0.001 at most.
+
+- A border that reaches no further than that into a tile doesn't cut it. The tile is whole or left out, by which side its center is on.
+- A border that comes that near to a tile's edge or corner is taken to reach it. So parts that are joined only there are separate pieces.
+- A *sliver* is a part that's no thicker than rounding, on average along its cuts. It isn't a piece. A tile with only slivers in the panel is left out, and one with only slivers outside is whole.
+- An upright rectangle always has just its window's tiles. So if it's a sliver itself, they're cut and have no pieces.
+- A spot that comes within rounding of a panel touches it.
+- Whether a panel's own rings meet is decided exactly, with no allowance.
 
 ## Limits
 Lines are numbered up to a trillion either way, offsets are from -1000 to 1000, and directions have to be a thousandth of a degree from parallel. Anything else is refused.
@@ -60,22 +101,25 @@ Three lines are too close when one's distance from the crossing of the others, t
 
 A window's size has no limit but memory. A million sevenfold tiles take about 0.4 s and 200 MB, and a million flips about 4 s and 2 GB. Take a larger area in pieces, and match the tiles by identity. Even a small window takes time that grows with the cube of the order, which is 2 s at order 501 and 23 s at 1001. Making a grid grows with the square, and takes 15 s at order 64,001. `tile` and `neighbor` grow with the order itself.
 
+A layout's time and memory follow its tiles and pieces, and not the rectangle around it. A round table of 2,000 points and a million sevenfold tiles takes about 0.5 s. Cutting costs more: a slanting border of 600,000 tiles takes 2 s, and a million tiles that are all cut by a comb of 2,000 points take 8 s and 550 MB.
+
 ## What's proved
 These hold for directions as they're stored, to 62 bits, and offsets to 50 binary places. They say what a call gives or why it's refused, and not that it never panics.
 
 **Tiles**
-- No tile is placed by a guess. The corner identities of each tile from `tile`, `tiles`, `ribbon`, `neighbor` and `neighbors` are those that arithmetic with no rounding gives, and no third line passes through its crossing.
+- No tile is placed by a guess. The corner identities of each tile from `tile`, `tiles`, `layout`, `ribbon`, `panel_ribbon`, `neighbor` and `neighbors` are those that arithmetic with no rounding gives, and no third line passes through its crossing.
 - Each point of an outline is the exact sum of the edges that its corner's identity counts, and is only then turned into floats. That last step is only tested.
-- Two such tiles with the same identity, from the same grid, have the same corners and the same outline, whichever windows or steps they came from.
+- Two such tiles with the same identity, from the same grid, have the same corners and the same outline, whichever windows, panels or steps they came from.
 - A neighbor has the two corner identities of the side that it's across, and neither of the tile's other two.
 
 **Spots**
 - `tile` only refuses a tile as too close if a third line is within twice the distance given above. The spot names the tile's two lines, every line that passes exactly through their crossing, and none that's further off than that.
-- `tiles` and `ribbon` only refuse a window as too close for a spot that reaches it, and report it just as `tile` does. A ribbon's spot is on its own line.
+- `tiles`, `layout`, `ribbon` and `panel_ribbon` only refuse a window or a panel as too close for a spot that reaches it, and report it just as `tile` does. A ribbon's spot is on its own line.
 
-**Windows and ribbons.** A search in floats proposes the crossings to try, and a test in floats says whether a shape overlaps or reaches the window. The proofs stop at those two, which are only tested.
+**Windows, layouts and ribbons.** What's said of a window here and under Slides holds for a panel too. A search in floats proposes the crossings to try, and a test in floats says whether a shape overlaps or reaches the window. The proofs stop at those two, which are only tested.
 - Every tile listed overlaps the window, and none is listed twice. A window's come in order of identity. A ribbon's are on its line, in the order that exact arithmetic has the line meet them.
 - No crossing that's proposed leaves a hole. If its tile overlaps the window it's listed, and if it's a spot that reaches the window, the call is refused.
+- A cut list's counts add up to the number of tiles that its layout marks as whole, and the number that it marks as cut. Which row a tile is counted in is only tested.
 
 **Slides.** These are about the flips that are listed. That none is missing is only tested.
 - A slide changes just the one offset. It's refused if a proposed crossing is a spot that reaches the window at either end.
@@ -91,4 +135,8 @@ These hold for directions as they're stored, to 62 bits, and offsets to 50 binar
 - That a slide lists every flip in the window and none outside it, and is refused only as NOTES.md says. The flips are made one by one, and the result is compared with the window's own tiles along the way, up to a trillion edges out.
 - That a step to a neighbor is refused only if it's into or out of a spot.
 - That nothing well within the limits is refused as too far. The proofs would allow any call to be. It's tried a thousand lines short of the last, and with ribbons across endless strips.
+- Which panels are refused. That's compared with a plain model, on rings of small whole numbers at three scales. The side of a line that a point is on is compared with whole numbers of any size.
+- That a layout covers its panel with no gap or overlap: its search, which tiles are whole, their pieces, and the cut list's rows and areas. Each tile of a window around a drawn panel is compared with the model's clipped area. Borders are also drawn through corners, along edges and a few roundings off them, up to ten billion edges out.
+- That a rectangle has its window's tiles, and that a panel's spots, ribbons and flips are those of a window around it that reach the panel.
+- That large panels take seconds, in test/panels.stet.
 - That the stored directions and offsets are accurate, and the symmetry of orders 3 to 32.
