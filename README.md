@@ -85,7 +85,7 @@ demo/ is a program that draws a tiling or a panel, or prints a cut list:
 - **Spots.** Where three lines meet or come too close to call, a call fails with `:too_close(spot)`, which has the `lines` and the `center` of the hole that they leave. Windows and panels that the spot doesn't reach still work, so a hole can hide one. To get past it, move the offset of one of those lines' families by a little, such as 0.0001.
 
 ## Rounding in a panel
-Points are floats, so a border can't follow a tile's edge exactly. At a tile whose center is (x, y), *rounding* is about 1e-15 times |x| + |y| + 2, as it is for a window. That's a millionth of an edge at a billion edges out. Beside a slanting side it's more, by up to 6e-16 of the distance to that side's nearer end, since the ends were rounded too. That adds 0.001 at most.
+Points are floats, so a border can't follow a tile's edge exactly. At a tile whose center is (x, y), *rounding* is about 1e-15 times |x| + |y| + 2, as it is for a window. That's a millionth of an edge at a billion edges out. Beside a slanting side it's more, by up to about 6e-16 of the distance to that side's nearer end, since the ends were rounded too. That adds 0.001 at most.
 
 - A border that reaches no further than that into a tile doesn't cut it. The tile is whole or left out, by which side its center is on.
 - A border that comes that near to a tile's edge or corner is taken to reach it. So parts that are joined only there are separate pieces.
@@ -101,7 +101,7 @@ Three lines are too close when one's distance from the crossing of the others, t
 
 A window's size has no limit but memory. A million sevenfold tiles take about 0.4 s and 200 MB, and a million flips about 4 s and 2 GB. Take a larger area in pieces, and match the tiles by identity. Even a small window takes time that grows with the cube of the order, which is 2 s at order 501 and 23 s at 1001. Making a grid grows with the square, and takes 15 s at order 64,001. `tile` and `neighbor` grow with the order itself.
 
-A layout's time and memory follow its tiles and pieces, and not the rectangle around it. A round table of 2,000 points and a million sevenfold tiles takes about 0.5 s. Cutting costs more: a slanting border of 600,000 tiles takes 2 s, and a million tiles that are all cut by a comb of 2,000 points take 8 s and 550 MB.
+A layout's time and memory follow its tiles and pieces, and not the rectangle around it. A round table of 2,000 points and a million sevenfold tiles takes about 0.5 s. Cutting costs more: a slanting border of 600,000 tiles takes 2 s, and a fine comb of 2,000 points over a million tiles takes 8 s and 550 MB.
 
 ## What's proved
 These hold for directions as they're stored, to 62 bits, and offsets to 50 binary places. They say what a call gives or why it's refused, and not that it never panics.

@@ -55,10 +55,6 @@ pub fn Multigrid.layout(self, panel: Panel) -> Layout fails Refusal {
   ids = @panel_search(panel, 0.0).ids()
   var tiles = List<PanelTile>()
   for index, id in ids {
-    invariant every j in 0..tiles.size {
-      every i in 0..j { tiles[i].tile.id.precedes(tiles[j].tile.id) }
-    }
-
     invariant every laid in tiles {
       every later in index..ids.size { laid.tile.id.precedes(ids[later]) }
     }

@@ -32,8 +32,6 @@ fn PanelSearch.ids(self) -> List<TileId> fails Refusal {
 
   var ids = List<TileId>()
   for family, numbers in @lines() {
-    invariant are_in_order(ids) and every id in ids { id.first.family < family }
-
     for number in numbers.first..numbers.last + 1 {
       invariant are_in_order(ids) and every id in ids { id.first.is_before(family, number) }
 
@@ -74,8 +72,6 @@ fn PanelSearch.lines_across(self, line: Line, first_family: Size) -> List<Line> 
   searches = @stretches(line)
   var found = List<Line>()
   for family in first_family..@guides.size {
-    invariant are_all_before(found, family, -lines.max_line)
-
     if family == line.family { continue }
 
     // Two stretches may propose the same line.
