@@ -4,7 +4,6 @@
 // margin for rounding all round. So a border that runs along an edge leaves no sliver, and parts
 // that are joined only at an edge come apart. Each part is then drawn out to the tile's own edges.
 
-import arrays
 import ./plane { Point }
 import ./segments { Segment }
 
@@ -42,7 +41,9 @@ pub fn Cutter.new(corners: [Point; 4], near: [Segment], margin: F64) -> Cutter? 
   if not (0.0 <= shrink < 1.0) { return none }
 
   center = (corners[0] + corners[2]) / 2.0
-  [a, b, c, d] = arrays.map(corners, corner => corner + (center - corner) * shrink)
+  var inner = corners
+  for edit corner in inner { corner += (center - corner) * shrink }
+  [a, b, c, d] = inner
   core = [
     Segment { from: a, to: b },
     Segment { from: b, to: c },
