@@ -1,8 +1,8 @@
 # Notes
 
 ## Open questions about the spec
-- **What does a rectangle that's thinner than rounding have?** It has to have the same tiles as its window, and yet a sliver isn't a piece. Both are kept, so its tiles are cut and have no pieces. Any other panel leaves out a tile that has only slivers in it.
-- **Does a ring touch another if it comes within rounding of it?** It's taken not to. A panel's points are taken at their word, so only rings that really share a point are refused.
+- **What if a count runs out among flips that happen at once?** That's usual in a symmetric grid. Halfway from one to the next is then a spot, so there'd be no tiling for the flips to lead to (rules 4 and 6), and no sliding on. The slide makes the rest of them too, and so lists more than its count. Stopping before them could make no flips, and never get any further.
+- **What if a flip that isn't counted happens just halfway?** If its hexagon touches the border, it's a spot that refuses the window there. The slide keeps its count, and stops nearer to its last flip.
 
 ## Rules that must always hold
 1. The tiles of a window cover it, with no gap and no overlap.
@@ -12,6 +12,7 @@
 5. A spot refuses just the windows and panels that it reaches.
 6. Making a slide's flips in the order listed turns the tiling before it into the tiling after it.
 7. A layout's whole tiles and pieces cover its panel, with no gap, no overlap and nothing outside, to within rounding.
+8. The flips of a slide with a count are the first of those that the whole slide lists, in the same order.
 
 ## Other rules that a user would notice
 - A window is a part of the finished tiling, and not of the plane of lines.
@@ -29,12 +30,22 @@
 - A slide is refused if a spot reaches the window at either end, if it carries a spot of the other families into the window, or if two flips of one tile are too close to put in order. A spot that's carried in is reported with the moving line that's passing it, and a tie with the four lines of its two flips.
 - `TileId(a, b)` panics if both lines are of one family, since they never cross.
 
+### Slides with a count
+- A slide stops once it has made its count of flips in the window or panel, halfway from the last of them to the next that the whole slide would make. If no flip is left to make, it's the whole slide.
+- It says whether it reached its target. If it didn't, it can slide on from its grid.
+- If halfway is too close to call for one of the slide's flips, it makes the next flip too, and so on until it can stop.
+- If a spot touches the border at halfway, it stops half as far from its last flip, and halves that again if it has to. If that comes too close to a flip, it makes the next one too.
+- The offset where it stops is rounded to a float, so the grid's `offsets()` give the same grid again.
+- A count below 1 is refused, before anything else is checked. With any other, a slide is refused just as the whole slide is, even for what lies beyond its stop.
+
 ### Panels
 - A panel is an outline and any number of holes, each a ring that runs either way round. A point that repeats the one before it, or a last that repeats the first, is ignored.
 - A panel is refused, with the ring and the reason, if a ring has fewer than three different points or one that isn't finite, if a ring crosses or touches itself, or if a hole isn't strictly inside the outline or shares a point with another hole.
+- Whether rings meet is decided exactly, so those that only come within rounding of each other are accepted.
 - Of several faults, one in a ring's points is reported first, then a ring that meets itself, then two rings that meet, and then a hole in the wrong place. Holes are numbered from 0.
 - A layout has the tiles that overlap its panel, in order of identity, and a rectangle has the same tiles as its window. A tile is whole if none of it is outside, to within rounding, and any other is cut.
 - A cut tile's pieces are its connected parts in the panel, in no particular order. Parts that meet only at a point are separate, and a sliver thinner than rounding isn't a piece.
+- A rectangle that's thinner than rounding keeps its window's tiles, cut and with no pieces. Any other panel leaves out a tile that has only slivers in it.
 - A piece's outline runs counterclockwise, and its holes clockwise. A hole that touches the tile's edge at just one point is still a hole.
 - A cut list has a row for each shape, thinnest first, and counts a cut tile once. Tiles are one shape if their sharp angles agree to a billionth of a degree. That carries on from one angle to the next, and the row gives the least of them.
 - A spot that overlaps or touches a panel refuses it, and one that's wholly in a hole or a notch doesn't.
