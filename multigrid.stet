@@ -11,6 +11,7 @@ part src/layouts
 part src/neighbors
 part src/ribbons
 part src/flips
+part src/stops
 part src/proofs/tiles
 part src/proofs/neighbors
 part src/proofs/ribbons

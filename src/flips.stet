@@ -18,38 +18,45 @@ pub data Flip {
 
 pub data Slide {
   flips: List<Flip>,
-  grid: Multigrid,  // The grid that the slide ends at.
+  grid: Multigrid,     // The grid that the slide ends at.
+  is_at_target: Bool,  // It's false if a count stopped the slide on the way.
 }
 
 // Slides one family's offset to a new value, and lists each flip whose hexagon overlaps the window,
 // in the order that they happen. Flips that happen at once share no tile, so any order does for
 // them.
 //
-// It's refused if a spot reaches the window at either end, or a spot of the other families does on
-// the way.
-pub fn Multigrid.slide(self, family: Int, to: F64, window: Window) -> Slide fails Refusal {
+// With a count, it stops once it has made that many flips, halfway to the next.
+//
+// It's refused if a spot reaches the window at the start or the target, or a spot of the other
+// families does on the way, even if a count would have stopped it sooner.
+pub fn Multigrid.slide(self, family: Int, to: F64, window: Window, count: Int? = none) -> Slide
+    fails Refusal {
   claim if succeeds { @is_slide(result, family, to) }
   claim if succeeds {
     @has_no_spot(:window(window)) and result.grid.has_no_spot(:window(window))
   }
 
-  @slide_in(family, to, :window(window))
+  @slide_in(family, to, :window(window), count)
 }
 
 // The same for a panel. A flip is listed if its hexagon overlaps the panel.
-pub fn Multigrid.panel_slide(self, family: Int, to: F64, panel: Panel) -> Slide fails Refusal {
+pub fn Multigrid.panel_slide(self, family: Int, to: F64, panel: Panel, count: Int? = none) -> Slide
+    fails Refusal {
   claim if succeeds { @is_slide(result, family, to) }
   claim if succeeds {
     @has_no_spot(:panel(panel)) and result.grid.has_no_spot(:panel(panel))
   }
 
-  @slide_in(family, to, :panel(panel))
+  @slide_in(family, to, :panel(panel), count)
 }
 
-fn Multigrid.slide_in(self, family: Int, to: F64, region: Region) -> Slide fails Refusal {
+fn Multigrid.slide_in(self, family: Int, to: F64, region: Region, count: Int?) -> Slide
+    fails Refusal {
   claim if succeeds { @is_slide(result, family, to) }
   claim if succeeds { @has_no_spot(region) and result.grid.has_no_spot(region) }
 
+  if count is some(wanted) and wanted < 1 { fail :bad_count }
   @check_family(family)
   end = to_steps(to) else fail :bad_offset
   end_grid = @moved(family, end)
@@ -70,7 +77,12 @@ fn Multigrid.slide_in(self, family: Int, to: F64, region: Region) -> Slide fails
     order_is_exact(self, passes[i], passes[j], family, start, end)
   }
 
-  Slide { flips: flips_of(passes), grid: end_grid }
+  if count is some(wanted) and stop_after(wanted, passes) is some(stop) {
+    passes.truncate(stop.made)
+    return Slide { flips: flips_of(passes), grid: @moved(family, stop.offset), is_at_target: false }
+  }
+
+  Slide { flips: flips_of(passes), grid: end_grid, is_at_target: true }
 }
 
 // A flip, with the offset at which it happens and how far out that may be, both in steps.
@@ -342,7 +354,7 @@ fn Multigrid.check_order(self, passes: [Pass]) fails Refusal {
 pub spec fn Multigrid.is_slide(self, slide: Slide, family: Int, to: F64) -> Bool {
   is_rising = @is_below(slide.grid, family)
   @is_moved(slide.grid, family)
-    and to_steps(to) == slide.grid.families[family].offset
+    and slide.is_at_target == (to_steps(to) == slide.grid.families[family].offset)
     and (every flip in slide.flips { @has_flip(flip, family, is_rising) })
     // Each flip's line meets the crossing on the way, and does so at the offset that it gives.
     and (every flip in slide.flips {

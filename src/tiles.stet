@@ -34,7 +34,13 @@ pub Tile is Equal
 // two sides for each line, that could be filled in several ways.
 pub data Spot { lines: List<Line>, center: Point }
 
-pub type Refusal = too_close(Spot) | too_far | bad_window | bad_offset | no_such_family(Int)
+pub type Refusal =
+  | too_close(Spot)
+  | too_far
+  | bad_window
+  | bad_offset
+  | bad_count
+  | no_such_family(Int)
 
 Refusal is Shown {
   fn text(self) -> Text {
@@ -47,6 +53,7 @@ Refusal is Shown {
       :too_far => "that's more than {lines.max_line.with_commas()} lines from the origin"
       :bad_window => "a window has to be finite, with left <= right and bottom <= top"
       :bad_offset => "an offset has to be from -{lines.max_offset} to {lines.max_offset}"
+      :bad_count => "a count of flips has to be 1 or more"
       :no_such_family(family) => "the grid has no family {family}"
     }
   }
