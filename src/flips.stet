@@ -26,7 +26,8 @@ pub data Slide {
 // in the order that they happen. Flips that happen at once share no tile, so any order does for
 // them.
 //
-// With a count, it stops once it has made that many flips, halfway to the next.
+// With a count, it stops once it has made that many flips, halfway to the next. It can't stop among
+// flips that happen at once, so it makes the rest of those too.
 //
 // It's refused if a spot reaches the window at the start or the target, or a spot of the other
 // families does on the way, even if a count would have stopped it sooner.
@@ -77,7 +78,7 @@ fn Multigrid.slide_in(self, family: Int, to: F64, region: Region, count: Int?) -
     order_is_exact(self, passes[i], passes[j], family, start, end)
   }
 
-  if count is some(wanted) and stop_after(wanted, passes) is some(stop) {
+  if count is some(wanted) and stop_after(wanted, passes, start < end) is some(stop) {
     passes.truncate(stop.made)
     return Slide { flips: flips_of(passes), grid: @moved(family, stop.offset), is_at_target: false }
   }

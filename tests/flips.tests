@@ -7,17 +7,17 @@ import ./samples {
 }
 import ./shapes { box, loose_shape, ring, room }
 
-fn with_offset(grid: Multigrid, family: Int, offset: F64) -> Multigrid {
+pub fn with_offset(grid: Multigrid, family: Int, offset: F64) -> Multigrid {
   var offsets = grid.offsets()
   offsets[family] = offset
   grid.with_offsets(offsets)
 }
 
-fn tiling(grid: Multigrid, window: Window) -> Map<TileId, Tile> {
+pub fn tiling(grid: Multigrid, window: Window) -> Map<TileId, Tile> {
   Map.of(grid.tiles(window), tile => (tile.id, tile))
 }
 
-fn make_flip(edit tiles: Map<TileId, Tile>, flip: Flip, window: Window) {
+pub fn make_flip(edit tiles: Map<TileId, Tile>, flip: Flip, window: Window) {
   in_view = flip.before.filter(tile => area_inside(tile.outline, window) > 0.0)
   expect not in_view.is_empty()
   for tile in in_view { expect tiles.swap_remove(tile.id) == tile }

@@ -1,8 +1,10 @@
 // Slides with a count.
-import multigrid { Multigrid, Refusal, Slide, Window }
+import multigrid { Flip, Multigrid, Refusal, Slide, Window }
+import random
+import ./flips { make_flip, tiling, with_offset }
 import ./model { Model }
-import ./samples { grid_of, line, refusal_of, square }
-import ./shapes { room }
+import ./samples { grid_of, line, random_model, random_window, refusal_of, square }
+import ./shapes { loose_shape, room }
 
 fn uneven(offsets: [F64] = [0.1, 0.2, 0.4]) -> Multigrid {
   grid_of(Model { degrees: [0.0, 50.0, 110.0], offsets })
@@ -99,4 +101,89 @@ test "a slide with a count is refused for a spot or a tie that's beyond its stop
   expect not grid.slide(3, model.offsets[3] * 0.8, window, count: 1).is_at_target
   spot = refusal_of(() => grid.slide(3, to, window)) else panic("the whole slide is refused")
   expect refusal_of(() => grid.slide(3, to, window, count: 1)) == spot
+}
+
+// A plain model of a count, for flips that either happen at once or are well apart.
+fn expect_first_of(whole: Slide, slide: Slide, family: Int, count: Int) {
+  offsets = whole.flips.map(flip => flip.offset)
+  var made = count
+  while made < offsets.size and offsets[made].is_near(offsets[made - 1], 1e-13) { made += 1 }
+  if made >= offsets.size {
+    expect slide == whole
+    return
+  }
+
+  stop = slide.grid.offsets()[family]
+  expect slide.flips == whole.flips[..made] and not slide.is_at_target
+  expect stop.is_near((offsets[made - 1] + offsets[made]) / 2.0, 2e-15)
+  expect slide.grid == with_offset(whole.grid, family, stop)
+}
+
+fn changes(flips: [Flip]) -> List<(List<Int>, List<Int>)> {
+  flips.map(flip => (flip.removed, flip.added)).sorted()
+}
+
+// Steps to the target, making the flips, and compares with the window's own tiles at each stop.
+fn expect_steps(start: Multigrid, family: Int, to: F64, window: Window, count: Int) {
+  var grid = start, tiles = tiling(start, window), made = List<Flip>()
+  loop {
+    step = grid.slide(family, to, window, count)
+    expect_first_of(grid.slide(family, to, window), step, family, count)
+    for flip in step.flips { make_flip(edit tiles, flip, window) }
+    expect tiles == tiling(step.grid, window)
+    made.extend(step.flips)
+    grid = step.grid
+    if step.is_at_target { break }
+  }
+
+  whole = start.slide(family, to, window)
+  expect grid == whole.grid and changes(made) == changes(whole.flips)
+}
+
+test "stepping to the target makes each flip once, and gives the tiling at each stop" (seed: u64) {
+  var rng = random.new(seed)
+  model = random_model(edit rng)
+  (family, window) = (rng.below(model.degrees.size), random_window(edit rng, 100.0))
+  to = model.offsets[family] + 3.0 * rng.float() - 1.5
+  count = 1 + rng.below(1 + grid_of(model).slide(family, to, window).flips.size)
+  expect_steps(grid_of(model), family, to, window, count)
+}
+
+test "a panel's slide with a count lists the first flips of the whole slide" (seed: u64) {
+  var rng = random.new(seed)
+  (model, panel) = (random_model(edit rng), loose_shape(edit rng, 100.0).panel())
+  (grid, family) = (grid_of(model), rng.below(model.degrees.size))
+  to = model.offsets[family] + 5.0 * rng.float() - 2.5
+  whole = grid.panel_slide(family, to, panel)
+  count = 1 + rng.below(whole.flips.size + 1)
+  slide = grid.panel_slide(family, to, panel, count)
+  expect_first_of(whole, slide, family, count)
+  expect slide.grid.layout(panel) succeeds
+}
+
+// As a sevenfold grid's family 0 rises, the first two flips here are mirror images.
+const strip = Window { left: -4.0, bottom: 0.0, right: 4.0, top: 1.0 }
+
+test "a count that runs out among flips that happen at once makes them all" {
+  slide = Multigrid.symmetric(7).slide(0, 0.93, strip, count: 1)
+  expect_stop(slide, 0, [0.2659, 0.2659], 0.2757)
+
+  // At order 3 they all happen at once, so none is left.
+  whole = Multigrid.symmetric(3).slide(0, 0.9, six_square())
+  expect whole.flips.size > 1
+  expect Multigrid.symmetric(3).slide(0, 0.9, six_square(), count: 1) == whole
+}
+
+test "a symmetric tiling can be stepped to its target" {
+  grid = Multigrid.symmetric(each(3, 5, 7, 8, 12))
+  expect_steps(grid, 1, each(-0.93, 1.37), square(0.13, 0.27, 4.0), each(1, 3))
+}
+
+test "a count goes past flips that are too close to stop between" {
+  // The nudge parts the first two flips by about half its own size.
+  (nudge, made) = each((1e-13, 2), (1e-12, 2), (1e-11, 1))
+  grid = with_offset(Multigrid.symmetric(7), 2, 0.2 + nudge)
+  slide = grid.slide(0, 0.93, strip, count: 1)
+  expect slide.flips == grid.slide(0, 0.93, strip).flips[..made]
+  expect slide.grid.slide(0, 0.93, strip) succeeds
 }
