@@ -78,7 +78,8 @@ fn Multigrid.slide_in(self, family: Int, to: F64, region: Region, count: Int?) -
     order_is_exact(self, passes[i], passes[j], family, start, end)
   }
 
-  if count is some(wanted) and stop_after(wanted, passes, start < end) is some(stop) {
+  if count is some(wanted)
+      and @stop_after(wanted, passes, family, start < end, region) is some(stop) {
     passes.truncate(stop.made)
     return Slide { flips: flips_of(passes), grid: @moved(family, stop.offset), is_at_target: false }
   }

@@ -8,15 +8,33 @@ data Stop { made: Size, offset: Offset }
 
 // Where to stop among all of a slide's flips, or none if it goes on to its target. There's no room
 // between flips that happen at once, or very nearly, so it makes them all.
-fn stop_after(count: Int, passes: [Pass], is_rising: Bool) -> Stop? {
+fn Multigrid.stop_after(
+  self,
+  count: Int,
+  passes: [Pass],
+  family: Size,
+  is_rising: Bool,
+  region: Region,
+) -> Stop? {
   require count >= 1
 
   for made in count..passes.size {
-    stop = Stop { made, offset: halfway(passes[made - 1].offset, passes[made].offset) }
-    if stop.is_clear(passes, is_rising) { return stop }
+    last = passes[made - 1].offset
+    var stop = Stop { made, offset: halfway(last, passes[made].offset) }
+    while stop.is_clear(passes, is_rising) {
+      if @moved(family, stop.offset).has_tiling(region) { return stop }
+
+      // A hexagon that only touches the border isn't listed, but it's a spot while it flips.
+      stop.offset = halfway(last, stop.offset)
+    }
   }
 
   none
+}
+
+fn Multigrid.has_tiling(self, region: Region) -> Bool {
+  @check_region(region) catch _ { return false }
+  true
 }
 
 // It's rounded to a float, as every offset that's given is, so that `offsets` loses nothing.

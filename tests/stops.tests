@@ -1,10 +1,10 @@
 // Slides with a count.
-import multigrid { Flip, Multigrid, Refusal, Slide, Window }
+import multigrid { Flip, Multigrid, Panel, Refusal, Slide, Window }
 import random
 import ./flips { make_flip, tiling, with_offset }
 import ./model { Model }
 import ./samples { grid_of, line, random_model, random_window, refusal_of, square }
-import ./shapes { loose_shape, room }
+import ./shapes { box, loose_shape, room }
 
 fn uneven(offsets: [F64] = [0.1, 0.2, 0.4]) -> Multigrid {
   grid_of(Model { degrees: [0.0, 50.0, 110.0], offsets })
@@ -186,4 +186,30 @@ test "a count goes past flips that are too close to stop between" {
   slide = grid.slide(0, 0.93, strip, count: 1)
   expect slide.flips == grid.slide(0, 0.93, strip).flips[..made]
   expect slide.grid.slide(0, 0.93, strip) succeeds
+}
+
+test "a slide keeps its count and stops sooner, if a spot touches the border halfway" {
+  // The window's first flips are at 0.5566 and 0.5981, and one that sits on its top is at 0.5774.
+  (grid, window) =
+    (Multigrid.symmetric(12), Window { left: -3.0, bottom: -3.0, right: 3.0, top: 0.0 })
+  whole = grid.slide(1, 0.93, window)
+  halfway = (whole.flips[0].offset + whole.flips[1].offset) / 2.0
+  expect with_offset(grid, 1, halfway).tiles(window) fails :too_close(_)
+
+  slide = grid.slide(1, 0.93, window, count: 1)
+  expect_stop(slide, 1, [0.5566], 0.5670)
+  expect changes(slide.grid.slide(1, 0.93, window).flips) == changes(whole.flips[1..])
+  expect grid.panel_slide(1, 0.93, Panel(box(-3.0, -3.0, 3.0, 0.0)), count: 1) == slide
+}
+
+test "a slide can go on from any stop, where hexagons sit on the border" {
+  grid = Multigrid.symmetric(each(5, 8, 12))
+  window = Window { left: -1.0, bottom: -1.0, right: F64(each(1..=5)), top: 0.0 }
+  whole = grid.slide(0, 0.93, window)
+  for count in 1..whole.flips.size {
+    slide = grid.slide(0, 0.93, window, count)
+    rest = slide.grid.slide(0, 0.93, window)
+    expect changes(slide.flips + rest.flips) == changes(whole.flips)
+    expect slide.flips.last()?.offset.round_to(9) == whole.flips[count - 1].offset.round_to(9)
+  }
 }
