@@ -13,6 +13,7 @@ data Options {
   x: F64 = 0.0,  // how far right the window's center is
   y: F64 = 0.0,  // how far up the window's center is
   slide: F64?,  // show the flips as family 0 slides to this offset, and one of its ribbons
+  count: Int? = none,  // stop the slide after this many flips
   outline: Points? = none,  // lay out a panel in place of the window, as in "0,0 8,0 0,6"
   holes: List<Points> = [],  // a hole in the panel
   cut_list: Bool = false,  // print the panel's cut list in place of a picture
@@ -46,6 +47,10 @@ fn main() -> u8 {
     return cli.report(cli.invalid("demo", "--hole and --cut-list need an --outline"))
   }
 
+  if options.count is not none and options.slide is none {
+    return cli.report(cli.invalid("demo", "--count needs a --slide"))
+  }
+
   Console.print(output(options))
   0
 }
@@ -68,7 +73,8 @@ fn picture(options: Options) -> Html {
       for tile in grid.ribbon(line, window) { shapes.push(rhombus(tile, window, "#d1495b")) }
     }
 
-    for flip in grid.slide(0, offset, window).flips { shapes.push(marker(flip, window)) }
+    slide = grid.slide(0, offset, window, options.count)
+    for flip in slide.flips { shapes.push(marker(flip, window)) }
   }
 
   svg(shapes, options.width, options.height)
@@ -85,7 +91,8 @@ fn panel_picture(options: Options, panel: Panel, frame: Window) -> Html {
       for tile in grid.panel_ribbon(line, panel) { shapes.push(rhombus(tile, frame, "#d1495b")) }
     }
 
-    for flip in grid.panel_slide(0, offset, panel).flips { shapes.push(marker(flip, frame)) }
+    slide = grid.panel_slide(0, offset, panel, options.count)
+    for flip in slide.flips { shapes.push(marker(flip, frame)) }
   }
 
   svg(shapes, frame.right - frame.left, frame.top - frame.bottom)

@@ -31,6 +31,14 @@ test "a slide adds a ribbon and its flips to a panel too" {
   expect svg.contains("#d1495b") and svg.contains("#ff9f1c")
 }
 
+test "a slide with a count draws just the flips that were made" {
+  place: List<Str> = each(["--x", "30"], ["--outline", "20,0 29,0 25,9"])
+  slide = place + ["--slide", "0.5"]
+  expect run(slide + ["--count", "1"]).count("#ff9f1c") == 1
+  expect run(slide + ["--count", "100000"]) == run(slide)
+  expect run(slide + ["--count", "0"]) fails :bad_count
+}
+
 test "a cut list is printed as a table" {
   room = ["--outline", "0,0 20,0 20,8 9,8 9,15 0,15", "--hole", "3,3 6,3 6,5 3,5"]
   expect run(room + ["--order", "5", "--cut-list"]).lines() == [
