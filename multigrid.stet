@@ -16,6 +16,7 @@ part src/proofs/tiles
 part src/proofs/neighbors
 part src/proofs/ribbons
 part src/proofs/flips
+part src/proofs/stops
 
 import ./src/direction
 import ./src/lines { Family, Offset, Placed }

@@ -33,7 +33,10 @@ pub data Slide {
 // families does on the way, even if a count would have stopped it sooner.
 pub fn Multigrid.slide(self, family: Int, to: F64, window: Window, count: Int? = none) -> Slide
     fails Refusal {
-  claim if succeeds { @is_slide(result, family, to) }
+  claim if succeeds {
+    @is_slide(result, family, to) and (result.is_at_target or count is not none)
+  }
+
   claim if succeeds {
     @has_no_spot(:window(window)) and result.grid.has_no_spot(:window(window))
   }
@@ -44,7 +47,10 @@ pub fn Multigrid.slide(self, family: Int, to: F64, window: Window, count: Int? =
 // The same for a panel. A flip is listed if its hexagon overlaps the panel.
 pub fn Multigrid.panel_slide(self, family: Int, to: F64, panel: Panel, count: Int? = none) -> Slide
     fails Refusal {
-  claim if succeeds { @is_slide(result, family, to) }
+  claim if succeeds {
+    @is_slide(result, family, to) and (result.is_at_target or count is not none)
+  }
+
   claim if succeeds {
     @has_no_spot(:panel(panel)) and result.grid.has_no_spot(:panel(panel))
   }
@@ -54,15 +60,48 @@ pub fn Multigrid.panel_slide(self, family: Int, to: F64, panel: Panel, count: In
 
 fn Multigrid.slide_in(self, family: Int, to: F64, region: Region, count: Int?) -> Slide
     fails Refusal {
-  claim if succeeds { @is_slide(result, family, to) }
+  claim if succeeds {
+    @is_slide(result, family, to) and (result.is_at_target or count is not none)
+  }
+
   claim if succeeds { @has_no_spot(region) and result.grid.has_no_spot(region) }
+  claim if succeeds and not result.is_at_target and to_steps(to) is some(target) {
+    if @passes_in_order(family, target, region) returns whole {
+      @is_divided(
+        whole,
+        Stop { made: result.flips.size, offset: result.grid.families[family].offset },
+        @families[family].offset < target,
+      )
+    }
+  }
 
   if count is some(wanted) and wanted < 1 { fail :bad_count }
   @check_family(family)
   end = to_steps(to) else fail :bad_offset
-  end_grid = @moved(family, end)
+  var passes = @passes_in_order(family, end, region)
+  var offset = end
+  if count is some(wanted) and @stop_after(wanted, passes, family, end, region) is some(stop) {
+    proof stop_is_exact(self, stop, passes, family, end)
+    passes.truncate(stop.made)
+    offset = stop.offset
+  }
+
+  Slide { flips: flips_of(passes), grid: @moved(family, offset), is_at_target: offset == end }
+}
+
+// The flips of a whole slide.
+fn Multigrid.passes_in_order(self, family: Size, end: Offset, region: Region) -> List<Pass>
+    fails Refusal {
+  require family < @families.size
+
+  claim if succeeds {
+    @has_no_spot(region) and @moved(family, end).has_no_spot(region)
+  }
+
+  claim if succeeds { @has_passes(result, family, end) }
+
   @check_region(region)
-  end_grid.check_region(region)
+  @moved(family, end).check_region(region)
 
   start = @families[family].offset
   var passes = @passes_to(family, end, region)
@@ -78,13 +117,7 @@ fn Multigrid.slide_in(self, family: Int, to: F64, region: Region, count: Int?) -
     order_is_exact(self, passes[i], passes[j], family, start, end)
   }
 
-  if count is some(wanted)
-      and @stop_after(wanted, passes, family, start < end, region) is some(stop) {
-    passes.truncate(stop.made)
-    return Slide { flips: flips_of(passes), grid: @moved(family, stop.offset), is_at_target: false }
-  }
-
-  Slide { flips: flips_of(passes), grid: end_grid, is_at_target: true }
+  passes
 }
 
 // A flip, with the offset at which it happens and how far out that may be, both in steps.
@@ -352,11 +385,17 @@ fn Multigrid.check_order(self, passes: [Pass]) fails Refusal {
 
 // The claims are written in terms of these definitions, which are never built.
 
-// Whether a slide moves just one offset, and its flips are true ones, in order.
+// Whether a slide moves just one offset, to its target or part of the way, and its flips are true
+// ones, in order.
 pub spec fn Multigrid.is_slide(self, slide: Slide, family: Int, to: F64) -> Bool {
   is_rising = @is_below(slide.grid, family)
   @is_moved(slide.grid, family)
-    and slide.is_at_target == (to_steps(to) == slide.grid.families[family].offset)
+    and to_steps(to) is some(end)
+    and (if slide.is_at_target {
+      slide.grid.families[family].offset == end
+    } else {
+      is_between(@families[family].offset, slide.grid.families[family].offset, end)
+    })
     and (every flip in slide.flips { @has_flip(flip, family, is_rising) })
     // Each flip's line meets the crossing on the way, and does so at the offset that it gives.
     and (every flip in slide.flips {
@@ -368,6 +407,10 @@ pub spec fn Multigrid.is_slide(self, slide: Slide, family: Int, to: F64) -> Bool
     and every j in 0..slide.flips.size {
       every i in 0..j { @is_in_order(slide.flips[i], slide.flips[j], is_rising) }
     }
+}
+
+pub spec fn is_between(start: Int, offset: Int, end: Int) -> Bool {
+  start < offset < end or start > offset > end
 }
 
 // Whether another grid is this one, but for one family's offset.

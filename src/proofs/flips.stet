@@ -279,6 +279,16 @@ spec fn Multigrid.has_pass(self, pass: Pass, family: Int, from: Int, to: Int) ->
     and @is_timed(pass, from, from < to)
 }
 
+// Whether these passes are on the way to an offset, and in order.
+spec fn Multigrid.has_passes(self, passes: [Pass], family: Size, end: Int) -> Bool {
+  require family < @families.size
+
+  start = @families[family].offset
+  (every pass in passes { @has_pass(pass, family, start, end) }) and every j in 0..passes.size {
+    every i in 0..j { @is_in_order(passes[i].flip, passes[j].flip, start < end) }
+  }
+}
+
 // Whether a pass has its flip's offset, which is on the way from another.
 spec fn Multigrid.is_timed(self, pass: Pass, from: Int, is_rising: Bool) -> Bool {
   trio = pass.flip.lines
