@@ -81,28 +81,7 @@ proof fn stop_is_exact(grid: Multigrid, stop: Stop, passes: [Pass], family: Size
 
   claim every i, pass in passes {
     grid.is_on_side(pass.flip, stop.offset, (i < stop.made) == (start < end))
-  } by {
-    pass_is_on_side(grid, pass, family, start, end, stop.offset)
   }
 
-  claim every i in 0..stop.made { grid.has_pass(passes[i], family, start, stop.offset) } by {
-    pass_is_on_side(grid, passes[i], family, start, end, stop.offset)
-  }
-}
-
-proof fn pass_is_on_side(grid: Multigrid, pass: Pass, family: Int, start: Int, end: Int, at: Int) {
-  require grid.has_pass(pass, family, start, end)
-
-  claim if at > pass.offset + pass.doubt { grid.is_on_side(pass.flip, at, true) }
-  claim if at < pass.offset - pass.doubt { grid.is_on_side(pass.flip, at, false) }
-
-  trio = pass.flip.lines
-  (a, b, c) = (grid.placed(trio[1]), grid.placed(trio[2]), grid.placed(trio[0]))
-  if at > pass.offset + pass.doubt {
-    lines.gap_grows_with_offset(a, b, c, pass.offset + pass.doubt, at)
-  }
-
-  if at < pass.offset - pass.doubt {
-    lines.gap_grows_with_offset(a, b, c, at, pass.offset - pass.doubt)
-  }
+  claim every i in 0..stop.made { grid.has_pass(passes[i], family, start, stop.offset) }
 }
