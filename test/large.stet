@@ -1,4 +1,4 @@
-// A million tiles a billion edges from the origin, and a slide with a few hundred thousand flips.
+// A million tiles a billion edges from the origin, and slides with a few hundred thousand flips.
 import multigrid { Multigrid, Point, Window }
 
 data Wrong { what: Text }
@@ -24,6 +24,22 @@ fn main() {
   // A slide by one whole line passes each crossing of the other families once, in a window's worth.
   window = Window.around(center, 500.0, 500.0)
   crossings = grid.tiles(window).count(tile => tile.id.first.family != 0)
-  flips = grid.slide(0, 1.2, window).flips.size
+  offsets = grid.slide(0, 1.2, window).flips.map(flip => flip.offset)
+  flips = offsets.size
   if (flips - crossings).abs() > crossings / 100 { fail Wrong { what: "{flips} flips" } }
+
+  // This count runs out in a row of flips that happen at once. At this distance, offsets
+  // within 1e-8 of each other are too close to call.
+  made = offsets.count(offset => offset < offsets[99_999] + 1e-8)
+  first = grid.slide(0, 1.2, window, count: 100_000)
+  rest = first.grid.slide(0, 1.2, window).flips.size
+  if first.flips.size != made or rest != flips - made {
+    fail Wrong { what: "{first.flips.size} flips and then {rest}, of which {made} are due" }
+  }
+
+  // At order 3 every flip happens at once, so there's nowhere to stop.
+  tied = Multigrid.symmetric(3).slide(0, 1.2, window, count: 1)
+  if not tied.is_at_target {
+    fail Wrong { what: "it stopped after {tied.flips.size} flips" }
+  }
 }
