@@ -54,11 +54,34 @@ fn main() {
 }
 ```
 
+A slide can be given a *count* of flips to stop after. This steps one to its target:
+
+```stet
+import patterns/multigrid { Direction, Multigrid, Window }
+
+fn main() {
+  directions = [0.0, 50.0, 110.0].map(angle => Direction.degrees(angle))
+  var grid = Multigrid.new(directions, [0.1, 0.2, 0.4])
+  window = Window { left: 0.0, bottom: 0.0, right: 6.0, top: 6.0 }
+
+  // 5 flips, to 0.3011
+  // 5 flips, to 0.4743
+  // 1 flips, to 0.5000
+  loop {
+    step = grid.slide(0, 0.5, window, count: 5)
+    grid = step.grid
+    Console.print("{step.flips.size} flips, to {grid.offsets()[0].to_fixed(4)}")
+    if step.is_at_target { break }
+  }
+}
+```
+
 demo/ is a program that draws a tiling or a panel, or prints a cut list:
 
     stet build demo/main.stet -o tmp/demo
     tmp/demo --order 12 > twelve.svg
     tmp/demo --order 5 --x 1e9 --slide 0.27 > flips.svg
+    tmp/demo --x 30 --slide 0.5 --count 2 > two_flips.svg
     tmp/demo --outline "0,0 20,0 20,8 9,8 9,15 0,15" --hole "3,3 6,3 6,5 3,5" > room.svg
     tmp/demo --outline "0,0 20,0 20,8 9,8 9,15 0,15" --cut-list
 
@@ -74,13 +97,15 @@ demo/ is a program that draws a tiling or a panel, or prints a cut list:
 | `grid.ribbon(line, window)` | A line's tiles in a window, in order. |
 | `grid.sharp_angle(id)` | A tile's smaller angle in degrees, to color it by. |
 | `grid.slide(family, to, window)` | The `flips` in a window as one offset slides, in order, and the `grid` that it ends at. |
+| `grid.slide(family, to, window, count)` | Just the first of those flips, and the `grid` where it stopped. `is_at_target` says whether it got all the way. A count below 1 fails with `:bad_count`. |
 | `Panel.new(outline, holes)` | A panel, from rings of points that run either way round. It fails with a `BadPanel` that says which ring and why, if one has too few points, isn't finite, or meets itself or another, or if a hole is out of place. |
 | `grid.layout(panel)` | The `tiles` that overlap a panel, in order of identity, and their `cut_list`. |
-| `grid.panel_ribbon(line, panel)`, `grid.panel_slide(family, to, panel)` | The same as `ribbon` and `slide`, in a panel. |
+| `grid.panel_ribbon(line, panel)`, `grid.panel_slide(family, to, panel)` | The same as `ribbon` and `slide`, in a panel. This slide can take a count too. |
 
 - **Lines.** Each direction's lines are a *family*, and families are numbered from 0. Looking along its direction, line k passes k + offset to the left of the origin.
 - **Tiles.** A tile's `id` is its two lines, each a family and a number. Its edges are 1 long, and at right angles to those lines. `outline` has its four points, counterclockwise with y up, and `corners()` has their identities, each a whole number for every family. Side i runs from corner i to the next.
 - **Flips.** When a moving line passes over a crossing, three tiles change places in a hexagon. They keep their identities. A flip has the `offset` at which it happens, the tiles `before` and `after`, and the one corner that's `removed` and the one that's `added`.
+- **Counts.** A slide stops halfway from its last flip to the next, or goes on to its target if none is left. It only stops where there's a tiling to slide on from. So if its count runs out among flips that happen at once, or too nearly to call, it makes them all and lists *more than its count*. That's usual in a symmetric grid, where whole rows flip together. And if a spot would touch the border halfway, it stops nearer to its last flip.
 - **Layouts.** Each of a layout's tiles has the `tile`, just as a window gives it, and its `fit`, which is `:whole` or `:cut(pieces)`. A piece has an `area`, a counterclockwise `outline` and clockwise `holes`. The cut list has a row for each shape, thinnest first, with its `sharp_angle`, how many tiles are `whole` and `cut`, and the `area` that they cover.
 - **Spots.** Where three lines meet or come too close to call, a call fails with `:too_close(spot)`, which has the `lines` and the `center` of the hole that they leave. Windows and panels that the spot doesn't reach still work, so a hole can hide one. To get past it, move the offset of one of those lines' families by a little, such as 0.0001.
 
@@ -100,6 +125,8 @@ Lines are numbered up to a trillion either way, offsets are from -1000 to 1000, 
 Three lines are too close when one's distance from the crossing of the others, times the sine between those two, is within about 1e-12, plus 1e-18 for each unit of their line numbers. So chance refusals grow with a window's size and its distance. Of windows with a million sevenfold tiles, about one in ten is refused at 1e11 edges out, and more than half at 1e12. Points are floats, good to about 16 digits, and identities are exact.
 
 A window's size has no limit but memory. A million sevenfold tiles take about 0.4 s and 200 MB, and a million flips about 4 s and 2 GB. Take a larger area in pieces, and match the tiles by identity. Even a small window takes time that grows with the cube of the order, which is 2 s at order 501 and 23 s at 1001. Making a grid grows with the square, and takes 15 s at order 64,001. `tile` and `neighbor` grow with the order itself.
+
+A slide with a count is refused whenever the whole slide is, so it works the whole slide out, and takes a little longer than that does. To step faster, give it a nearer target.
 
 A layout's time and memory follow its tiles and pieces, and not the rectangle around it. A round table of 2,000 points and a million sevenfold tiles takes about 0.5 s. Cutting costs more: a slanting border of 600,000 tiles takes 2 s, and a fine comb of 2,000 points over a million tiles takes 8 s and 550 MB.
 
@@ -122,17 +149,21 @@ These hold for directions as they're stored, to 62 bits, and offsets to 50 binar
 - A cut list's counts add up to the number of tiles that its layout marks as whole, and the number that it marks as cut. Which row a tile is counted in is only tested.
 
 **Slides.** These are about the flips that are listed. That none is missing is only tested.
-- A slide changes just the one offset. It's refused if a proposed crossing is a spot that reaches the window at either end.
+- A slide changes just the one offset. With no count it reaches its target, and `is_at_target` is true just when it has. It's refused if a proposed crossing is a spot that reaches the window at either end.
 - A flip's `before` and `after` are the very tiles that `tile` gives on either side of it, at any offset where `tile` gives one and no fourth line cuts the small triangle among the flip's three.
 - `removed` is a corner of all three tiles before and of none after, `added` is the reverse, and no other corner changes.
 - A flip's three lines are within the distance given above at its `offset`, and at some offset between the slide's ends.
 - Flips are in order of their offsets. Two that share a tile never happen at once, and are in the order that exact arithmetic gives.
+- A slide with a count of 1 or more is refused just when the whole slide is, and for the same reason.
+- It lists the whole slide's first flips, in the same order. If it reaches the target, its flips and grid are the whole slide's. If not, it has made at least its count, and some are left.
+- Where it stops, exact arithmetic has every flip that it lists behind it, and the rest of the whole slide's ahead. The stop is short of the target, and no proposed crossing is a spot that reaches the window there. These hold because each stop is checked before it's taken.
 
 ## What's only tested
 - That the search proposes every crossing that reaches a window, so that its tiles cover it with no gap or overlap. They're compared with a plain model that tries every crossing, and tried at the very tips of tiles and spots, out to the last lines, with up to six nearly parallel families.
 - Whether a tile overlaps a window or a spot reaches it. That's compared with the model's clipped polygons.
 - A spot's `center`, and the spots that a slide meets on the way. They're compared with the hole that the model has for their lines.
 - That a slide lists every flip in the window and none outside it, and is refused only as NOTES.md says. The flips are made one by one, and the result is compared with the window's own tiles along the way, up to a trillion edges out.
+- That a slide stops as soon as it can after its count, and halfway to the next flip. The proofs would allow it to go further. It's compared with a plain model, and stepped to its target, with the tiles compared at each stop. That a count below 1 is refused is only tested too.
 - That a step to a neighbor is refused only if it's into or out of a spot.
 - That nothing well within the limits is refused as too far. The proofs would allow any call to be. It's tried a thousand lines short of the last, and with ribbons across endless strips.
 - Which panels are refused. That's compared with a plain model, on rings of small whole numbers at three scales. The side of a line that a point is on is compared with whole numbers of any size.
