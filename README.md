@@ -131,32 +131,41 @@ A slide with a count is refused whenever the whole slide is, so it works the who
 A layout's time and memory follow its tiles and pieces, and not the rectangle around it. A round table of 2,000 points and a million sevenfold tiles takes about 0.5 s. Cutting costs more: a slanting border of 600,000 tiles takes 2 s, and a fine comb of 2,000 points over a million tiles takes 8 s and 550 MB.
 
 ## What's proved
-These hold for directions as they're stored, to 62 bits, and offsets to 50 binary places. They say what a call gives or why it's refused, and not that it never panics.
+The proofs show that the tiles and flips you're given are the right ones. **That none is missing, so that a window or a panel is covered, is only tested.** All of the rules below share these gaps:
+
+- A search in floats *proposes* the crossings to try, and a test in floats says whether a tile or a spot *reaches* a window. The proofs take both on trust.
+- They don't say that a call succeeds. They would allow any call to panic or be refused as too far, and a slide or a step to a neighbor to be refused for no good reason.
+- *Exact* means with no rounding, for directions as they're stored, to 62 bits, and offsets to 50 binary places. Converting your numbers to those, and the answers to floats, is only tested.
+
+What's said of a window holds for a panel too. The *margin* is the distance at which three lines are too close, as given under Limits.
 
 **Tiles**
-- No tile is placed by a guess. The corner identities of each tile from `tile`, `tiles`, `layout`, `ribbon`, `panel_ribbon`, `neighbor` and `neighbors` are those that arithmetic with no rounding gives, and no third line passes through its crossing.
-- Each point of an outline is the exact sum of the edges that its corner's identity counts, and is only then turned into floats. That last step is only tested.
-- Two such tiles with the same identity, from the same grid, have the same corners and the same outline, whichever windows, panels or steps they came from.
+- No tile is placed by a guess. Each tile from `tile`, `tiles`, `layout`, `ribbon`, `panel_ribbon`, `neighbor` and `neighbors` has the exact corner identities, and no third line passes through its crossing.
+- Each point of an outline is the exact sum of the edges that its corner's identity counts, turned into floats at the end.
+- In one grid, a tile's identity settles its corners and outline, whichever of those calls gave it.
 - A neighbor has the two corner identities of the side that it's across, and neither of the tile's other two.
 
 **Spots**
-- `tile` only refuses a tile as too close if a third line is within twice the distance given above. The spot names the tile's two lines, every line that passes exactly through their crossing, and none that's further off than that.
-- `tiles`, `layout`, `ribbon` and `panel_ribbon` only refuse a window or a panel as too close for a spot that reaches it, and report it just as `tile` does. A ribbon's spot is on its own line.
+- `tile` only refuses a tile as too close if a third line is within twice the margin. The spot names the tile's two lines, every line that passes exactly through their crossing, and none that's further off than twice the margin.
+- `tiles`, `layout`, `ribbon` and `panel_ribbon` only refuse a window as too close for a spot that reaches it, and report it just as `tile` does. A ribbon's spot is on its own line.
 
-**Windows, layouts and ribbons.** What's said of a window here and under Slides holds for a panel too. A search in floats proposes the crossings to try, and a test in floats says whether a shape overlaps or reaches the window. The proofs stop at those two, which are only tested.
-- Every tile listed overlaps the window, and none is listed twice. A window's come in order of identity. A ribbon's are on its line, in the order that exact arithmetic has the line meet them.
-- No crossing that's proposed leaves a hole. If its tile overlaps the window it's listed, and if it's a spot that reaches the window, the call is refused.
-- A cut list's counts add up to the number of tiles that its layout marks as whole, and the number that it marks as cut. Which row a tile is counted in is only tested.
+**Windows, layouts and ribbons**
+- Every tile listed reaches into the window, and none is listed twice. A window's tiles come in order of identity. A ribbon's are on its line, in the exact order that the line meets them.
+- No proposed crossing is passed over. If its tile reaches into the window it's listed, and if it's a spot that reaches the window, the call is refused.
+- A cut list's totals match the numbers of tiles that its layout marks as whole and as cut. Whether those marks are right, the pieces, the areas and each tile's row are only tested.
 
-**Slides.** These are about the flips that are listed. That none is missing is only tested.
-- A slide changes just the one offset. With no count it reaches its target, and `is_at_target` is true just when it has. It's refused if a proposed crossing is a spot that reaches the window at either end.
-- A flip's `before` and `after` are the very tiles that `tile` gives on either side of it, at any offset where `tile` gives one and no fourth line cuts the small triangle among the flip's three.
-- `removed` is a corner of all three tiles before and of none after, `added` is the reverse, and no other corner changes.
-- A flip's three lines are within the distance given above at its `offset`, and at some offset between the slide's ends.
-- Flips are in order of their offsets. Two that share a tile never happen at once, and are in the order that exact arithmetic gives.
-- A slide with a count of 1 or more is refused just when the whole slide is, and for the same reason.
+**Slides.** That the flips listed are all of those in the window, and no others, is only tested.
+- A slide changes just the one offset. With no count it reaches its target, and `is_at_target` is true just when it has.
+- It's refused if a proposed crossing is a spot that reaches the window at the start or the target. Spots on the way are only tested.
+- A flip's `before` and `after` are the tiles that `tile` gives on either side of it. That holds wherever `tile` succeeds and no fourth line cuts the small triangle among the flip's three lines.
+- A flip changes just one corner. `removed` is a corner of all three tiles before and of none after, and `added` is the reverse.
+- A flip's three lines meet at its `offset`, and between the slide's ends, both to within the margin.
+- Flips are in order of their offsets. Two that share a tile never happen at once, and are in their exact order.
+
+**Slides with a count of 1 or more.** That a count stops a slide at all, and does so as soon as it can and halfway to the next flip, is only tested.
+- The slide is refused just when the whole slide is, and for the same reason.
 - It lists the whole slide's first flips, in the same order. If it reaches the target, its flips and grid are the whole slide's. If not, it has made at least its count, and some are left.
-- Where it stops, exact arithmetic has every flip that it lists behind it, and the rest of the whole slide's ahead. The stop is short of the target, and no proposed crossing is a spot that reaches the window there. These hold because each stop is checked before it's taken.
+- If it stops early, it's short of the target, with every flip that it lists behind it and the whole slide's others ahead. No proposed crossing is a spot that reaches this window there, though a larger window may have one. This rule is checked on every call, before a stop is taken.
 
 ## What's only tested
 - That the search proposes every crossing that reaches a window, so that its tiles cover it with no gap or overlap. They're compared with a plain model that tries every crossing, and tried at the very tips of tiles and spots, out to the last lines, with up to six nearly parallel families.
