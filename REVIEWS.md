@@ -1,5 +1,37 @@
 # Reviews
 
+## 2027-01-09, at 1fe8dff
+This one looked where the review below didn't. I found two bugs, both small: a slow refusal, and a missing flip in a window with no size. I found no panic, and no wrong tile or area. The code hasn't changed since that review, so its bug is still open.
+
+### Bugs
+**1. A panel that's given the same hole many times takes minutes to be refused.** A loop that forgets to move its hole would do that. In bash:
+
+    holes=(); for i in $(seq 1000); do holes+=(--hole "3,3 6,3 6,5 3,5"); done
+    tmp/demo --cut-list --outline "0,0 200,0 200,200 0,200" "${holes[@]}"
+
+- *What it should do:* refuse the panel at once, since it has only 4,004 points. With the same 1,000 holes side by side, the whole layout takes 0.1 s, and 1,000 round holes that overlap are refused in 0.3 s.
+- *What it did:* gave the right refusal, "holes 0 and 1 share a point", after 82 s. It's 1 s for 100 copies and 9 s for 300. With a round hole of 20 points, `Panel.new` takes 21 s for 200 copies and 125 s for 500, and I stopped it after 4 minutes with 2,000.
+
+**2. A window that's a single point can miss a flip whose hexagon is around it.**
+
+    Multigrid.symmetric(3).slide(0, -0.5, Window { left: 0.0, bottom: 0.0, right: 0.0, top: 0.0 })
+
+- *What it should do:* list one flip, at -0.4, of line 0 of each family. The point is the very center of its hexagon. NOTES.md allows a window with no width or height, and says that a flip is listed if its hexagon overlaps the window.
+- *What it did:* listed none. With `right: 1e-9` it lists that flip. It also missed one away from the center: with directions 0, 90 and 30 and offsets 0.5, -0.3 and 0.2, slide family 0 to 6.25 at the point (-0.5, -7), and the flip of lines -7, 0 and -1 is left out. The first of these windows has no tiles, so little harm is done.
+
+### For the owner to decide
+1. **One flip can take gigabytes, if the target is far off.** At order 7, in the window from (0, 0) to (80, 80), sliding family 0 to 1000 with a count of 1 takes 11 s and 8 GB. Sliding it to 0.3 gives the same answer in 0.01 s. A far target is a natural way to say "the next flip, wherever it is". README.md says that the whole slide is worked out, but under counts it speaks only of time.
+2. **README.md's advice for getting past a spot doesn't always work.** It says to move one of the spot's families by 0.0001. Take directions 0, 50, 110 and 155, with offsets -2.5, 0, 0 and 0, and slide family 0 to 2.5 in the window from (-0.1, -0.1) to (0.1, 0.1). The spot names family 0 first, but moving that one changes nothing, while moving family 1 works. And where seven lines meet, as in README.md's own example, moving one leaves a spot of six.
+3. **Sliding a nearly parallel family is refused far more often than README.md's figures for windows suggest.** Take directions 0, 0.001, 70 and 130, with offsets 0.1, 0.2, 0.3 and 0.45. Of 40 windows 40 by 28 within 1e11 of the origin, none was refused, but 28 slides of family 0 were, and 2 of 40 within 1e9. One that's refused is to 0.7, from (1e10, 0) to (1e10 + 40, 28). NOTES.md allows it, for flips that are too close to put in order.
+4. **A piece's outline may touch or cross itself,** which a cutter's software might reject. It takes a border that's a few roundings from a tile's edge or corner, and then it was 61 pieces of 243,000. At order 4, lay out the triangle (0.5, -0.25), (3e-15, 0.999999999999997), (0.75, -0.25). The upper tile's piece has that tip twice, with a whisker out to (0, 1), and `Panel.new` refuses that outline. The area is right. Such pieces also reach up to 1.8 roundings outside their tiles.
+
+### What I tried
+I used a throwaway caller in another project, and separate models.
+- **Long slides on grids full of coincidences:** 14,000, of up to 10 lines, with directions at multiples of 15 or 36 degrees and round offsets. I compared their flips and refusals with a list of every crossing, stepped them with counts, and slid them back. That found bug 2.
+- **Many holes in one tile:** 18,000 panels with points on the tiles' edges and corners, out to 1e8, with each piece's area compared with exact fractions and its rings checked. Another 18,000 were moved by a few roundings, out to 1e10, and each piece was fed back in as a panel.
+- **Time:** 8,000 small windows, panels and slides on clusters of nearly parallel families, out to the last lines, and none took over 3 s. Also spirals, sunbursts, 10,000 slanting slots (17 s), slides at orders up to 301, and large panels that have to be refused. Two more inputs were slow, but I doubt that a user has them: 14,400 round holes within seven tiles (56 s), and an outline of 100,000 points in shuffled order (stopped after 60 s).
+- Walks from neighbor to neighbor at orders up to 10,001, extreme and negative fractions of a turn, a window put together from 100 parts in separate tasks, and bad options for the demo.
+
 ## 2027-01-09, at 7610d59
 I found one bug, which is slowness. I found no panic and no wrong tile, flip or refusal.
 
