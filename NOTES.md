@@ -1,8 +1,7 @@
 # Notes
 
 ## Open questions about the spec
-- **What if a count runs out among flips that happen at once?** That's usual in a symmetric grid. Halfway from one to the next is then a spot, so there'd be no tiling for the flips to lead to (rules 4 and 6), and no sliding on. The slide makes the rest of them too, and so lists more than its count. Stopping before them could make no flips, and never get any further.
-- **What if a flip that isn't counted happens just halfway?** If its hexagon touches the border, it's a spot that refuses the window there. The slide keeps its count, and stops nearer to its last flip.
+None.
 
 ## Rules that must always hold
 1. The tiles of a window cover it, with no gap and no overlap.
@@ -33,8 +32,9 @@
 ### Slides with a count
 - A slide stops once it has made its count of flips in the window or panel, halfway from the last of them to the next that the whole slide would make. If no flip is left to make, it's the whole slide.
 - It says whether it reached its target. If it didn't, it can slide on from its grid.
+- A count that runs out among flips that happen at once makes them all, so the slide lists more than its count.
 - If halfway is too close to call for one of the slide's flips, it makes the next flip too, and so on until it can stop.
-- If a spot touches the border at halfway, it stops half as far from its last flip, and halves that again if it has to. If that comes too close to a flip, it makes the next one too.
+- If a spot touches the border at halfway, the slide keeps its count. It stops half as far from its last flip, and halves that again if it has to. If that comes too close to a flip, it makes the next one too.
 - The offset where it stops is rounded to a float, so the grid's `offsets()` give the same grid again.
 - A count below 1 is refused, before anything else is checked. With any other, a slide is refused just as the whole slide is, even for what lies beyond its stop.
 
