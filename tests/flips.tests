@@ -347,3 +347,17 @@ test "a panel's slide has its family, offset and distance checked" {
   expect grid.panel_slide(0, 1000.5, room()) fails :bad_offset
   expect grid.panel_slide(0, 0.3, room(1e14)) fails :too_far
 }
+
+test "a point at the center of a hexagon sees its flip, though it has no tiles" {
+  (grid, point) = (Multigrid.symmetric(3), square(0.0, 0.0, 0.0))
+  expect grid.slide(0, -0.5, point).flips.map(flip => (flip.offset.round_to(4), flip.lines))
+    == [(-0.4, [line(0, 0), line(1, 0), line(2, 0)])]
+  expect grid.tiles(point).is_empty()
+}
+
+test "a point sees the flips whose hexagons are around it, and not those that only touch it" {
+  grid = grid_of(Model { degrees: [0.0, 90.0, 30.0], offsets: [0.5, -0.3, 0.2] })
+  flips = grid.slide(0, 6.25, square(-0.5, -7.0, 0.0)).flips
+  expect flips.map(flip => flip.offset.round_to(4)) == [1.3627, 2.3627, 3.5174, 4.5174, 6.2494]
+  expect flips[4].lines == [line(0, -7), line(1, 0), line(2, -1)]
+}
