@@ -5,7 +5,7 @@ import ./model { Model, area, distance_from, middle, sides }
 import ./samples {
   expect_spot, grid_of, line, random_id, random_model, random_spot, refusal_of, square,
 }
-import ./shapes { Shape, at, box, loose_shape, random_shape }
+import ./shapes { Shape, at, box, loose_shape, random_shape, ring_around }
 
 fn parts_of(laid: PanelTile) -> List<Shape> {
   match laid.fit {
@@ -140,21 +140,6 @@ test "a border through corners and along edges cuts the same pieces when it's ro
   origin = grid.tile(random_id(edit rng, 2, [1, 1000, 1_000_000_000][rng.below(3)]))
   slanted = exact.moved(point => place_among(grid, origin.id, point))
   expect summary(grid.layout(slanted.panel()), origin) == expected
-}
-
-// The ring around some tiles, if they make one patch with no hole or pinch.
-fn ring_around(tiles: [Tile]) -> List<Point>? {
-  edges = tiles.flat_map(tile => sides(tile.outline))
-  outer = edges.filter(((from, to)) => not edges.has((to, from)))
-  var ring: List<Point> = [outer[0].0]
-  loop {
-    [(_, next)] = outer.filter(edge => edge.0 == ring[ring.size - 1]) else return none
-    if next == ring[0] {
-      return if ring.size == outer.size { ring } else { none }
-    }
-
-    ring.push(next)
-  }
 }
 
 test "a border that follows tile edges cuts nothing, however far out" (seed: u64) {

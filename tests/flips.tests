@@ -1,11 +1,11 @@
-import multigrid { Flip, Multigrid, Panel, Tile, TileId, Window }
+import multigrid { Flip, Multigrid, Panel, Point, Tile, TileId, Window }
 import random
-import ./model { Model, area_inside, middle }
+import ./model { Model, area_inside, middle, sides, turn }
 import ./samples {
   expect_spot, grid_of, line, random_model, random_spot, random_window, refusal_of,
   singular_penrose, square,
 }
-import ./shapes { box, loose_shape, ring, room }
+import ./shapes { at, box, loose_shape, ring, ring_around, room }
 
 pub fn with_offset(grid: Multigrid, family: Int, offset: F64) -> Multigrid {
   var offsets = grid.offsets()
@@ -360,4 +360,48 @@ test "a point sees the flips whose hexagons are around it, and not those that on
   flips = grid.slide(0, 6.25, square(-0.5, -7.0, 0.0)).flips
   expect flips.map(flip => flip.offset.round_to(4)) == [1.3627, 2.3627, 3.5174, 4.5174, 6.2494]
   expect flips[4].lines == [line(0, -7), line(1, 0), line(2, -1)]
+}
+
+// The corners of a flip's tiles, and the points where an edge before it crosses one after it.
+fn points_on_edges(flip: Flip) -> List<Point> {
+  var points = (flip.before[..] + flip.after).flat_map(tile => copy tile.outline[..])
+  for (a, b) in flip.before.flat_map(tile => sides(tile.outline)) {
+    for (c, d) in flip.after.flat_map(tile => sides(tile.outline)) {
+      (from, to) = (turn(c, d, a), turn(c, d, b))
+      if from * to < 0.0 and turn(a, b, c) * turn(a, b, d) < 0.0 {
+        points.push(a + (b - a) * (from / (from - to)))
+      }
+    }
+  }
+
+  points
+}
+
+fn is_in_hexagon(point: Point, flip: Flip) -> Bool {
+  hexagon = ring_around(flip.before) else panic("the tiles make one patch")
+  sides(hexagon).all(((from, to)) => turn(from, to, point) > 1e-11)
+}
+
+test "the least window or panel has the flips of just the hexagons that it's inside" (seed: u64) {
+  var rng = random.new(seed)
+  grid = if rng.below(3) == 0 {
+    Multigrid.symmetric([3, 5, 6, 8][rng.below(4)])
+  } else {
+    grid_of(random_model(edit rng))
+  }
+
+  to = grid.offsets()[0] + [-0.73, 0.73][rng.below(2)]
+  all_flips = grid.slide(0, to, square(0.0, 0.0, 10.0)).flips
+  nearest = all_flips.min_by(flip => flip.before[0].center().distance_to(at(0.0, 0.0)))
+  points = points_on_edges(nearest else return).filter(point => point.x.hypot(point.y) < 5.0)
+  if points.is_empty() { return }
+
+  for _ in 0..6 {
+    Point { x, y } = points[rng.below(points.size)]
+    (right, top) = (x.nextafter(9.0), y.nextafter(9.0))
+    around = all_flips.filter(flip => is_in_hexagon(at(x, y), flip))
+    expect grid.slide(0, to, square(x, y, 0.0)).flips == around
+    expect grid.panel_slide(0, to, Panel(box(x, y, right, top))).flips == around
+    expect grid.panel_slide(0, to, Panel([at(x, y), at(right, y), at(x, top)])).flips == around
+  }
 }

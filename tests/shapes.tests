@@ -1,7 +1,7 @@
 // Rings and panels that the tests share.
-import multigrid { Panel, Point, Window }
+import multigrid { Panel, Point, Tile, Window }
 import random
-import ./model { area, area_shared, distance_from, winds_around }
+import ./model { area, area_shared, distance_from, sides, winds_around }
 
 pub fn at(x: F64, y: F64) -> Point { Point { x, y } }
 
@@ -9,6 +9,21 @@ pub fn ring(points: [(F64, F64)]) -> List<Point> { points.map(((x, y)) => at(x, 
 
 pub fn box(left: F64, bottom: F64, right: F64, top: F64) -> List<Point> {
   ring([(left, bottom), (right, bottom), (right, top), (left, top)])
+}
+
+// The ring around some tiles, if they make one patch with no hole or pinch.
+pub fn ring_around(tiles: [Tile]) -> List<Point>? {
+  edges = tiles.flat_map(tile => sides(tile.outline))
+  outer = edges.filter(((from, to)) => not edges.has((to, from)))
+  var ring: List<Point> = [outer[0].0]
+  loop {
+    [(_, next)] = outer.filter(edge => edge.0 == ring[ring.size - 1]) else return none
+    if next == ring[0] {
+      return if ring.size == outer.size { ring } else { none }
+    }
+
+    ring.push(next)
+  }
 }
 
 // An L-shaped floor with an area of 217, moved to the right.
