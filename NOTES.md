@@ -25,7 +25,8 @@ None.
 - A spot's lines come in order of their families.
 - A ribbon is refused only for a spot on its own line. Its window may reach past the last lines, as an endless strip does, so long as the ribbon's part in it doesn't.
 - A symmetric grid's family j runs at j / order of a turn. An odd order has that many families, with offsets of 0.2, and an even order half as many, with offsets of 0.5. The order is from 3 to 180,000.
-- A flip is listed if its hexagon overlaps the window, so some of its tiles may be outside. Flips that happen at once share no tile, and come in no particular order.
+- A flip is listed if the window meets the inside of its hexagon, even where no tile's inside is met, as with a point or a panel's sliver. So some or all of its tiles may be outside. One whose hexagon only touches the window is left out.
+- Flips that happen at once share no tile, and come in no particular order.
 - A slide is refused if a spot reaches the window at either end, if it carries a spot of the other families into the window, or if two flips of one tile are too close to put in order. A spot that's carried in is reported with the moving line that's passing it, and a tie with the four lines of its two flips.
 - `TileId(a, b)` panics if both lines are of one family, since they never cross.
 

@@ -104,7 +104,7 @@ demo/ is a program that draws a tiling or a panel, or prints a cut list:
 
 - **Lines.** Each direction's lines are a *family*, and families are numbered from 0. Looking along its direction, line k passes k + offset to the left of the origin.
 - **Tiles.** A tile's `id` is its two lines, each a family and a number. Its edges are 1 long, and at right angles to those lines. `outline` has its four points, counterclockwise with y up, and `corners()` has their identities, each a whole number for every family. Side i runs from corner i to the next.
-- **Flips.** When a moving line passes over a crossing, three tiles change places in a hexagon. They keep their identities. A flip has the `offset` at which it happens, the tiles `before` and `after`, and the one corner that's `removed` and the one that's `added`.
+- **Flips.** When a moving line passes over a crossing, three tiles change places in a hexagon. They keep their identities. A flip has the `offset` at which it happens, the tiles `before` and `after`, and the one corner that's `removed` and the one that's `added`. It's listed if the window or panel meets the inside of its hexagon, even at a single point that's in no tile.
 - **Counts.** A slide stops halfway from its last flip to the next, or goes on to its target if none is left. It only stops where there's a tiling to slide on from. So if its count runs out among flips that happen at once, or too nearly to call, it makes them all and lists *more than its count*. That's usual in a symmetric grid, where whole rows flip together. And if a spot would touch the border halfway, it stops nearer to its last flip.
 - **Layouts.** Each of a layout's tiles has the `tile`, just as a window gives it, and its `fit`, which is `:whole` or `:cut(pieces)`. A piece has an `area`, a counterclockwise `outline` and clockwise `holes`. The cut list has a row for each shape, thinnest first, with its `sharp_angle`, how many tiles are `whole` and `cut`, and the `area` that they cover.
 - **Spots.** Where three lines meet or come too close to call, a call fails with `:too_close(spot)`, which has the `lines` and the `center` of the hole that they leave. Windows and panels that the spot doesn't reach still work, so a hole can hide one. To get past it, move the offset of one of those lines' families by a little, such as 0.0001.

@@ -291,15 +291,27 @@ fn Multigrid.pass_in(self, region: Region, line: Line, id: TileId, is_rising: Bo
   trio = [line, id.first, id.second]
   removed = @inner_corner(crossing.base, trio, is_rising)
   added = @inner_corner(crossing.base, trio, not is_rising)
-  (before, after) = (@tiles_around(removed, trio), @tiles_around(added, trio))
-  is_in_view =
-    before.any(tile => @overlaps(region, tile)) or after.any(tile => @overlaps(region, tile))
-  if not is_in_view { return none }
+  if not @is_in_view(region, trio, removed, added) { return none }
 
+  (before, after) = (@tiles_around(removed, trio), @tiles_around(added, trio))
   (offset, doubt) = lines.meeting_offset(@placed(id.first), @placed(id.second), @placed(line))
   flip = Flip { offset: from_steps(offset), lines: trio, before, after, removed, added }
   proof flip_is_true(self, flip, is_rising)
   Pass { flip, offset, doubt }
+}
+
+// Whether a region meets the inside of a flip's hexagon, given the two corners that are in that.
+fn Multigrid.is_in_view(self, region: Region, trio: [Line; 3], one: [Int], other: [Int]) -> Bool {
+  proved require @is_trio(trio) and @is_in_range(one) and @is_in_range(other)
+
+  [a, b, c] = trio
+  edges = [@edge(a.family).point(), @edge(b.family).point(), @edge(c.family).point()]
+  center = @position(one).plus(@position(other)).point() / 2.0
+
+  // Rounding isn't quite the same for a tile, and none that's in the region may move unlisted.
+  region.overlaps(Zonogon { center, edges })
+    or @tiles_around(one, trio).any(tile => @overlaps(region, tile))
+    or @tiles_around(other, trio).any(tile => @overlaps(region, tile))
 }
 
 // The corner for the small triangle among three lines, given which side of the first line the other

@@ -158,6 +158,14 @@ fn cutter_for(tile: Zonogon, corners: [Point; 4], sides: [Segment], rounding: F6
   Cutter(corners, sides, rounding) else Cutter(corners, sides, 0.0)
 }
 
+// Whether a panel meets a shape's inside, if only with a sliver.
+pub fn overlaps(panel: Panel, shape: Zonogon) -> Bool {
+  if panel.window is some(window) { return shape.overlaps(window) }
+
+  (sides, rounding) = panel.sides_near(shape)
+  sides.any(side => depth_of(side, shape) > rounding) or panel.border.contains(shape.center)
+}
+
 // Whether a shape overlaps a panel or touches its border, or may do but for rounding.
 pub fn touches(panel: Panel, shape: Zonogon) -> Bool {
   if panel.window is some(window) { return shape.touches(window) }

@@ -4,6 +4,14 @@ part of multigrid
 
 type Region = window(Window) | panel(read Panel)
 
+// Whether it meets a shape's inside, by more than rounding could account for.
+fn Region.overlaps(self, shape: Zonogon) -> Bool {
+  match self {
+    :window(window) => shape.overlaps(window)
+    :panel(panel) => panels.overlaps(panel, shape)
+  }
+}
+
 // The tile with this identity, if it overlaps the region.
 fn Multigrid.tile_in(self, region: Region, id: TileId) -> Tile? fails Refusal {
   claim if succeeds and result is some(tile) {
