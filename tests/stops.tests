@@ -90,6 +90,13 @@ test "a slide with a count is refused for a spot at its target" {
   expect refusal_of(() => grid.slide(0, 0.0, window, count: 1)) == spot
 }
 
+test "a slide with a count is refused for a spot that's lines away" {
+  (grid, window) = (uneven([-0.5, 0.0, 0.0]), square(0.0, 0.0, 6.0))
+  spot = refusal_of(() => grid.slide(0, 2.0, window)) else panic("the whole slide is refused")
+  expect (spot.center.x.round_to(2), spot.center.y.round_to(2)) == (-0.85, -1.35)
+  expect refusal_of(() => grid.slide(0, 2.0, window, count: 1)) == spot
+}
+
 test "a slide with a count is refused for a spot or a tie that's beyond its stop" {
   // The first carries a spot through the window, and the second has two flips of one tile at 0.
   (model, to, side) = each(
