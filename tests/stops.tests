@@ -1,6 +1,7 @@
 // Slides with a count.
 import multigrid { Flip, Multigrid, Panel, Refusal, Slide, Window }
 import random
+import tasks
 import ./flips { make_flip, tiling, with_offset }
 import ./model { Model }
 import ./samples { grid_of, line, random_model, random_window, refusal_of, square }
@@ -219,4 +220,19 @@ test "a slide can go on from any stop, where hexagons sit on the border" {
     expect changes(slide.flips + rest.flips) == changes(whole.flips)
     expect slide.flips.last()?.offset.round_to(9) == whole.flips[count - 1].offset.round_to(9)
   }
+}
+
+test "a flip that isn't made takes a few hundred bytes at most, at any order" {
+  grid = Multigrid.symmetric(each(5, 8, 13))
+  (to, is_panel) = each((60.07, false), (-60.07, true))
+  (window, panel) = (Window { left: 0.0, bottom: 0.0, right: 20.0, top: 15.0 }, room())
+  whole = if is_panel { grid.panel_slide(1, to, panel) } else { grid.slide(1, to, window) }
+  expect whole.flips.size > 10_000
+
+  limits = tasks.Limits { memory: 400 * whole.flips.size }
+  first = tasks.isolated(limits, () => {
+    if is_panel { grid.panel_slide(1, to, panel, 1) } else { grid.slide(1, to, window, 1) }
+  })
+
+  expect_first_of(whole, first, 1, 1)
 }
