@@ -37,6 +37,7 @@ None.
 - If halfway is too close to call for one of the slide's flips, it makes the next flip too, and so on until it can stop.
 - If a spot touches the border at halfway, the slide keeps its count. It stops half as far from its last flip, and halves that again if it has to. If that comes too close to a flip, it makes the next one too.
 - The offset where it stops is rounded to a float, so the grid's `offsets()` give the same grid again.
+- Flips that aren't made take little room. A sevenfold window 80 by 80 takes under 1 GB with a target 1000 away.
 - A count below 1 is refused, before anything else is checked. With any other, a slide is refused just as the whole slide is, even for what lies beyond its stop.
 
 ### Panels

@@ -126,7 +126,7 @@ Three lines are too close when one's distance from the crossing of the others, t
 
 A window's size has no limit but memory. A million sevenfold tiles take about 0.4 s and 200 MB, and a million flips about 4 s and 2 GB. Take a larger area in pieces, and match the tiles by identity. Even a small window takes time that grows with the cube of the order, which is 2 s at order 501 and 23 s at 1001. Making a grid grows with the square, and takes 15 s at order 64,001. `tile` and `neighbor` grow with the order itself.
 
-A slide with a count is refused whenever the whole slide is, so it works the whole slide out, and takes a little longer than that does. To step faster, give it a nearer target.
+A slide with a count is refused whenever the whole slide is, so it still finds every flip on the way to its target, though it only lays the tiles of those that it makes. Each that it doesn't make costs about 1.5 µs at order 7, more at higher orders, and 130 bytes at any order. So in a sevenfold window 80 by 80, one flip takes about 9 s and 760 MB with a target 1000 away, and 0.01 s with one that's 0.1 away. To step faster, give it a nearer target.
 
 A layout's time and memory follow its tiles and pieces, and not the rectangle around it. A round table of 2,000 points and a million sevenfold tiles takes about 0.5 s. Cutting costs more: a slanting border of 600,000 tiles takes 2 s, and a fine comb of 2,000 points over a million tiles takes 8 s and 550 MB.
 

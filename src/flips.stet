@@ -86,7 +86,8 @@ fn Multigrid.slide_in(self, family: Int, to: F64, region: Region, count: Int?) -
     offset = stop.offset
   }
 
-  Slide { flips: flips_of(passes), grid: @moved(family, offset), is_at_target: offset == end }
+  flips = @flips_of(passes, family, offset)
+  Slide { flips, grid: @moved(family, offset), is_at_target: offset == end }
 }
 
 // The flips of a whole slide.
@@ -111,17 +112,21 @@ fn Multigrid.passes_in_order(self, family: Size, end: Offset, region: Region) ->
   // They're all on one side of the start, so that has sorted them by their offsets.
   prove is_one_way(passes, start < end)
   @check_order(passes)
-  prove every j in 0..passes.size {
-    every i in 0..j { @is_in_order(passes[i].flip, passes[j].flip, start < end) }
-  } by {
-    order_is_exact(self, passes[i], passes[j], family, start, end)
-  }
-
   passes
 }
 
-// A flip, with the offset at which it happens and how far out that may be, both in steps.
-data Pass { flip: Flip, offset: Int, doubt: Int }
+// A flip's lines, with the offset at which it happens and how far out that may be, both in steps.
+// It has no tiles, since a slide may have millions of these and make only one.
+data Pass { lines: [Line; 3], offset: Int, doubt: Int }
+  where lines[0].family != lines[1].family
+    and lines[0].family != lines[2].family
+    and lines[1].family != lines[2].family
+
+// The identities of the tiles that it moves.
+fn Pass.ids(self) -> [TileId; 3] {
+  [a, b, c] = @lines
+  [TileId(b, c), TileId(a, b), TileId(a, c)]
+}
 
 fn Multigrid.moved(self, family: Size, offset: Offset) -> Multigrid {
   claim @is_moved(result, family) and result.families[family].offset == offset
@@ -204,12 +209,64 @@ fn sort_from(start: Offset, edit passes: List<Pass>) {
   passes.sort_by_int(pass => (pass.offset - start).abs())
 }
 
-fn flips_of(take passes: List<Pass>) -> List<Flip> {
-  claim result.size == passes.size and every i, flip in result { identical(flip, passes[i].flip) }
+// Lays the tiles of the flips that are made on the way to an offset.
+fn Multigrid.flips_of(self, passes: [Pass], family: Size, to: Offset) -> List<Flip> {
+  proved require family < @families.size and @has_passes(passes, family, to)
 
+  spec is_rising = @families[family].offset < to
+  claim result.size == passes.size and every i, flip in result {
+    identical(flip, @flip_of(passes[i], is_rising)) and @is_flip_of(flip, passes[i], is_rising)
+  }
+
+  claim every j in 0..result.size {
+    every i in 0..j { @is_in_order(result[i], result[j], is_rising) }
+  }
+
+  start = @families[family].offset
   var flips = List<Flip>()
-  for pass in take passes { flips.push(take pass.flip) }
+  for pass in passes { flips.push(@flip_of(pass, start < to)) }
+  prove every j in 0..flips.size {
+    every i in 0..j { @is_in_order(flips[i], flips[j], is_rising) }
+  } by {
+    order_is_exact(self, passes[i], passes[j], flips[i], flips[j], family, start, to)
+  }
+
   flips
+}
+
+fn Multigrid.flip_of(self, pass: Pass, is_rising: Bool) -> Flip {
+  proved require @is_trio(pass.lines)
+
+  claim @is_flip_of(result, pass, is_rising)
+
+  (trio, base) = (pass.lines, @corner_beside(pass.lines))
+  removed = @inner_corner(base, trio, is_rising)
+  added = @inner_corner(base, trio, not is_rising)
+  (before, after) = (@tiles_around(removed, trio), @tiles_around(added, trio))
+  flip = Flip { offset: from_steps(pass.offset), lines: trio, before, after, removed, added }
+  proof flip_is_true(self, flip, is_rising)
+  flip
+}
+
+// A corner beside a pass's crossing, but with 0 for its own three families. The moving family isn't
+// looked at, since this grid may have it far from there.
+fn Multigrid.corner_beside(self, trio: [Line; 3]) -> Corner {
+  proved require @is_trio(trio)
+
+  claim @is_in_range(result) and every family in 0..@families.size {
+    is_among(family, trio) or @is_next_left(crossing_of(trio, 0), family, result[family])
+  }
+
+  (first, second) = (@placed(trio[1]), @placed(trio[2]))
+  var corner = List.filled(@families.size, 0)
+  for family in 0..@families.size {
+    if family == trio[0].family or family == trio[1].family or family == trio[2].family { continue }
+    strip = lines.locate(first, second, @families[family]) else panic("a pass isn't too far")
+    if strip.too_close is not none { panic("a pass isn't at a spot") }
+    corner[family] = strip.next
+  }
+
+  corner
 }
 
 // Adds the flips in a region as a family moves to a nearby offset, in no particular order.
@@ -275,8 +332,7 @@ fn Multigrid.pass_in(self, region: Region, line: Line, id: TileId, is_rising: Bo
   proved require is_rising == (lines.gap(@placed(id.first), @placed(id.second), @placed(line)) < 0)
 
   claim if succeeds and result is some(pass) {
-    pass.flip.lines == [line, id.first, id.second]
-      and @has_flip(pass.flip, line.family, is_rising)
+    pass.lines == [line, id.first, id.second]
       and @is_timed(pass, @families[line.family].offset, is_rising)
   }
 
@@ -289,28 +345,25 @@ fn Multigrid.pass_in(self, region: Region, line: Line, id: TileId, is_rising: Bo
   }
 
   trio = [line, id.first, id.second]
-  removed = @inner_corner(crossing.base, trio, is_rising)
-  added = @inner_corner(crossing.base, trio, not is_rising)
-  if not @is_in_view(region, trio, removed, added) { return none }
+  if not @is_in_view(region, trio, crossing.base) { return none }
 
-  (before, after) = (@tiles_around(removed, trio), @tiles_around(added, trio))
   (offset, doubt) = lines.meeting_offset(@placed(id.first), @placed(id.second), @placed(line))
-  flip = Flip { offset: from_steps(offset), lines: trio, before, after, removed, added }
-  proof flip_is_true(self, flip, is_rising)
-  Pass { flip, offset, doubt }
+  Pass { lines: trio, offset, doubt }
 }
 
-// Whether a region meets the inside of a flip's hexagon, given the two corners that are in that.
-fn Multigrid.is_in_view(self, region: Region, trio: [Line; 3], one: [Int], other: [Int]) -> Bool {
-  proved require @is_trio(trio) and @is_in_range(one) and @is_in_range(other)
+// Whether a region meets the inside of a flip's hexagon, given a corner that's beside its crossing.
+fn Multigrid.is_in_view(self, region: Region, trio: [Line; 3], base: [Int]) -> Bool {
+  proved require @is_trio(trio) and @is_in_range(base)
 
+  (one, other) = (@inner_corner(base, trio, true), @inner_corner(base, trio, false))
   [a, b, c] = trio
   edges = [@edge(a.family).point(), @edge(b.family).point(), @edge(c.family).point()]
-  center = @position(one).plus(@position(other)).point() / 2.0
+  hexagon = Zonogon { center: @position(one).plus(@position(other)).point() / 2.0, edges }
+  if region.overlaps(hexagon) { return true }
+  if not region.touches(hexagon) { return false }
 
   // Rounding isn't quite the same for a tile, and none that's in the region may move unlisted.
-  region.overlaps(Zonogon { center, edges })
-    or @tiles_around(one, trio).any(tile => @overlaps(region, tile))
+  @tiles_around(one, trio).any(tile => @overlaps(region, tile))
     or @tiles_around(other, trio).any(tile => @overlaps(region, tile))
 }
 
@@ -357,6 +410,7 @@ fn Multigrid.tile_at(self, corner: [Int], a: Line, b: Line) -> Tile {
 // Two flips of one tile have to be made in the right order. If that's too close to call, then so is
 // the place where their four lines come together.
 fn Multigrid.check_order(self, passes: [Pass]) fails Refusal {
+  proved require every pass in passes { @is_trio(pass.lines) }
   proved require is_one_way(passes, true) or is_one_way(passes, false)
 
   claim if succeeds { are_apart(passes, passes.size) }
@@ -372,17 +426,16 @@ fn Multigrid.check_order(self, passes: [Pass]) fails Refusal {
   for index, pass in passes {
     invariant are_apart(passes, index) and has_latest(passes, index, 0, latest)
 
-    for slot, tile in pass.flip.before {
+    for slot, id in pass.ids() {
       invariant has_latest(passes, index, slot, latest)
 
-      if latest.get(tile.id) is some(previous) {
+      if latest.get(id) is some(previous) {
         earlier = passes[previous]
         if (pass.offset - earlier.offset).abs() <= pass.doubt + earlier.doubt {
-          meeting =
-            pass.flip.lines + earlier.flip.lines.filter(line => not pass.flip.lines.has(line))
-          spot = @spot_of(meeting, pass.flip.removed)
+          meeting = pass.lines + earlier.lines.filter(line => not pass.lines.has(line))
+          spot = @spot_of(meeting, @corner_beside(pass.lines))
           prove every line: Line {
-            meeting.has(line) == (earlier.flip.lines.has(line) or pass.flip.lines.has(line))
+            meeting.has(line) == (earlier.lines.has(line) or pass.lines.has(line))
           }
 
           prove every line: Line { spot.lines.has(line) == meeting.has(line) }
@@ -390,7 +443,7 @@ fn Multigrid.check_order(self, passes: [Pass]) fails Refusal {
         }
       }
 
-      latest[tile.id] = index
+      latest[id] = index
     }
   }
 }

@@ -12,6 +12,14 @@ fn Region.overlaps(self, shape: Zonogon) -> Bool {
   }
 }
 
+// Whether it overlaps a shape or touches its border, or may do but for rounding.
+fn Region.touches(self, shape: Zonogon) -> Bool {
+  match self {
+    :window(window) => shape.touches(window)
+    :panel(panel) => panels.touches(panel, shape)
+  }
+}
+
 // The tile with this identity, if it overlaps the region.
 fn Multigrid.tile_in(self, region: Region, id: TileId) -> Tile? fails Refusal {
   claim if succeeds and result is some(tile) {
@@ -56,11 +64,7 @@ fn Multigrid.refuse_if_reached(self, region: Region, spot: Spot) fails Refusal {
 
 fn Multigrid.reaches(self, region: Region, spot: Spot) -> Bool {
   edges = spot.lines.map(line => @edge(line.family).point())
-  shape = Zonogon { center: spot.center, edges }
-  match region {
-    :window(window) => shape.touches(window)
-    :panel(panel) => panels.touches(panel, shape)
-  }
+  region.touches(Zonogon { center: spot.center, edges })
 }
 
 // The claims are written in terms of these definitions, which are never built.

@@ -93,7 +93,7 @@ pub spec fn Multigrid.is_start_of(
     and (every i, flip in slide.flips { identical(flip, whole.flips[i]) })
     and every i, flip in whole.flips {
       @is_on_side(
-        flip,
+        flip.lines,
         slide.grid.families[family].offset,
         (i < slide.flips.size) == @is_below(whole.grid, family),
       )
@@ -101,7 +101,6 @@ pub spec fn Multigrid.is_start_of(
 }
 
 // Whether a flip's line is strictly to one side of its crossing at an offset.
-pub spec fn Multigrid.is_on_side(self, flip: Flip, offset: Int, is_left: Bool) -> Bool {
-  @is_trio(flip.lines)
-    and if is_left { @gap_at(flip.lines, offset) > 0 } else { @gap_at(flip.lines, offset) < 0 }
+pub spec fn Multigrid.is_on_side(self, trio: [Line; 3], offset: Int, is_left: Bool) -> Bool {
+  @is_trio(trio) and if is_left { @gap_at(trio, offset) > 0 } else { @gap_at(trio, offset) < 0 }
 }

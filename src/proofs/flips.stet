@@ -248,34 +248,17 @@ proof fn corners_in_hexagon(
     == (grid.is_in_hexagon(corner, inner, trio) and corner[third] == inner[third])
 }
 
-// A flip doesn't depend on where its own family is.
-proof fn flip_is_kept(grid: Multigrid, other: Multigrid, flip: Flip, family: Int, is_rising: Bool) {
-  require grid.has_flip(flip, family, is_rising), other.is_moved(grid, family)
-
-  claim other.has_flip(flip, family, is_rising)
-
-  prove every index in 0..3 {
-    other.is_laid(flip.before[index]) and other.is_laid(flip.after[index])
-  } by {
-    laying_is_kept(grid, other, flip.before[index], family)
-    laying_is_kept(grid, other, flip.after[index], family)  // The same goes for these.
-  }
-}
-
-proof fn laying_is_kept(grid: Multigrid, other: Multigrid, tile: Tile, family: Int) {
-  require grid.is_laid(tile), other.is_moved(grid, family)
-
-  claim other.is_laid(tile)
-
-  prove every index in 0..4 { other.is_place_of(tile.corner(index), tile.outline[index]) } by {
-    edges_are_kept(grid, other, tile.corner(index), tile.base.size)
-  }
+// Whether a flip is the true one for a pass.
+spec fn Multigrid.is_flip_of(self, flip: Flip, pass: Pass, is_rising: Bool) -> Bool {
+  flip.lines == pass.lines
+    and identical(flip.offset, from_steps(pass.offset))
+    and @has_flip(flip, pass.lines[0].family, is_rising)
 }
 
 // Whether a pass is one of those on the way from one offset to another.
 spec fn Multigrid.has_pass(self, pass: Pass, family: Int, from: Int, to: Int) -> Bool {
-  @has_flip(pass.flip, family, from < to)
-    and @meets_between(pass.flip.lines, from, to)
+  pass.lines[0].family == family
+    and @meets_between(pass.lines, from, to)
     and @is_timed(pass, from, from < to)
 }
 
@@ -284,16 +267,15 @@ spec fn Multigrid.has_passes(self, passes: [Pass], family: Size, end: Int) -> Bo
   require family < @families.size
 
   start = @families[family].offset
-  (every pass in passes { @has_pass(pass, family, start, end) }) and every j in 0..passes.size {
-    every i in 0..j { @is_in_order(passes[i].flip, passes[j].flip, start < end) }
-  }
+  (every pass in passes { @has_pass(pass, family, start, end) })
+    and is_one_way(passes, start < end)
+    and are_apart(passes, passes.size)
 }
 
 // Whether a pass has its flip's offset, which is on the way from another.
 spec fn Multigrid.is_timed(self, pass: Pass, from: Int, is_rising: Bool) -> Bool {
-  trio = pass.flip.lines
+  trio = pass.lines
   @is_trio(trio)
-    and identical(pass.flip.offset, from_steps(pass.offset))
     and lines.meets_within(
       @placed(trio[1]),
       @placed(trio[2]),
@@ -320,8 +302,7 @@ proof fn pass_is_kept(
 
   claim grid.has_pass(pass, family, start, end)
 
-  flip_is_kept(leg, grid, pass.flip, family, start < end)
-  trio = pass.flip.lines
+  trio = pass.lines
   (a, b, c) = (grid.placed(trio[1]), grid.placed(trio[2]), grid.placed(trio[0]))
   prove leg.placed(trio[1]) == a and leg.placed(trio[2]) == b
   lines.gap_grows_with_offset(a, b, c, min(start, end), min(at, next))
@@ -340,6 +321,12 @@ spec fn is_one_way(passes: [Pass], is_rising: Bool) -> Bool {
   }
 }
 
+spec fn Pass.shares_tile(self, other: Pass) -> Bool {
+  any i in 0..3 {
+    any j in 0..3 { @ids()[i] == other.ids()[j] }
+  }
+}
+
 spec fn Pass.is_apart(self, other: Pass) -> Bool {
   lines.size_of(@offset - other.offset) > @doubt + other.doubt
 }
@@ -347,8 +334,8 @@ spec fn Pass.is_apart(self, other: Pass) -> Bool {
 // Whether two flips of one tile are too close to put in order, and these are their lines.
 spec fn Pass.is_tied(self, other: Pass, meeting: [Line]) -> Bool {
   opaque
-  @flip.shares_tile(other.flip) and not @is_apart(other) and every line: Line {
-    meeting.has(line) == (@flip.lines.has(line) or other.flip.lines.has(line))
+  @shares_tile(other) and not @is_apart(other) and every line: Line {
+    meeting.has(line) == (@lines.has(line) or other.lines.has(line))
   }
 }
 
@@ -356,7 +343,7 @@ spec fn Pass.is_tied(self, other: Pass, meeting: [Line]) -> Bool {
 spec fn are_apart(passes: [Pass], count: Int) -> Bool {
   count <= passes.size and every j in 0..count {
     every i in 0..j {
-      not passes[i].flip.shares_tile(passes[j].flip) or passes[i].is_apart(passes[j])
+      not passes[i].shares_tile(passes[j]) or passes[i].is_apart(passes[j])
     }
   }
 }
@@ -365,12 +352,12 @@ spec fn are_apart(passes: [Pass], count: Int) -> Bool {
 // earlier passes are apart from that.
 spec fn has_latest(passes: [Pass], index: Int, slot: Int, latest: Map<TileId, Size>) -> Bool {
   (every id, last in latest {
-    last <= index and last < passes.size and any k in 0..3 { passes[last].flip.before[k].id == id }
+    last <= index and last < passes.size and any k in 0..3 { passes[last].ids()[k] == id }
   })
     and every i in 0..passes.size {
       every k in 0..3 {
         if i < index or (i == index and k < slot) {
-          latest.get(passes[i].flip.before[k].id) is some(last)
+          latest.get(passes[i].ids()[k]) is some(last)
             and last < passes.size
             and (last == i or (last > i and passes[i].is_apart(passes[last])))
         }
@@ -388,20 +375,23 @@ proof fn order_is_exact(
   grid: Multigrid,
   first: Pass,
   second: Pass,
+  earlier: Flip,
+  later: Flip,
   family: Int,
   start: Int,
   end: Int,
 ) {
   require grid.has_pass(first, family, start, end), grid.has_pass(second, family, start, end)
   require if start < end { first.offset <= second.offset } else { first.offset >= second.offset }
-  require not first.flip.shares_tile(second.flip) or first.is_apart(second)
+  require not first.shares_tile(second) or first.is_apart(second)
+  require grid.is_flip_of(earlier, first, start < end), grid.is_flip_of(later, second, start < end)
 
-  claim grid.is_in_order(first.flip, second.flip, start < end)
+  claim grid.is_in_order(earlier, later, start < end)
 
   (low, high) = if start < end { (first, second) } else { (second, first) }
   steps_keep_order(low.offset, high.offset)
   if first.is_apart(second) {
-    (between, trio) = (low.offset + low.doubt, high.flip.lines)
+    (between, trio) = (low.offset + low.doubt, high.lines)
     lines.gap_grows_with_offset(
       grid.placed(trio[1]),
       grid.placed(trio[2]),

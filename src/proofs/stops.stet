@@ -68,7 +68,7 @@ spec fn Stop.divides(self, passes: [Pass], is_rising: Bool) -> Bool {
 // The same by exact arithmetic.
 spec fn Multigrid.is_divided(self, passes: [Pass], stop: Stop, is_rising: Bool) -> Bool {
   every i, pass in passes {
-    @is_on_side(pass.flip, stop.offset, (i < stop.made) == is_rising)
+    @is_on_side(pass.lines, stop.offset, (i < stop.made) == is_rising)
   }
 }
 
@@ -80,7 +80,7 @@ proof fn stop_is_exact(grid: Multigrid, stop: Stop, passes: [Pass], family: Size
   require grid.has_passes(passes, family, end), stop.divides(passes, start < end)
 
   claim every i, pass in passes {
-    grid.is_on_side(pass.flip, stop.offset, (i < stop.made) == (start < end))
+    grid.is_on_side(pass.lines, stop.offset, (i < stop.made) == (start < end))
   }
 
   claim every i in 0..stop.made { grid.has_pass(passes[i], family, start, stop.offset) }
