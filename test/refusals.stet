@@ -1,6 +1,7 @@
 // A panel is refused at once, however many of its sides meet.
 import math { tau }
 import multigrid { BadPanel, Panel, Point }
+import random
 import unix
 
 data Wrong { panel: Text, what: Text }
@@ -12,6 +13,31 @@ fn main() {
   (rectangle, round) = (box(3.0, 3.0, 6.0, 5.0), circle(20, 2.0))
   check("repeated rectangle", floor, List.filled(1000, rectangle), :holes_meet(0, 1))
   check("repeated circle", floor, List.filled(200, round), :holes_meet(0, 1))
+
+  // The sides that meet may be one ring's or several's, and needn't be the first fault.
+  retraced = List.filled(1000, rectangle).flat_map(lap => lap)
+  check("retraced outline", retraced, [], :meets_itself(:outline))
+  check("retraced hole", floor, [round, retraced], :meets_itself(:hole(1)))
+  check("repeated outline", floor, List.filled(1000, floor), :hole_not_inside(0))
+
+  copies = List.filled(1000, rectangle)
+  check("late fault", floor, copies + [retraced], :meets_itself(:hole(1000)))
+  check("late stray", floor, copies + [box(-1.0, 1.0, 1.0, 2.0)], :hole_not_inside(1000))
+
+  apart = List.filled_by(500, i => box(20.0, 0.25 * F64(i + 1), 21.0, 0.25 * F64(i + 1) + 0.1))
+  check("late copies", floor, apart + copies, :holes_meet(500, 501))
+
+  creeping = List.filled_by(1000, i => rectangle.map(at => at + Point { x: 1e-9 * F64(i), y: 0.0 }))
+  check("creeping hole", floor, creeping, :holes_meet(0, 1))
+
+  hub = Point { x: 10.0, y: 10.0 }
+  rim = circle(2000, 5.0)
+  fan: List<List<Point>> = List.filled_by(1000, i => [hub, rim[2 * i], rim[2 * i + 1]])
+  check("fan", floor, fan, :holes_meet(0, 1))
+
+  var shuffled = circle(10_000, 5.0), rng = random.new(1)
+  rng.shuffle(edit shuffled)
+  check("shuffled outline", shuffled, [], :meets_itself(:outline))
 }
 
 fn check(name: Str, outline: [Point], holes: [List<Point>], expected: BadPanel) {

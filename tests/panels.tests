@@ -103,6 +103,25 @@ fn is_sound(rings: [List<Point>]) -> Bool {
   true
 }
 
+// Of the rings that meet, one that meets itself comes first, and then they go in the order given.
+fn first_meeting(rings: [List<Point>]) -> BadPanel? {
+  for i, points in rings {
+    if rings_meet(points, points, true) {
+      return :meets_itself(if i == 0 { :outline } else { :hole(i - 1) })
+    }
+  }
+
+  for i, first in rings {
+    for j in i + 1..rings.size {
+      if rings_meet(first, rings[j], false) or rings_meet(rings[j], first, false) {
+        return if i == 0 { :hole_not_inside(j - 1) } else { :holes_meet(i - 1, j - 1) }
+      }
+    }
+  }
+
+  none
+}
+
 fn lattice_ring(edit rng: random.Rng, low: Int, span: Int) -> List<Point> {
   var points = List<Point>()
   count = 3 + rng.below(3)
@@ -134,4 +153,19 @@ test "a panel is refused just if a plain model finds a fault, at any scale" (see
 
     expect is_made == is_sound([outline] + holes)
   }
+}
+
+test "of many rings that meet, the refusal names those that a plain model finds first" (seed: u64) {
+  var rng = random.new(seed)
+  var holes = List<List<Point>>()
+  for _ in 0..2 + rng.below(20) {
+    shift = at(F64(rng.below(30)), F64(rng.below(30)))
+    hole = lattice_ring(edit rng, 0, 6).map(point => point + shift)
+    if Set.of(hole.map(point => "{point}")).size < 3 { continue }
+    if is_sound([hole]) or rng.below(20) == 0 { holes.grow_by(1 + rng.below(8) / 7, hole) }
+  }
+
+  outline = box(0.0, -1.0, 40.0, 40.0)
+  fault = first_meeting([outline] + holes) else return
+  expect Panel(outline, holes) fails fault
 }
