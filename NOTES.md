@@ -45,6 +45,7 @@ None.
 - A panel is refused, with the ring and the reason, if a ring has fewer than three different points or one that isn't finite, if a ring crosses or touches itself, or if a hole isn't strictly inside the outline or shares a point with another hole.
 - Whether rings meet is decided exactly, so those that only come within rounding of each other are accepted.
 - Of several faults, one in a ring's points is reported first, then a ring that meets itself, then two rings that meet, and then a hole in the wrong place. Holes are numbered from 0.
+- A refusal doesn't wait on how many sides meet. A panel with 1,000 copies of a hole is refused within a second.
 - A layout has the tiles that overlap its panel, in order of identity, and a rectangle has the same tiles as its window. A tile is whole if none of it is outside, to within rounding, and any other is cut.
 - A cut tile's pieces are its connected parts in the panel, in no particular order. Parts that meet only at a point are separate, and a sliver thinner than rounding isn't a piece.
 - A rectangle that's thinner than rounding keeps its window's tiles, cut and with no pieces. Any other panel leaves out a tile that has only slivers in it.

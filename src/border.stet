@@ -117,14 +117,12 @@ pub fn Border.sides_in(self, meets: fn(Window) -> Bool) -> List<Size> {
   found
 }
 
-// Visits each two sides that share a point, the earlier one first, and perhaps more than once.
-pub fn Border.each_meeting(self, visit: fn(Size, Size)) {
+// Lists of sides that are near each other, each in order. Any two that meet are together in one.
+pub fn Border.groups(self) -> List<[Size]> {
+  var groups = List<[Size]>()
   for cell in @cells {
-    :sides(members) = cell.content else continue
-    for i, later in members {
-      for earlier in members[..i] {
-        if @sides[earlier].meets(@sides[later]) { visit(earlier, later) }
-      }
-    }
+    if cell.content is :sides(members) { groups.push(members) }
   }
+
+  groups
 }

@@ -27,11 +27,13 @@ test "a border answers as a search of all its sides does" (seed: u64) {
     }
   }
 
-  var pairs = Set<(Size, Size)>()
-  border.each_meeting((earlier, later) => { pairs.add((earlier, later)) })
+  groups = border.groups()
+  expect groups.all(group => group.is_sorted())
   for later, side in sides {
     for earlier in 0..later {
-      expect pairs.has((earlier, later)) == sides[earlier].meets(side)
+      if sides[earlier].meets(side) {
+        expect groups.any(group => group.has(earlier) and group.has(later))
+      }
     }
   }
 }

@@ -91,13 +91,19 @@ fn check_meetings(border: Border, rings: [List<Segment>]) fails BadPanel {
 
   // The least of these is reported, so a ring that meets itself comes before two that meet.
   var fault: (Bool, Size, Size)? = none
-  border.each_meeting((earlier, later) => {
-    ((a, i), (b, j)) = (places[earlier], places[later])
-    if a == b and j == i + 1 and not folds_back(rings[a][i], rings[a][j]) { return }
-    if a == b and j == i + rings[a].size - 1 and not folds_back(rings[a][j], rings[a][i]) { return }
-    found = (a != b, a, b)
-    if found < (fault else (true, rings.size, 0)) { fault = found }
-  })
+  for group in border.groups() {
+    for index, earlier in group {
+      for later in group[index + 1..] {
+        ((a, i), (b, j)) = (places[earlier], places[later])
+        found = (a != b, a, b)
+
+        // The rest of the group would come later still, and every two of its sides may meet.
+        if fault is some(least) and found >= least { break }
+        meet = if a == b { segments.clash(rings[a], i, j) } else { rings[a][i].meets(rings[b][j]) }
+        if meet { fault = found }
+      }
+    }
+  }
 
   (_, first, second) = fault else return
   if first == second {
@@ -107,13 +113,6 @@ fn check_meetings(border: Border, rings: [List<Segment>]) fails BadPanel {
   if first == 0 { fail :hole_not_inside(second - 1) }
   fail :holes_meet(first - 1, second - 1)
 }
-
-// Whether a side runs back along the one before it.
-fn folds_back(side: Segment, next: Segment) -> Bool {
-  side.turn(next.to) == 0 and precedes(side.from, side.to) != precedes(next.from, next.to)
-}
-
-fn precedes(a: Point, b: Point) -> Bool { (a.x, a.y) < (b.x, b.y) }
 
 // Refuses a hole that's outside the outline or inside another hole. No two rings meet, so any one
 // of its points tells where it is.

@@ -88,6 +88,20 @@ pub fn sides_of(ring: [Point]) -> List<Segment> {
   List.filled_by(ring.size, i => Segment { from: ring[i], to: ring[(i + 1) % ring.size] })
 }
 
+// Whether two sides of a ring share a point, apart from the corner between one and the next.
+pub fn clash(ring: [Segment], earlier: Size, later: Size) -> Bool {
+  if later == earlier + 1 { return folds_back(ring[earlier], ring[later]) }
+  if later == earlier + ring.size - 1 { return folds_back(ring[later], ring[earlier]) }
+  ring[earlier].meets(ring[later])
+}
+
+// Whether a side runs back along the one before it.
+fn folds_back(side: Segment, next: Segment) -> Bool {
+  precedes(side.from, side.to) != precedes(next.from, next.to) and side.turn(next.to) == 0
+}
+
+fn precedes(a: Point, b: Point) -> Bool { (a.x, a.y) < (b.x, b.y) }
+
 // At its leftmost point, a ring turns the way that it runs.
 pub fn is_counterclockwise(ring: [Point]) -> Bool {
   tip = ring.find_min_by(point => (point.x, point.y)) else panic("a ring has points")
