@@ -121,6 +121,12 @@ data Scaled { digits: i128, exponent: Int }
 // Twice the area of a triangle, which is negative if it runs clockwise. Its sign is exact, and its
 // size is good to more digits than a float has.
 fn twice_area(a: Point, b: Point, c: Point) -> Scaled {
+  // Coordinates are usually of about one size, and then this is many times faster.
+  if steps_from(a.x, b.x, c.x) is some(x) and steps_from(a.y, b.y, c.y) is some(y) {
+    digits = i128(x.first) * y.second - i128(y.first) * x.second
+    return Scaled { digits, exponent: x.exponent + y.exponent }
+  }
+
   [ax, ay, bx, by, cx, cy] = [
     scaled(a.x),
     scaled(a.y),
@@ -142,6 +148,19 @@ fn twice_area(a: Point, b: Point, c: Point) -> Scaled {
   var sum = terms[0]
   for term in terms[1..] { sum = sum.plus_finer(term) }
   sum
+}
+
+// How far two numbers are from another, in units of 2^exponent.
+data Steps { first: Int, second: Int, exponent: Int }
+
+// Returns none unless one unit makes whole numbers of all three, with 61 bits at most.
+fn steps_from(start: F64, first: F64, second: F64) -> Steps? {
+  exponent = max(start.abs(), max(first.abs(), second.abs())).frexp().1 - 61
+  (unit, scale) = (1.0.ldexp(exponent), 1.0.ldexp(-exponent))
+  (a, b, c) =
+    (try (start * scale).to_int(), try (first * scale).to_int(), try (second * scale).to_int())
+  if F64(a) * unit != start or F64(b) * unit != first or F64(c) * unit != second { return none }
+  Steps { first: b - a, second: c - a, exponent }
 }
 
 fn scaled(number: F64) -> Scaled {

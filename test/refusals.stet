@@ -20,6 +20,9 @@ fn main() {
   check("retraced hole", floor, [round, retraced], :meets_itself(:hole(1)))
   check("repeated outline", floor, List.filled(1000, floor), :hole_not_inside(0))
 
+  diamond = [(50.0, 25.0), (75.0, 50.0), (50.0, 75.0), (25.0, 50.0)].map(((x, y)) => Point { x, y })
+  check("repeated diamond", floor, List.filled(500, diamond), :holes_meet(0, 1))
+
   copies = List.filled(1000, rectangle)
   check("late fault", floor, copies + [retraced], :meets_itself(:hole(1000)))
   check("late stray", floor, copies + [box(-1.0, 1.0, 1.0, 2.0)], :hole_not_inside(1000))
