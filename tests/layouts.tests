@@ -131,3 +131,24 @@ test "a panel can run along the last lines, though the rectangle around it is pa
   expect grid.layout(Panel(strip.map(point => point + at(0.0, 200.0)))) fails :too_far
   expect grid.tiles(Window.around(corner + at(250.0, 250.0), 500.0, 500.0)) fails :too_far
 }
+
+test "a tip that's a few roundings from a corner leaves no whisker" {
+  layout = on_squares(Panel(ring([(0.5, -0.25), (3e-15, 0.999999999999997), (0.75, -0.25)])))
+  expect counts(layout) == (0, 2)
+  [[lower], [upper]] = pieces_by_tile(layout) else panic("each tile has a piece")
+  expect lower.area.is_near(0.05625, 1e-14) and upper.area.is_near(0.1, 1e-14)
+  expect Panel(each(lower, upper).outline) succeeds
+}
+
+test "a side that runs a few roundings from an edge leaves no crossing" {
+  triangle =
+    ring([(-4e-15, 0.999999999999996), (-0.3254128043381726, -1.126211084878026), (-3e-15, 2e-15)])
+  layout = Multigrid.symmetric(7).layout(Panel(triangle))
+  laid = layout.tiles.first_where(own => own.tile.id == TileId(line(0, 0), line(1, 0)))
+  some(:cut(pieces)) = laid?.fit else panic("that tile is cut")
+  expect pieces.sum(piece => piece.area).round_to(4) == 0.0682
+
+  all_pieces = pieces_by_tile(layout).flat_map(own => own)
+  expect all_pieces.sum(piece => piece.area).round_to(4) == 0.1627
+  for piece in all_pieces { expect Panel(piece.outline) succeeds }
+}
