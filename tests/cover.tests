@@ -268,3 +268,47 @@ test "a border that's a few roundings off the tiles' edges is covered to within 
     expect missed.abs() < rounding * F64(4 + side_count)
   }
 }
+
+// A point that's a few roundings from a tile's corner, edge or diagonal, or in line with one.
+fn point_by(edit rng: random.Rng, tile: Tile, rounding: F64) -> Point {
+  [base, along, _, up] = tile.outline
+  steps = [0.0, 0.0, 0.0, 1.0, 1.0, 1.0, 0.5, 0.25, -0.5, 1.5, 2.0 * rng.float() - 0.5]
+  (x, y) = (steps[rng.below(steps.size)], steps[rng.below(steps.size)])
+  miss = at(rng.float() - 0.5, rng.float() - 0.5) * (rounding * F64(rng.below(7)))
+  base + ((along - base) * x + (up - base) * y + miss)
+}
+
+test "each ring of a piece is a sound outline, however near the border runs to edges" (seed: u64) {
+  var rng = random.new(seed)
+  grid = if rng.below(4) == 0 { Multigrid.symmetric(4) } else { grid_of(random_model(edit rng)) }
+  reach = [1, 1, 1000, 100_000_000][rng.below(4)]
+  tile = grid.tile(random_id(edit rng, grid.family_count(), reach))
+  rounding = 4.0 * F64.epsilon() * (tile.center().x.abs() + tile.center().y.abs() + 2.0)
+  for _ in 0..8 {
+    shape = random_shape(edit rng, (edit own) => point_by(edit own, tile, rounding))
+    laid = grid.layout(shape.panel()).tiles.filter(own => own.tile == tile)
+    parts = laid.flat_map(parts_of)
+    for part in parts {
+      expect area(part.outline) > 0.0 and part.holes.all(hole => area(hole) < 0.0)
+      for ring in [part.outline] + part.holes {
+        expect Panel(ring) succeeds
+        for point in ring {
+          expect min(distance_from(tile.outline, point), shape.distance_to_border(point))
+            < 4.0 * rounding
+        }
+      }
+    }
+
+    // They still cover the tile's share of the panel, and none of it twice.
+    side_count = shape.outline.size + shape.holes.sum(hole => hole.size)
+    missed = parts.sum(part => part.area()) - shape.area_of(tile.outline)
+    expect missed.abs() < rounding * F64(4 + side_count)
+    for _ in 0..5 {
+      [base, along, _, up] = tile.outline
+      point = base + ((along - base) * rng.float() + (up - base) * rng.float())
+      if min(distance_from(tile.outline, point), shape.distance_to_border(point)) > 4.0 * rounding {
+        expect parts.count(part => part.contains(point)) == Int(shape.contains(point))
+      }
+    }
+  }
+}
