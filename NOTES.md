@@ -12,6 +12,7 @@ None.
 6. Making a slide's flips in the order listed turns the tiling before it into the tiling after it.
 7. A layout's whole tiles and pieces cover its panel, with no gap, no overlap and nothing outside, to within rounding.
 8. The flips of a slide with a count are the first of those that the whole slide lists, in the same order.
+9. No ring of a piece touches or crosses itself. Each, taken alone, is accepted as a panel's outline.
 
 ## Other rules that a user would notice
 - A window is a part of the finished tiling, and not of the plane of lines.
@@ -47,7 +48,7 @@ None.
 - Of several faults, one in a ring's points is reported first, then a ring that meets itself, then two rings that meet, and then a hole in the wrong place. Holes are numbered from 0.
 - A refusal doesn't wait on how many sides meet. A panel with 1,000 copies of a hole is refused within a second.
 - A layout has the tiles that overlap its panel, in order of identity, and a rectangle has the same tiles as its window. A tile is whole if none of it is outside, to within rounding, and any other is cut.
-- A cut tile's pieces are its connected parts in the panel, in no particular order. Parts that meet only at a point are separate, and a sliver thinner than rounding isn't a piece.
+- A cut tile's pieces are its connected parts in the panel, in no particular order. Parts that meet only at a point are separate, as may be those that a neck a few roundings wide joins. A sliver thinner than rounding isn't a piece.
 - A rectangle that's thinner than rounding keeps its window's tiles, cut and with no pieces. Any other panel leaves out a tile that has only slivers in it.
 - A piece's outline runs counterclockwise, and its holes clockwise. A hole that touches the tile's edge at just one point is still a hole.
 - A cut list has a row for each shape, thinnest first, and counts a cut tile once. Tiles are one shape if their sharp angles agree to a billionth of a degree. That carries on from one angle to the next, and the row gives the least of them.

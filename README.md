@@ -115,6 +115,7 @@ Points are floats, so a border can't follow a tile's edge exactly. At a tile who
 - A border that reaches no further than that into a tile doesn't cut it. The tile is whole or left out, by which side its center is on.
 - A border that comes that near to a tile's edge or corner is taken to reach it. So parts that are joined only there are separate pieces.
 - A *sliver* is a part that's no thicker than rounding, on average along its cuts. It isn't a piece. A tile with only slivers in the panel is left out, and one with only slivers outside is whole.
+- No ring of a piece touches or crosses itself, so each one, taken alone, is accepted as a panel's outline. Where rounding would make one do so, it's parted at that point, which may move a side by a few roundings. Each loop that this leaves is a piece or a hole of its own, unless it's a sliver, or a hole that's no more than three roundings thick. So a whisker is dropped, and a piece may be split where it's that narrow. Two different rings may still touch, or overlap by that little.
 - An upright rectangle always has just its window's tiles. So if it's a sliver itself, they're cut and have no pieces.
 - A spot that comes within rounding of a panel touches it.
 - Whether a panel's own rings meet is decided exactly, with no allowance.
@@ -177,6 +178,7 @@ What's said of a window holds for a panel too. The *margin* is the distance at w
 - That nothing well within the limits is refused as too far. The proofs would allow any call to be. It's tried a thousand lines short of the last, and with ribbons across endless strips.
 - Which panels are refused. That's compared with a plain model, on rings of small whole numbers at three scales. The side of a line that a point is on is compared with whole numbers of any size.
 - That a layout covers its panel with no gap or overlap: its search, which tiles are whole, their pieces, and the cut list's rows and areas. Each tile of a window around a drawn panel is compared with the model's clipped area. Borders are also drawn through corners, along edges and a few roundings off them, up to ten billion edges out.
+- That no ring of a piece meets itself. Each is checked as it's made, and the tests give those of drawn borders to `Panel.new`.
 - That a rectangle has its window's tiles, and that a panel's spots, ribbons and flips are those of a window around it that reach the panel.
 - That large panels take seconds, in test/panels.stet.
 - That the stored directions and offsets are accurate, and the symmetry of orders 3 to 32.

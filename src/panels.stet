@@ -71,9 +71,7 @@ fn runs_along(side: Segment, window: Window) -> Bool {
 fn sides_of(ring: Ring, given: [Point]) -> List<Segment> fails BadPanel {
   if not given.all(point => point.x.is_finite() and point.y.is_finite()) { fail :not_finite(ring) }
 
-  var points = copy given
-  points.dedup()
-  if points.size > 1 and points.last() == points[0] { _ = points.pop() }
+  var points = segments.without_repeats(given)
   if points.size < 3 or points.all(point => point == points[0] or point == points[1]) {
     fail :too_few_points(ring)
   }

@@ -3,11 +3,13 @@
 // Which parts there are is settled exactly, but for the tile's core, which is the tile less a
 // margin for rounding all round. So a border that runs along an edge leaves no sliver, and parts
 // that are joined only at an edge come apart. Each part is then drawn out to the tile's own edges.
+// That moves its sides a little, so where they were very close they may have to be untangled.
 
+import ./loops
 import ./plane { Point }
 import ./segments { Segment }
 
-// A connected part of a tile that's in a panel.
+// A connected part of a tile that's in a panel. None of its rings touches or crosses itself.
 pub data Piece {
   area: F64,
   outline: List<Point>,      // Counterclockwise.
@@ -68,44 +70,55 @@ fn Cutter.holds(self, point: Point) -> Bool { @core.all(edge => edge.turn(point)
 // It's none if the border has only slivers on its left, and whole if it has only slivers on its
 // right.
 pub fn Cutter.fit(self, rounding: F64) -> Fit? {
-  pieces = @pieces(rounding)
-  if pieces.is_empty() { return none }
+  parts = @parts(rounding)
+  if parts.is_empty() { return none }
 
   // If more is missing than slivers could add up to, there's no need to look at the offcuts.
-  missing = area_of(@corners) - pieces.sum(piece => piece.area)
-  if missing > rounding * F64(2 * @sides.size + 4) { return :cut(pieces) }
-  offcuts =
-    Cutter { ..self, sides: @sides.reversed().map(side => side.reversed()) }.pieces(rounding)
-  if offcuts.is_empty() { :whole } else { :cut(pieces) }
+  missing = area_of(@corners) - parts.sum(part => part.piece.area)
+  if missing <= rounding * F64(2 * @sides.size + 4) {
+    other_side = Cutter { ..self, sides: @sides.reversed().map(side => side.reversed()) }
+    if other_side.parts(rounding).is_empty() { return :whole }
+  }
+
+  pieces = pieces_of(parts, rounding)
+  if pieces.is_empty() { none } else { :cut(pieces) }
 }
 
 // The parts of the tile that are to the left of the border, apart from slivers that are no thicker
 // than `rounding`.
-pub fn Cutter.pieces(self, rounding: F64) -> List<Piece> {
+pub fn Cutter.pieces(self, rounding: F64) -> List<Piece> { pieces_of(@parts(rounding), rounding) }
+
+// The same, but with rings that may meet themselves.
+fn Cutter.parts(self, rounding: F64) -> List<Part> {
   (chains, rings) = @trace()
   var parts = @link(chains), holes = List<List<Point>>()
   for ring in take rings {
     if segments.is_counterclockwise(ring) {
-      parts.push(Part {
-        cut: perimeter_of(ring),
-        piece: Piece { area: area_of(ring), outline: ring, holes: [] },
-      })
+      parts.push(part_in(ring, perimeter_of(ring)))
     } else {
       holes.push(ring)
     }
   }
 
   // If the border only makes holes, they're in the whole tile.
-  if parts.is_empty() {
-    parts.push(Part {
-      piece: Piece { area: area_of(@corners), outline: copy @corners[..], holes: [] },
-      cut: 0.0,
-    })
-  }
+  if parts.is_empty() { parts.push(part_in(copy @corners[..], 0.0)) }
+  finished(parts, holes, rounding)
+}
 
+fn part_in(take outline: List<Point>, cut: F64) -> Part {
+  Part { piece: Piece { area: area_of(outline), outline, holes: [] }, cut }
+}
+
+// Gives each hole to the part that it's in, and leaves out the slivers.
+fn finished(take given: List<Part>, take holes: List<List<Point>>, rounding: F64) -> List<Part> {
+  var parts = given
   for hole in take holes {
-    edit owner = parts.max_by(part => hole.sum(point => depth_in(part.piece.outline, point)))
-      else panic("there's a part")
+    // A part may be in another's hole, so of those that are around this one, the least has it.
+    edit owner = parts.max_by(part => {
+      depth = hole.sum(point => depth_in(part.piece.outline, point))
+      if depth > 0.0 { (true, -part.piece.area) } else { (false, depth) }
+    }) else panic("there's a part")
+
     owner.piece.holes.push(hole)
   }
 
@@ -118,8 +131,41 @@ pub fn Cutter.pieces(self, rounding: F64) -> List<Piece> {
   }
 
   parts.retain(part => not is_sliver(part.piece.area, part.cut, rounding))
-  parts.map(part => part.piece)
+  parts
 }
+
+fn pieces_of(take parts: List<Part>, rounding: F64) -> List<Piece> {
+  var pieces = List<Piece>()
+  for part in take parts {
+    if loops.is_simple(part.piece.outline) and part.piece.holes.all(loops.is_simple) {
+      pieces.push(take part.piece)
+    } else {
+      for own in untangled(part, rounding) { pieces.push(own.piece) }
+    }
+  }
+
+  pieces
+}
+
+// Splits a part wherever one of its rings meets itself.
+fn untangled(part: Part, rounding: F64) -> List<Part> {
+  rings = [part.piece.outline] + part.piece.holes
+  var parts = List<Part>(), holes = List<List<Point>>()
+  for ring in rings.flat_map(tangled => loops.loops_of(tangled, rounding / 2.0)) {
+    perimeter = perimeter_of(ring)
+    if segments.is_counterclockwise(ring) {
+      parts.push(part_in(ring, min(part.cut, perimeter)))
+    } else if not is_sliver(-area_of(ring), perimeter, most_crossed * rounding) {
+      holes.push(ring)
+    }
+  }
+
+  if parts.is_empty() { parts } else { finished(parts, holes, rounding) }
+}
+
+// Two sides that have moved past each other make a clockwise loop that isn't a hole. It's no more
+// than this many roundings thick.
+const most_crossed = 3.0
 
 // A strip between two cuts is this thick. It's also how far a tile's tip reaches past a cut.
 fn is_sliver(area: F64, cut: F64, rounding: F64) -> Bool { 2.0 * area <= rounding * cut }
@@ -219,8 +265,7 @@ fn Cutter.link(self, chains: [Chain]) -> List<Part> {
       for edge in exit.edge..last_edge { outline.push(@corners[(edge + 1) % 4]) }
     }
 
-    outline.dedup()
-    if outline.size > 1 and outline.last() == outline[0] { _ = outline.pop() }
+    outline = segments.without_repeats(outline)
     parts.push(Part { piece: Piece { area: area_of(outline), outline, holes }, cut })
   }
 

@@ -82,3 +82,29 @@ test "a tile that's no thicker than its margins has no core" {
   expect Cutter([a, b, c, d], sides, 4e-6) is not none
   expect Cutter([a, b, c, d], sides, each(6e-6, 1.0)) is none
 }
+
+// Each piece's area and how many holes it has, once some rings are untangled.
+fn untangled_summary(outline: List<Point>, holes: List<List<Point>> = []) -> List<(F64, Int)> {
+  part = Part { piece: Piece { area: area_of(outline), outline, holes }, cut: 4.0 }
+  pieces_of([part], rounding).map(piece => (piece.area.round_to(9), piece.holes.size)).sorted()
+}
+
+test "a piece is split where its outline is pinched, and each half keeps its holes" {
+  pinched = ring([(0.0, 0.0), (1.0, 0.0), (1.0, 1.0), (0.25, each(0.0, -1e-13)), (0.0, 1.0)])
+  expect untangled_summary(pinched, [box(0.8, 0.1, 0.9, 0.2).reversed()])
+    == [(0.125, 0), (0.365, 1)]
+}
+
+test "a hole that's pinched around a part leaves that as a piece, with its own holes" {
+  moat = ring([(0.1, 0.1), (0.1, 0.9), (0.9, 0.9), (0.9, 0.1), (0.1, 0.1), (0.7, 0.3), (0.3, 0.7)])
+  expect untangled_summary(box(0.0, 0.0, 1.0, 1.0), [moat, box(0.3, 0.3, 0.4, 0.4).reversed()])
+    == [(0.15, 1), (0.36, 1)]
+}
+
+test "a whisker whose sides have moved past each other isn't a hole" {
+  crossed = [(0.5 - 1e-12, 0.9), (0.5 - 1e-12, 2.0), (0.5 + 1e-12, 2.0), (0.5 + 1e-12, 0.9)]
+  outline = ring([(0.0, 0.0), (1.0, 0.0), (1.0, 0.8), (0.5, 0.8)])
+    + ring(crossed)
+    + ring([(0.5 - 1e-13, 0.8), (0.0, 0.8)])
+  expect untangled_summary(outline) == [(0.8, 0)]
+}

@@ -83,6 +83,14 @@ fn Segment.nudged_turn(self, point: Point, nudge: Int) -> Int {
   if @to.y < @from.y or (@to.y == @from.y and @to.x > @from.x) { nudge } else { -nudge }
 }
 
+// A ring without each point that repeats the one before it, or a last that repeats the first.
+pub fn without_repeats(ring: [Point]) -> List<Point> {
+  var points = copy ring
+  points.dedup()
+  if points.size > 1 and points.last() == points[0] { _ = points.pop() }
+  points
+}
+
 // The sides of a ring, in order.
 pub fn sides_of(ring: [Point]) -> List<Segment> {
   List.filled_by(ring.size, i => Segment { from: ring[i], to: ring[(i + 1) % ring.size] })
