@@ -1,0 +1,83 @@
+// A narrow strip takes at most three times as long as a square with as many tiles.
+import multigrid { Multigrid, Panel, Point, Window }
+import unix
+
+data Wrong { what: Text }
+
+fn main() {
+  grid = Multigrid.symmetric(101)
+  (square, level, slanting) = (box(150.0, 150.0), box(10_000.0, 1.0), slanting_strip())
+  check_layout(grid, square, 28_290, 791, 22_500.0)
+  check_layout(grid, level, 594, 28_400, 10_000.0)
+  check_layout(grid, slanting, 723, 28_568, 10_500.0)
+  if grid.tiles(window(10_000.0, 1.0)) != grid.layout(level).tiles.map(laid => laid.tile) {
+    fail Wrong { what: "the level strip's window has other tiles" }
+  }
+
+  check_times(101)
+}
+
+fn check_layout(grid: Multigrid, panel: Panel, whole: Int, cut: Int, area: F64) {
+  rows = grid.layout(panel).cut_list
+  found = (rows.sum(row => row.whole), rows.sum(row => row.cut), rows.sum(row => row.area))
+  if found.0 != whole or found.1 != cut or not found.2.is_near(area, 1e-6) {
+    fail Wrong { what: "a panel with an area of {area} has {found}" }
+  }
+}
+
+fn check_times(order: Int) {
+  grid = Multigrid.symmetric(order)
+  for (name, width, height) in [("level", 10_000.0, 1.0), ("upright", 1.0, 10_000.0)] {
+    compare(
+      "order {order}, {name} window",
+      () => grid.tiles(window(150.0, 150.0)).size,
+      () => grid.tiles(window(width, height)).size,
+    )
+  }
+
+  for (name, strip) in [
+    ("level", box(10_000.0, 1.0)),
+    ("upright", box(1.0, 10_000.0)),
+    ("slanting", slanting_strip()),
+  ] {
+    compare(
+      "order {order}, {name} panel",
+      () => grid.layout(box(150.0, 150.0)).tiles.size,
+      () => grid.layout(strip).tiles.size,
+    )
+  }
+}
+
+// Each returns its number of tiles. The machine's speed wanders, so a strip has a few tries.
+fn compare<E>(name: Str, square: fn() -> Int fails E, strip: fn() -> Int fails E) {
+  for _ in 0..3 {
+    ratio = time_per_tile(strip) / time_per_tile(square)
+    Console.print("{name}: {ratio.to_fixed(2)} times as long as the square")
+    if ratio <= 3.0 { return }
+  }
+
+  fail Wrong { what: "{name} is too slow" }
+}
+
+fn time_per_tile<E>(lay: fn() -> Int fails E) -> F64 {
+  start = micros_used()
+  tiles = lay()
+  F64(micros_used() - start) / F64(tiles)
+}
+
+fn micros_used() -> Int {
+  :ok(user, kernel, _) = Process.resource_usage() else panic("a process can read its own time")
+  user + kernel
+}
+
+fn window(right: F64, top: F64) -> Window { Window { left: 0.0, bottom: 0.0, right, top } }
+
+fn box(right: F64, top: F64) -> Panel {
+  panel_of([(0.0, 0.0), (right, 0.0), (right, top), (0.0, top)])
+}
+
+fn slanting_strip() -> Panel {
+  panel_of([(0.0, 0.0), (7000.0, 7000.0), (7000.0, 7001.5), (0.0, 1.5)])
+}
+
+fn panel_of(points: [(F64, F64)]) -> Panel { Panel(points.map(((x, y)) => Point { x, y })) }
