@@ -114,3 +114,27 @@ test "a slanting panel has few more crossings proposed than an upright one, and 
   upright = grid.search(Window { left: 0.0, bottom: 0.0, right: 500.0, top: 5.0 }).ids().count()
   expect ids.size < upright * 3 / 2 and Set.of(ids).size == ids.size
 }
+
+test "at a high order, a window or panel of any shape has few crossings proposed" (seed: u64) {
+  var rng = random.new(seed)
+  even = Multigrid.symmetric(2 * (40 + rng.below(40)))
+  grid = even.with_offsets(even.offsets().map(_ => rng.float()))
+  corner = Point { x: rng.float(), y: -rng.float() } * one_of(edit rng, [0.0, 1e3, 1e8])
+  (length, width, radians) = (60.0 * rng.float() + 1.0, rng.float() + 0.01, 6.3 * rng.float())
+
+  window =
+    one_of(edit rng, [Window.around(corner, length, width), Window.around(corner, width, length)])
+  expect grid.search(window).ids().count() <= 2 * grid.tiles(window).size + 20
+
+  // A frame has a narrow border all round, and a ribbon may cross it twice.
+  along = Point { x: radians.cos(), y: radians.sin() }
+  across = Point { x: -along.y, y: along.x }
+  (long, wide) = (along * length, across * width)
+  strip = Panel([corner, corner + long, corner + long + wide, corner + wide])
+  ways = [along, across, -along, -across]
+  frame = Panel(ways.map(way => corner + way * (length / 4.0 + width)), [
+    ways.map(way => corner + way * (length / 4.0)),
+  ])
+  panel = one_of(edit rng, [strip, frame])
+  expect grid.panel_search(panel, 0.0).ids().size <= 3 * grid.layout(panel).tiles.size + 20
+}
