@@ -125,11 +125,11 @@ Lines are numbered up to a trillion either way, offsets are from -1000 to 1000, 
 
 Three lines are too close when one's distance from the crossing of the others, times the sine between those two, is within about 1e-12, plus 1e-18 for each unit of their line numbers. So chance refusals grow with a window's size and its distance. Of windows with a million sevenfold tiles, about one in ten is refused at 1e11 edges out, and more than half at 1e12. Points are floats, good to about 16 digits, and identities are exact.
 
-A window's size has no limit but memory. A million sevenfold tiles take about 0.4 s and 200 MB, and a million flips about 4 s and 2 GB. Take a larger area in pieces, and match the tiles by identity. Even a small window takes time that grows with the cube of the order, which is 2 s at order 501 and 23 s at 1001. Making a grid grows with the square, and takes 15 s at order 64,001. `tile` and `neighbor` grow with the order itself.
+A window's size has no limit but memory. A million sevenfold tiles take about 0.4 s and 200 MB, and a million flips about 4 s and 2 GB. Take a larger area in pieces, and match the tiles by identity. A tile's time grows with the order, to about 30 µs at order 501. Even a small window takes time that grows with the square of the order, which is 0.1 s at order 501 and 0.2 s at 1001. Up to order 501, a narrow window takes about twice as long as a square with as many tiles. Making a grid grows with the square, and takes 15 s at order 64,001. `tile` and `neighbor` grow with the order itself.
 
-A slide with a count is refused whenever the whole slide is, so it still finds every flip on the way to its target, though it only lays the tiles of those that it makes. Each that it doesn't make costs about 1.5 µs at order 7, more at higher orders, and 130 bytes at any order. So in a sevenfold window 80 by 80, one flip takes about 9 s and 760 MB with a target 1000 away, and 0.01 s with one that's 0.1 away. To step faster, give it a nearer target.
+A slide with a count is refused whenever the whole slide is, so it still finds every flip on the way to its target, though it only lays the tiles of those that it makes. Each that it doesn't make costs about 1 µs at order 7, more at higher orders, and 130 bytes at any order. So in a sevenfold window 80 by 80, one flip takes about 6 s and 760 MB with a target 1000 away, and 0.01 s with one that's 0.1 away. To step faster, give it a nearer target.
 
-A layout's time and memory follow its tiles and pieces, and not the rectangle around it. A round table of 2,000 points and a million sevenfold tiles takes about 0.5 s. Cutting costs more: a slanting border of 600,000 tiles takes 2 s, and a fine comb of 2,000 points over a million tiles takes 8 s and 550 MB.
+A layout's time and memory follow its tiles and pieces, and not the rectangle around it. A round table of 2,000 points and a million sevenfold tiles takes about 0.5 s. Cutting adds 1 or 2 µs a tile: a slanting border of 600,000 tiles takes 1.2 s, and a fine comb of 2,000 points over a million tiles takes 6 s and 550 MB. So a narrow strip, whose tiles are nearly all cut, takes two or three times as long as a square with as many. With fewer than about 20 families, a whole tile is so quick that it can be four times, or six at order 3.
 
 ## What's proved
 The proofs show that the tiles and flips you're given are the right ones. **That none is missing, so that a window or a panel is covered, is only tested.** All of the rules below share these gaps:
@@ -169,7 +169,7 @@ What's said of a window holds for a panel too. The *margin* is the distance at w
 - If it stops early, it's short of the target, with every flip that it lists behind it and the whole slide's others ahead. No proposed crossing is a spot that reaches this window there, though a larger window may have one. This rule is checked on every call, before a stop is taken.
 
 ## What's only tested
-- That the search proposes every crossing that reaches a window, so that its tiles cover it with no gap or overlap. They're compared with a plain model that tries every crossing, and tried at the very tips of tiles and spots, out to the last lines, with up to six nearly parallel families.
+- That the search proposes every crossing that reaches a window, so that its tiles cover it with no gap or overlap. They're compared with a plain model that tries every crossing, and tried at the very tips of tiles and spots, out to the last lines, with up to six nearly parallel families. With more than six families, the search also sifts out crossings that are clear of the window. The tests check that those have no tile, spot or flip in it, and that few others are left.
 - Whether a tile overlaps a window or a spot reaches it. That's compared with the model's clipped polygons.
 - A spot's `center`, and the spots that a slide meets on the way. They're compared with the hole that the model has for their lines.
 - That a slide lists every flip in the window and none outside it, and is refused only as NOTES.md says. The flips are made one by one, and the result is compared with the window's own tiles along the way, up to a trillion edges out.
@@ -180,5 +180,5 @@ What's said of a window holds for a panel too. The *margin* is the distance at w
 - That a layout covers its panel with no gap or overlap: its search, which tiles are whole, their pieces, and the cut list's rows and areas. Each tile of a window around a drawn panel is compared with the model's clipped area. Borders are also drawn through corners, along edges and a few roundings off them, up to ten billion edges out.
 - That no ring of a piece meets itself. Each is checked as it's made, and the tests give those of drawn borders to `Panel.new`.
 - That a rectangle has its window's tiles, and that a panel's spots, ribbons and flips are those of a window around it that reach the panel.
-- That large panels take seconds, in test/panels.stet.
+- Time and memory, by the scripts in test/: large panels, strips at orders 101 and 501, refusals of panels whose sides meet many times, and a far target.
 - That the stored directions and offsets are accurate, and the symmetry of orders 3 to 32.

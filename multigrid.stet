@@ -6,6 +6,7 @@ pub module
 part src/tiles
 part src/regions
 part src/windows
+part src/sieve
 part src/panel_search
 part src/layouts
 part src/neighbors
@@ -22,7 +23,7 @@ import ./src/direction
 import ./src/lines { Family, Offset, Placed }
 import ./src/panels
 import ./src/pieces
-import ./src/plane { Zonogon }
+import ./src/plane { Place, Zonogon }
 import ./src/segments { Segment }
 
 pub type Direction = direction.Direction

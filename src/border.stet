@@ -96,6 +96,21 @@ fn Border.contains_from(self, cell: Cell, members: [Size], point: Point) -> Bool
   cell.is_inside != (crossed % 2 == 1)
 }
 
+// Whether any side shares a point with a window. Unlike `sides_in`, it stops at the first.
+pub fn Border.meets(self, window: Window) -> Bool {
+  var pending = List<Size>(), index = 0
+  loop {
+    if plane.windows_meet(@cells[index].bounds, window) {
+      match @cells[index].content {
+        :halves(low, high) => pending.extend([low, high])
+        :sides(members) => if members.any(side => @sides[side].meets_window(window)) { return true }
+      }
+    }
+
+    index = pending.pop() else return false
+  }
+}
+
 // The sides that may be in some area, in order, given a test of whether a window meets that area.
 pub fn Border.sides_in(self, meets: fn(Window) -> Bool) -> List<Size> {
   var found = List<Size>(), pending = List<Size>(), index = 0

@@ -21,6 +21,7 @@ test "a border answers as a search of all its sides does" (seed: u64) {
     expect border.contains(point) == (sides.count(side => side.is_crossed(outside, point)) % 2 == 1)
 
     window = Segment { from: point, to: other }.bounds()
+    expect border.meets(window) == sides.any(side => side.meets_window(window))
     found = border.sides_in(bounds => plane.windows_meet(bounds, window))
     for i, side in sides {
       if side.meets_window(window) { expect found.count(index => index == i) == 1 }

@@ -153,9 +153,9 @@ fn Multigrid.check_window(self, window: Window) fails Refusal {
   }
 
   if not window.is_valid() { fail :bad_window }
-  for id in @search(window).ids() {
+  for id in @window_search(window, 0.0).ids() {
     invariant every done: TileId {
-      if @search(window).proposes(done) and not _rest.has_left(done) {
+      if @window_search(window, 0.0).proposes(done) and not _rest.has_left(done) {
         @is_no_spot(:window(window), done)
       }
     }
@@ -282,8 +282,7 @@ fn Multigrid.add_passes(self, family: Size, to: Offset, region: Region, edit pas
 
   reach = from_steps(to - @families[family].offset).abs()
   match region {
-    :window(window) => for id in @search(plane.widened(window, Point { x: reach, y: reach }))
-        .ids() {
+    :window(window) => for id in @window_search(window, reach).ids() {
       @add_passes_over(id, family, to, region, edit passes)
     }
     :panel(panel) => for id in @panel_search(panel, reach).ids() {

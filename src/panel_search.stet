@@ -9,20 +9,14 @@ data PanelSearch {
   panel: read Panel,
   reach: Point,    // How far outside the panel to look, along each axis.
   search: Search,  // For the rectangle around all of that.
-
-  // For each family, the one that crosses it most squarely, and so gives its truest track.
-  guides: List<Size>,
+  sieve: Sieve,
 }
 
 fn Multigrid.panel_search(self, panel: Panel, reach: F64) -> PanelSearch {
   both_ways = Point { x: reach, y: reach }
-  guides: List<Size> = List.filled_by(@families.size, family => {
-    sines = List.filled_by(@families.size, other => @sine(family, other).abs())
-    sines.find_max_by(sine => sine) else panic("a grid has families")
-  })
-
   search = @search(plane.widened(panels.bounds_of(panel), both_ways))
-  PanelSearch { panel, reach: both_ways, search, guides }
+  sieve = @sieve(:panel(panel), reach, search.furthest)
+  PanelSearch { panel, reach: both_ways, search, sieve }
 }
 
 // The crossings whose tiles or spots may reach the panel, in order of their identities.
@@ -46,7 +40,8 @@ fn PanelSearch.ids(self) -> List<TileId> fails Refusal {
 // Each family's lines whose ribbons may reach the panel. The furthest of them pass by its points,
 // so a panel that's too far is refused here, before any time is spent on it.
 fn PanelSearch.lines(self) -> List<Numbers> fails Refusal {
-  var found = List.filled(@guides.size, Numbers { first: lines.max_line, last: -lines.max_line })
+  var found =
+    List.filled(@sieve.families.size, Numbers { first: lines.max_line, last: -lines.max_line })
   var search = copy @search
   for point in panels.points_of(@panel) {
     window = plane.widened(Window.around(point, 0.0, 0.0), @reach)
@@ -65,13 +60,13 @@ fn PanelSearch.lines(self) -> List<Numbers> fails Refusal {
 fn PanelSearch.lines_across(self, line: Line, first_family: Size) -> List<Line> fails Refusal {
   claim if fails { fails Refusal.too_far }
   claim if succeeds {
-    are_all_before(result, max(first_family, @guides.size), -lines.max_line)
+    are_all_before(result, max(first_family, @sieve.families.size), -lines.max_line)
       and every other in result { other.family >= first_family and other.family != line.family }
   }
 
-  searches = @stretches(line)
+  (searches, sifted) = @stretches(line)
   var found = List<Line>()
-  for family in first_family..@guides.size {
+  for family in first_family..@sieve.families.size {
     if family == line.family { continue }
 
     // Two stretches may propose the same line.
@@ -84,7 +79,8 @@ fn PanelSearch.lines_across(self, line: Line, first_family: Size) -> List<Line> 
       for number in max(next, numbers.first)..numbers.last + 1 {
         invariant are_all_before(found, family, number)
 
-        found.push(Line { family, number })
+        other = Line { family, number }
+        if @sieve.keeps(sifted, other) { found.push(other) }
       }
 
       next = max(next, numbers.last + 1)
@@ -94,17 +90,20 @@ fn PanelSearch.lines_across(self, line: Line, first_family: Size) -> List<Line> 
   found
 }
 
-// A search for each stretch of a line's ribbon that's near the panel.
-fn PanelSearch.stretches(self, line: Line) -> List<Search> fails Refusal {
-  guide = @guides[line.family]
+// A search for each stretch of a line's ribbon that's near the panel, and what's kept of them.
+fn PanelSearch.stretches(self, line: Line) -> (List<Search>, Sifted) fails Refusal {
+  guide = @sieve.families[line.family].guide
   Track { start, step, slack } = @search.track(line, guide)
   reach = @search.stray + @reach + slack
-  panels.stretches(@panel, start + @search.shift, step, reach).map(((low, high)) => {
+  spans = panels.stretches(@panel, start + @search.shift, step, reach)
+  searches = spans.map(((low, high)) => {
     // Far past the last lines, rounding could lose a stretch where it should be refused.
     _ = @search.numbers_between(guide, low, high)
     ends = Segment { from: start + step * low, to: start + step * high }
     Search { ..@search, area: plane.widened(ends.bounds(), slack) }
   })
+
+  (searches, @sieve.sift(line, spans))
 }
 
 // The claims are written in terms of these definitions, which are never built.

@@ -2,7 +2,7 @@
 
 import ./border { Border }
 import ./pieces { Cutter, Fit }
-import ./plane { Point, Window, Zonogon }
+import ./plane { Place, Point, Window, Zonogon }
 import ./segments { Segment }
 
 pub type Panel {
@@ -212,6 +212,12 @@ fn depth_of(side: Segment, shape: Zonogon) -> F64 {
   }
 
   min(depth, shape.depth_in(side.bounds()))
+}
+
+pub fn place_in(panel: Panel, window: Window) -> Place {
+  if panel.window is some(own) { return plane.place_in(own, window) }
+  if panel.border.meets(window) { return :on_border }
+  if panel.border.contains(Point { x: window.left, y: window.bottom }) { :inside } else { :outside }
 }
 
 pub fn bounds_of(panel: Panel) -> Window { panel.border.bounds() }

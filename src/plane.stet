@@ -10,6 +10,9 @@ internal fn Point.cross(self, other: Point) -> F64 { @x * other.y - @y * other.x
 
 internal fn Point.dot(self, other: Point) -> F64 { @x * other.x + @y * other.y }
 
+// How far a point is from the origin, in the direction of a unit vector.
+pub fn level(direction: Point, point: Point) -> F64 { direction.dot(point) }
+
 // The sum of the coordinates' sizes, which is what a rounding error scales with.
 pub fn magnitude(point: Point) -> F64 { point.x.abs() + point.y.abs() }
 
@@ -58,6 +61,14 @@ pub fn nearest_in(window: Window, point: Point) -> Point {
 // Whether two windows share any point.
 pub fn windows_meet(a: Window, b: Window) -> Bool {
   a.left <= b.right and b.left <= a.right and a.bottom <= b.top and b.bottom <= a.top
+}
+
+// Where a window is, compared with some shape.
+pub type Place = inside | outside | on_border
+
+pub fn place_in(outer: Window, window: Window) -> Place {
+  if not windows_meet(outer, window) { return :outside }
+  if joined(outer, window) == outer { :inside } else { :on_border }
 }
 
 // The least and greatest t for which `start + t * step` is in the window, if there are any.

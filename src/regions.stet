@@ -20,6 +20,13 @@ fn Region.touches(self, shape: Zonogon) -> Bool {
   }
 }
 
+fn Region.place_of(self, bounds: Window) -> Place {
+  match self {
+    :window(window) => plane.place_in(window, bounds)
+    :panel(panel) => panels.place_in(panel, bounds)
+  }
+}
+
 // The tile with this identity, if it overlaps the region.
 fn Multigrid.tile_in(self, region: Region, id: TileId) -> Tile? fails Refusal {
   claim if succeeds and result is some(tile) {
@@ -84,7 +91,7 @@ spec fn Multigrid.misses(self, region: Region, id: TileId) -> Bool {
 spec fn Multigrid.has_no_spot(self, region: Region) -> Bool {
   match region {
     :window(window) => every id: TileId {
-      if @search(window).proposes(id) { @is_no_spot(region, id) }
+      if @window_search(window, 0.0).proposes(id) { @is_no_spot(region, id) }
     }
     :panel(panel) => @panel_search(panel, 0.0).ids() returns ids
       and every id in ids { @is_no_spot(region, id) }

@@ -4,6 +4,7 @@
 // edges e. The tile, or the spot, is never further from there than half of each edge put together.
 // So the search widens the window by that much, and works back to the line numbers that can reach
 // it. It uses floats, since it only proposes crossings, and a few too many do no harm.
+// At a high order there are far too many, so a sieve then thins them out.
 
 part of multigrid
 
@@ -25,7 +26,7 @@ pub fn Multigrid.tiles(self, window: Window) -> List<Tile> fails Refusal {
   // No crossing that the search proposes leaves a hole, whether as a missing tile or as a spot.
   claim if succeeds {
     every id: TileId {
-      if @search(window).proposes(id) { @is_settled(:window(window), id, result) }
+      if @window_search(window, 0.0).proposes(id) { @is_settled(:window(window), id, result) }
     }
   }
 
@@ -40,7 +41,7 @@ pub fn Multigrid.tiles(self, window: Window) -> List<Tile> fails Refusal {
   if not window.is_valid() { fail :bad_window }
 
   var tiles = List<Tile>()
-  for id in @search(window).ids() {
+  for id in @window_search(window, 0.0).ids() {
     invariant every j in 0..tiles.size {
       every i in 0..j { tiles[i].id.precedes(tiles[j].id) }
     }
@@ -52,7 +53,7 @@ pub fn Multigrid.tiles(self, window: Window) -> List<Tile> fails Refusal {
     }
 
     invariant every done: TileId {
-      if @search(window).proposes(done) and not _rest.has_left(done) {
+      if @window_search(window, 0.0).proposes(done) and not _rest.has_left(done) {
         @is_settled(:window(window), done, tiles) and @is_no_spot(:window(window), done)
       }
     }
@@ -63,6 +64,56 @@ pub fn Multigrid.tiles(self, window: Window) -> List<Tile> fails Refusal {
   tiles
 }
 
+data WindowSearch { search: Search, sieve: Sieve }
+
+// It allows for one family's lines sliding by up to `reach`.
+fn Multigrid.window_search(self, window: Window, reach: F64) -> WindowSearch {
+  search = @search(plane.widened(window, Point { x: reach, y: reach }))
+  WindowSearch { sieve: @sieve(:window(window), reach, search.furthest), search }
+}
+
+// The crossings whose tiles or spots may reach the window, in order of their identities.
+fn WindowSearch.ids(take self) -> SiftedIds {
+  claim every id: TileId { result.has_left(id) == @proposes(id) }
+
+  SiftedIds { all: (take @search).ids(), sieve: take @sieve, latest: none }
+}
+
+// A line's crossings come together, so only the latest line's sifting is kept.
+type SiftedIds { all: SearchIds, sieve: Sieve, latest: Sifted? }
+  claim if @latest is some(sifted) {
+    @all.search.sift(@sieve, sifted.line) returns _
+      and identical(sifted, @all.search.sift(@sieve, sifted.line))
+  }
+
+SiftedIds is Iterator {
+  fn next(edit self) -> TileId? fails Refusal {
+    claim if fails { fails Refusal.too_far }
+    claim if succeeds {
+      every id: TileId { (old self).has_left(id) == (result == id or @has_left(id)) }
+    }
+
+    claim if succeeds {
+      every id: TileId {
+        if @has_left(id) { result is some(given) and given.precedes(id) }
+      }
+    }
+
+    loop {
+      invariant every id: TileId { @has_left(id) == (old self).has_left(id) }
+
+      id = try @all.next()
+      if @latest?.line != id.first { @latest = @all.search.sift(@sieve, id.first) }
+      if @latest is some(sifted) and @sieve.keeps(sifted, id.second) { return id }
+    }
+  }
+}
+
+fn Search.sift(self, sieve: Sieve, line: Line) -> Sifted {
+  span = @span_across(line, sieve.families[line.family].guide) else return sieve.sift(line, [])
+  sieve.sift(line, [span])
+}
+
 data Search {
   grid: read Multigrid,
   area: Window,  // Where M p has to be.
@@ -70,6 +121,7 @@ data Search {
   stray: Point,          // How far a tile or a spot can reach from M p + shift.
   courses: List<Point>,  // M times each family's direction, which is the way that its ribbons run.
   determinant: F64,      // Of M.
+  furthest: F64,         // The greatest distance from the origin of any line in the area.
   slack: F64,            // Far more than the rounding in a course times a line's distance.
 }
 
@@ -100,7 +152,7 @@ fn Multigrid.search(self, window: Window) -> Search {
   }
 
   area = area_for(window, shift, stray)
-  var furthest = 0.0  // The greatest distance from the origin of any line in the area.
+  var furthest = 0.0
   for course in courses {
     (low, high) = plane.span_across(area, course, zero)
     furthest = max(furthest, max(-low, high) / determinant)
@@ -112,7 +164,7 @@ fn Multigrid.search(self, window: Window) -> Search {
   // Rounding goes by the sizes of a sum's terms. The sum itself can be far smaller, as a course is
   // if its family lies between nearly parallel ones, and as M p is if their distances cancel.
   slack = uncanceled * (1e-6 + 1e-12 * furthest)
-  Search { grid: self, area, shift, stray, courses, determinant, slack }
+  Search { grid: self, area, shift, stray, courses, determinant, furthest, slack }
 }
 
 fn area_for(window: Window, shift: Point, stray: Point) -> Window {
@@ -130,7 +182,7 @@ fn Multigrid.float_sine(self, from: Size, to: Size) -> F64 {
   F64(@sine(from, to)) / F64(lines.sine_unit)
 }
 
-// The crossings whose tiles or spots may reach the window, in order of their identities.
+// The crossings for which M p may be in the area, in order of their identities.
 fn Search.ids(take self) -> SearchIds {
   claim every id: TileId { result.has_left(id) == @proposes(id) }
 
@@ -156,6 +208,7 @@ SearchIds is Iterator {
   // It counts like an odometer, whose fastest wheel is the second line's number.
   fn next(edit self) -> TileId? fails Refusal {
     claim if fails { fails Refusal.too_far }
+    claim identical(@search, old @search)
     claim if succeeds {
       every id: TileId { (old self).has_left(id) == (result == id or @has_left(id)) }
     }
@@ -200,10 +253,14 @@ fn Search.lines_of(self, family: Size) -> Numbers fails Refusal {
 
 // The lines of a family that may cross this line in the window.
 fn Search.lines_across(self, line: Line, family: Size) -> Numbers fails Refusal {
-  Track { start, step, slack } = @track(line, family)
-  area = plane.widened(@area, slack)
-  (low, high) = plane.clip(area, start, step) else return no_numbers
+  (low, high) = @span_across(line, family) else return no_numbers
   @numbers_between(family, low, high)
+}
+
+// The least and greatest distances from the origin that those lines can have.
+fn Search.span_across(self, line: Line, family: Size) -> (F64, F64)? {
+  Track { start, step, slack } = @track(line, family)
+  plane.clip(plane.widened(@area, slack), start, step)
 }
 
 // Where another family's line crosses one, M p is within `slack` of `start + d * step`, if that
@@ -232,6 +289,20 @@ fn Search.numbers_between(self, family: Size, low: F64, high: F64) -> Numbers fa
 
 // Whether the search tries a crossing. That it tries all those that reach the window is only
 // tested.
+spec fn WindowSearch.proposes(self, id: TileId) -> Bool {
+  @search.proposes(id) and @search.is_kept(@sieve, id)
+}
+
+spec fn Search.is_kept(self, sieve: Sieve, id: TileId) -> Bool {
+  @sift(sieve, id.first) returns _
+    and sieve.keeps(@sift(sieve, id.first), id.second) returns _
+    and sieve.keeps(@sift(sieve, id.first), id.second)
+}
+
+spec fn SiftedIds.has_left(self, id: TileId) -> Bool {
+  @all.has_left(id) and @all.search.is_kept(@sieve, id)
+}
+
 spec fn Search.proposes(self, id: TileId) -> Bool {
   id.first.family < @courses.size
     and @lines_of(id.first.family) returns firsts

@@ -81,6 +81,21 @@ test "the search proposes a crossing for a window at any corner of its tile or s
   }
 }
 
+test "the sieve keeps a crossing for a window at any corner of its tile or spot" (seed: u64) {
+  var rng = random.new(seed)
+  for _ in 0..20 {
+    loose = bunched_grid(edit rng)
+    id = any_crossing(edit rng, loose.family_count())
+    grid = crowded(edit rng, loose, id) else continue
+    point = one_of(edit rng, points_around(grid, id))
+    var around = grid.window_search(Window.around(point, 0.0, 0.0), 0.0)
+    around.sieve.is_on = true
+    for (line, other) in [(id.first, id.second), (id.second, id.first)] {
+      expect around.sieve.keeps(around.search.sift(around.sieve, line), other)
+    }
+  }
+}
+
 // A thin triangle that points at a place, or a square whose hole does.
 fn panel_touching(edit rng: random.Rng, point: Point) -> Panel? {
   (radians, size) = (6.3 * rng.float(), one_of(edit rng, [0.01, 1.0, 1000.0]))
@@ -99,10 +114,13 @@ test "the search proposes a crossing for a panel at any corner of its tile or sp
     grid = crowded(edit rng, loose, id) else continue
     points = points_around(grid, id)
     panel = panel_touching(edit rng, one_of(edit rng, points)) else continue
-    search = grid.panel_search(panel, 0.0)
+    var search = grid.panel_search(panel, 0.0)
+    search.sieve.is_on = true
     for (line, other) in [(id.first, id.second), (id.second, id.first)] {
       expect search.lines()[line.family].has(line)
-      expect search.stretches(line).any(part => part.lines_across(line, other.family).has(other))
+      (parts, sifted) = search.stretches(line)
+      expect parts.any(part => part.lines_across(line, other.family).has(other))
+      expect search.sieve.keeps(sifted, other)
     }
   }
 }
@@ -124,7 +142,7 @@ test "at a high order, a window or panel of any shape has few crossings proposed
 
   window =
     one_of(edit rng, [Window.around(corner, length, width), Window.around(corner, width, length)])
-  expect grid.search(window).ids().count() <= 2 * grid.tiles(window).size + 20
+  expect grid.window_search(window, 0.0).ids().count() <= 2 * grid.tiles(window).size + 20
 
   // A frame has a narrow border all round, and a ribbon may cross it twice.
   along = Point { x: radians.cos(), y: radians.sin() }
@@ -137,4 +155,49 @@ test "at a high order, a window or panel of any shape has few crossings proposed
   ])
   panel = one_of(edit rng, [strip, frame])
   expect grid.panel_search(panel, 0.0).ids().size <= 3 * grid.layout(panel).tiles.size + 20
+}
+
+// Seven or more families, whose offsets often make spots and flips that happen at once.
+fn sifted_grid(edit rng: random.Rng) -> Multigrid {
+  grid = Multigrid.symmetric(one_of(edit rng, [7, 9, 14, 16, 24]))
+  is_loose = rng.below(2) == 0
+  grid.with_offsets(grid.offsets()
+    .map(_ => if is_loose { rng.float() } else { F64(rng.below(4)) / 4.0 }))
+}
+
+test "a crossing that's sifted out has no tile, spot or flip in the region" (seed: u64) {
+  var rng = random.new(seed)
+  grid = sifted_grid(edit rng)
+  center = Point { x: rng.float(), y: rng.float() } * one_of(edit rng, [0.0, 20.0, 1e9, 1e12])
+  window = Window.around(center, one_of(edit rng, [0.0, 6.0 * rng.float()]), rng.float())
+  (family, reach) = (rng.below(grid.family_count()), one_of(edit rng, [0.0, 0.01, 0.3, 1.0]))
+  to = grid.families[family].offset
+    + (to_steps(reach) else panic("it's small")) * one_of(edit rng, [-1, 1])
+
+  var search = grid.window_search(window, reach)
+  kept = Set.of(grid.window_search(window, reach).ids().list())
+  search.sieve.is_on = false
+  for id in search.ids() {
+    if not kept.has(id) { expect_unseen(grid, id, family, to, :window(window)) }
+  }
+
+  corners = List.filled_by(3, _ => center + Point { x: rng.float(), y: rng.float() } * 6.0)
+  panel = Panel(corners)
+  var around = grid.panel_search(panel, reach)
+  left = Set.of(around.ids())
+  around.sieve.is_on = false
+  for id in around.ids() {
+    if not left.has(id) { expect_unseen(grid, id, family, to, :panel(panel)) }
+  }
+}
+
+fn expect_unseen(grid: Multigrid, id: TileId, family: Size, to: Offset, region: Region) {
+  var passes = List<Pass>()
+  grid.add_passes_over(id, family, to, region, edit passes)
+  expect passes.is_empty() and grid.tile_in(region, id) is none
+}
+
+test "a vast strip is refused for its first spot, without sifting all of it" {
+  grid = Multigrid.symmetric(7).with_offsets([0.0; 7])
+  expect grid.tiles(Window { left: 0.0, bottom: 0.0, right: 1e11, top: 1.0 }) fails :too_close(_)
 }

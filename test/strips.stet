@@ -15,6 +15,7 @@ fn main() {
   }
 
   check_times(101)
+  check_times(501)
 }
 
 fn check_layout(grid: Multigrid, panel: Panel, whole: Int, cut: Int, area: F64) {
@@ -50,7 +51,7 @@ fn check_times(order: Int) {
 
 // Each returns its number of tiles. The machine's speed wanders, so a strip has a few tries.
 fn compare<E>(name: Str, square: fn() -> Int fails E, strip: fn() -> Int fails E) {
-  for _ in 0..3 {
+  for _ in 0..5 {
     ratio = time_per_tile(strip) / time_per_tile(square)
     Console.print("{name}: {ratio.to_fixed(2)} times as long as the square")
     if ratio <= 3.0 { return }
