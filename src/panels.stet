@@ -87,18 +87,20 @@ fn check_meetings(border: Border, rings: [List<Segment>]) fails BadPanel {
     for number in 0..sides.size { places.push((ring, number)) }
   }
 
-  // The least of these is reported, so a ring that meets itself comes before two that meet.
   var fault: (Bool, Size, Size)? = none
   for group in border.groups() {
     for index, earlier in group {
-      for later in group[index + 1..] {
-        ((a, i), (b, j)) = (places[earlier], places[later])
-        found = (a != b, a, b)
+      (side, (a, i), after) = (border.sides[earlier], places[earlier], group[index + 1..])
 
-        // The rest of the group would come later still, and every two of its sides may meet.
-        if fault is some(least) and found >= least { break }
-        meet = if a == b { segments.clash(rings[a], i, j) } else { rings[a][i].meets(rings[b][j]) }
-        if meet { fault = found }
+      // Every two sides may meet, so it only tries those that would make a lesser fault.
+      least = fault else (true, rings.size, 0)
+      for later in after[..after.partition_point(other => rank(a, places[other].0) < least)] {
+        if not side.meets(border.sides[later]) { continue }
+        (b, j) = places[later]
+        if a != b or segments.clash(rings[a], i, j) {
+          fault = rank(a, b)
+          break
+        }
       }
     }
   }
@@ -111,6 +113,9 @@ fn check_meetings(border: Border, rings: [List<Segment>]) fails BadPanel {
   if first == 0 { fail :hole_not_inside(second - 1) }
   fail :holes_meet(first - 1, second - 1)
 }
+
+// The least of these is reported, so a ring that meets itself comes before two that meet.
+fn rank(first: Size, second: Size) -> (Bool, Size, Size) { (first != second, first, second) }
 
 // Refuses a hole that's outside the outline or inside another hole. No two rings meet, so any one
 // of its points tells where it is.

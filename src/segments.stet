@@ -49,8 +49,8 @@ pub fn Segment.bounds(self) -> Window {
   }
 }
 
-// Whether the two share any point.
-pub fn Segment.meets(self, other: Segment) -> Bool {
+// Whether the two share any point. It's inline since a panel's check mostly ends at the bounds.
+pub inline fn Segment.meets(self, other: Segment) -> Bool {
   plane.windows_meet(@bounds(), other.bounds())
     and @turn(other.from) * @turn(other.to) <= 0
     and other.turn(@from) * other.turn(@to) <= 0
