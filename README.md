@@ -129,7 +129,7 @@ A window's size has no limit but memory. A million sevenfold tiles take about 0.
 
 A slide with a count is refused whenever the whole slide is, so it still finds every flip on the way to its target, though it only lays the tiles of those that it makes. Each that it doesn't make costs about 1 µs at order 7, more at higher orders, and 130 bytes at any order. So in a sevenfold window 80 by 80, one flip takes about 6 s and 760 MB with a target 1000 away, and 0.01 s with one that's 0.1 away. To step faster, give it a nearer target.
 
-A layout's time and memory follow its tiles and pieces, and not the rectangle around it. A round table of 2,000 points and a million sevenfold tiles takes about 0.5 s. Cutting adds 1 or 2 µs a tile: a slanting border of 600,000 tiles takes 1.2 s, and a fine comb of 2,000 points over a million tiles takes 6 s and 550 MB. So a narrow strip, whose tiles are nearly all cut, takes two or three times as long as a square with as many. With fewer than about 20 families, a whole tile is so quick that it can be four times, or six at order 3.
+A layout's time and memory follow its tiles and pieces, and not the rectangle around it. A round table of 2,000 points and a million sevenfold tiles takes about 0.5 s. Cutting adds 1 or 2 µs a tile: a slanting border of 600,000 tiles takes 1.2 s, and a fine comb of 2,000 points over a million tiles takes 7 s and 550 MB. So a narrow strip, whose tiles are nearly all cut, takes two or three times as long as a square with as many. With fewer than about 20 families, a whole tile is so quick that it can be four times, or six at order 3.
 
 ## What's proved
 The proofs show that the tiles and flips you're given are the right ones. **That none is missing, so that a window or a panel is covered, is only tested.** All of the rules below share these gaps:

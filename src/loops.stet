@@ -7,7 +7,7 @@ import ./segments { Segment }
 // Whether a ring would do as a panel's outline.
 pub fn is_simple(ring: [Point]) -> Bool {
   points = segments.without_repeats(ring)
-  points.size >= 3 and find_clash(segments.sides_of(points)) is none
+  points.size >= 3 and clashes_in(segments.sides_of(points)).is_empty()
 }
 
 // Each loop runs the way that its part of the ring did, and a part that only runs out and back is
@@ -18,39 +18,53 @@ pub fn loops_of(ring: [Point], near: F64) -> List<List<Point>> {
   // A new point is rounded, so it may make another clash. But each part has fewer points than the
   // ring that it came from, so this ends.
   while pending.pop() is some(next) {
-    var points = segments.without_repeats(next)
+    points = segments.without_repeats(next)
     if points.size < 3 { continue }
 
     sides = segments.sides_of(points)
-    match find_clash(sides) {
-      none => loops.push(points)
-      some((i, j)) if j == i + 1 or j == i + sides.size - 1 => {
-        _ = points.remove(if j == i + 1 { j } else { i })
-        pending.push(points)
-      }
-      some((i, j)) => {
+    clashes = clashes_in(sides)
+    if clashes.is_empty() {
+      loops.push(points)
+    } else if clashes[0] == (0, sides.size - 1) {
+      pending.push(copy points[1..])  // It folds back at its first point.
+    } else {
+      var rest = List<Point>(), done = 0
+      for (i, j) in clashes {
+        rest.extend(points[done..i + 1])
+        done = j + 1
+        if j == i + 1 { continue }  // It folds back at the point that this skips.
+
         joint = meeting_of(sides[i], sides[j], near)
         pending.push(points[i + 1..j + 1] + [joint])
-        pending.push(points[..i + 1] + [joint] + points[j + 1..])
+        rest.push(joint)
       }
+
+      pending.push(rest + points[done..])
     }
   }
 
   loops
 }
 
-// Two sides of a ring that clash, the earlier one first.
-fn find_clash(sides: [Segment]) -> (Size, Size)? {
+// Pairs of sides that clash, each pair wholly after the one before, so that a ring with many
+// whiskers loses them all at once. It's only empty if no sides clash.
+fn clashes_in(sides: [Segment]) -> List<(Size, Size)> {
   border = Border(copy sides)
+  var found = List<(Size, Size)>()
   for group in border.groups() {
     for index, later in group {
-      for earlier in group[..index] {
-        if segments.clash(sides, earlier, later) { return (earlier, later) }
-      }
+      nearest = group[..index].last_where(earlier => segments.clash(sides, earlier, later))
+      if nearest is some(earlier) { found.push((earlier, later)) }
     }
   }
 
-  none
+  found.sort_by(((earlier, later)) => (later, -earlier))
+  var apart = List<(Size, Size)>()
+  for pair in found {
+    if pair.0 > (apart.last()?.1 else -1) { apart.push(pair) }
+  }
+
+  apart
 }
 
 // A point that two sides share, or one of their ends that's near to that.
