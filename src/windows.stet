@@ -100,6 +100,7 @@ SiftedIds is Iterator {
     }
 
     loop {
+      // It only skips crossings that the sieve doesn't keep.
       invariant every id: TileId { @has_left(id) == (old self).has_left(id) }
 
       id = try @all.next()

@@ -304,7 +304,6 @@ proof fn pass_is_kept(
 
   trio = pass.lines
   (a, b, c) = (grid.placed(trio[1]), grid.placed(trio[2]), grid.placed(trio[0]))
-  prove leg.placed(trio[1]) == a and leg.placed(trio[2]) == b
   lines.gap_grows_with_offset(a, b, c, min(start, end), min(at, next))
   lines.gap_grows_with_offset(a, b, c, max(at, next), max(start, end))
 }
