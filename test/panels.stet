@@ -32,13 +32,13 @@ fn main() {
   check("slanting comb", comb, [], 401_000.0)
 
   // These slits are one float wide, and leave thousands of whiskers on the outline of one piece.
-  var slit: List<Point> = ring([(0.05, 50.0), (0.05, -5.0), (5.05, -5.0), (5.05, 50.0)])
+  var slit: List<Point> = ring([(0.05, 3.0), (0.05, -5.0), (5.05, -5.0), (5.05, 3.0)])
   for i in reverse 0..4000 {
     x = 0.1 + 0.0002 * F64(i)
-    slit.extend(ring([(x.nextafter(1.0), 50.0), (x, 0.5), (x, 50.0)]))
+    slit.extend(ring([(x.nextafter(1.0), 3.0), (x, 0.5), (x, 3.0)]))
   }
 
-  check("hairline slits", slit, [], 275.0)
+  check("hairline slits", slit, [], 40.0)
 }
 
 fn check(name: Str, outline: [Point], holes: [List<Point>], area: F64) {

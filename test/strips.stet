@@ -28,36 +28,23 @@ fn check_layout(grid: Multigrid, panel: Panel, whole: Int, cut: Int, area: F64) 
 
 fn check_times(order: Int) {
   grid = Multigrid.symmetric(order)
-  for (name, width, height) in [("level", 10_000.0, 1.0), ("upright", 1.0, 10_000.0)] {
-    compare(
-      "order {order}, {name} window",
-      () => grid.tiles(window(150.0, 150.0)).size,
-      () => grid.tiles(window(width, height)).size,
-    )
-  }
+  windows = [window(10_000.0, 1.0), window(1.0, 10_000.0)]
+  compare("windows at order {order}", window(150.0, 150.0), windows, own => grid.tiles(own).size)
 
-  for (name, strip) in [
-    ("level", box(10_000.0, 1.0)),
-    ("upright", box(1.0, 10_000.0)),
-    ("slanting", slanting_strip()),
-  ] {
-    compare(
-      "order {order}, {name} panel",
-      () => grid.layout(box(150.0, 150.0)).tiles.size,
-      () => grid.layout(strip).tiles.size,
-    )
-  }
+  panels = [box(10_000.0, 1.0), box(1.0, 10_000.0), slanting_strip()]
+  compare("panels at order {order}", box(150.0, 150.0), panels, own => grid.layout(own).tiles.size)
 }
 
-// Each returns its number of tiles. The machine's speed wanders, so a strip has a few tries.
-fn compare<E>(name: Str, square: fn() -> Int fails E, strip: fn() -> Int fails E) {
+// `lay` returns the number of tiles. The machine's speed wanders, so the strips have a few tries.
+fn compare<T, E>(name: Str, square: T, strips: [T], lay: fn(T) -> Int fails E) {
   for _ in 0..5 {
-    ratio = time_per_tile(strip) / time_per_tile(square)
-    Console.print("{name}: {ratio.to_fixed(2)} times as long as the square")
-    if ratio <= 3.0 { return }
+    unit = time_per_tile(() => lay(square))
+    ratios = strips.map(strip => time_per_tile(() => lay(strip)) / unit)
+    Console.print("{name}: {ratios.map(ratio => ratio.round_to(2))} times as long as the square")
+    if ratios.all(ratio => ratio <= 3.0) { return }
   }
 
-  fail Wrong { what: "{name} is too slow" }
+  fail Wrong { what: "{name} are too slow" }
 }
 
 fn time_per_tile<E>(lay: fn() -> Int fails E) -> F64 {
