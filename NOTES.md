@@ -1,8 +1,5 @@
 # Notes
 
-## Open questions about the spec
-- **Does the limit on a strip's time hold for panels at low orders?** A strip should take at most three times as long as a square with as many tiles. Windows keep to that, and so do panels with about 20 families or more. With fewer, cutting a tile costs several times what laying it does, so a strip of 28,000 cut tiles takes up to six times as long, though still only about 0.06 s. The limit is read as being on the search, which is what was slow.
-
 ## Rules that must always hold
 1. The tiles of a window cover it, with no gap and no overlap.
 2. A tile has the same identity, corners and place in every panel and window, whether it's whole or cut.
@@ -19,7 +16,7 @@
 - Three lines are too close to call at the figure in README.md.
 - A tile's identity is several whole numbers: a family and a number for each of its two lines.
 - Orders up to the hundreds are enough. Higher ones are accepted, but a window is slower, and by order 64,001 the default offsets leave spots at the origin.
-- At orders up to 501, a long, narrow window or panel, whether upright, level or slanting, takes at most three times as long as a square with as many tiles. The question above has the exception.
+- At orders up to 501, a long, narrow window or panel, whether upright, level or slanting, takes at most three times as long as a square with as many tiles. With fewer than about 20 families, a strip of cut tiles may take longer, and README.md gives the figure.
 - A tile that only touches a window's border, to within rounding, is left out. Rounding is about 1e-15 of the distance from the origin, so a window that's smaller than that may have no tiles. A spot that touches the border refuses the window.
 - A window may have no width or height. It then has the tiles whose insides it meets.
 - A window's tiles come in order of their identities. If it has several spots, only the first in that order is reported.
