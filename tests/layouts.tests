@@ -95,6 +95,30 @@ test "tiles are one shape if their angles agree to a billionth of a degree" {
   expect grid.layout(room()).cut_list.size == shapes
 }
 
+test "a shape carries on from one angle to the next, and its row gives the least" {
+  degrees = [0.0, 40.0, 80.0000000008, 120.0000000024]
+  grid = grid_of(Model { degrees, offsets: [0.1, 0.2, 0.4, 0.7] })
+  layout = grid.layout(Panel(box(0.0, 0.0, 10.0, 10.0)))
+  expect layout.cut_list.map(row => row.sharp_angle.round_to(10))
+    == [40.0, 59.9999999976, 80.0000000008, 80.0000000024]
+  expect rows(layout) == [
+    (40.0, 38, 25, 32.4487),
+    (60.0, 17, 9, 20.2243),
+    (80.0, 19, 12, 23.9282),
+    (80.0, 18, 12, 23.3988),
+  ]
+}
+
+test "a sliver has tiles and a cut list only if it's an upright rectangle" {
+  right = 0.5000000000000001
+  rectangle = on_squares(Panel(box(0.5, 0.25, right, 1.75)))
+  expect rectangle.tiles.map(laid => laid.fit) == [:cut([]), :cut([])]
+  expect rows(rectangle) == [(90.0, 0, 2, 0.0)]
+
+  triangle = on_squares(Panel(ring([(0.5, 0.25), (right, 0.25), (0.5, 1.75)])))
+  expect triangle.tiles.is_empty() and triangle.cut_list.is_empty()
+}
+
 test "a rectangle has the same tiles as its window" {
   grid = Multigrid.symmetric(5)
   tiles = grid.layout(Panel(box(0.0, 0.0, 20.0, 15.0))).tiles.map(laid => laid.tile)

@@ -69,6 +69,16 @@ test "holes can't share a point" {
   expect Panel(floor(), [b, box(7.0, 7.0, 8.0, 8.0), a]) fails :holes_meet(0, 2)
 }
 
+test "too few points come before rings that meet, and those before a hole that's out of place" {
+  crossed = ring([(0.0, 0.0), (10.0, 10.0), (10.0, 0.0), (0.0, 10.0)])
+  expect Panel(crossed) fails :meets_itself(:outline)
+  expect Panel(crossed, [ring([(1.0, 4.0), (1.0, 6.0)])]) fails :too_few_points(:hole(0))
+
+  holes = [box(11.0, 1.0, 12.0, 2.0), box(1.0, 1.0, 3.0, 3.0), box(2.0, 2.0, 4.0, 4.0)]
+  expect Panel(floor(), holes) fails :holes_meet(1, 2)
+  expect Panel(floor(), holes[..2]) fails :hole_not_inside(0)
+}
+
 test "a refusal says which ring and why" {
   expect "{BadPanel.too_few_points(:outline)}"
     == "the outline has fewer than three different points"

@@ -1,4 +1,4 @@
-import multigrid { Multigrid, Panel, Point, Window }
+import multigrid { Multigrid, Panel, Point, TileId, Window }
 import random
 import ./model { Model }
 import ./samples { grid_of, line, random_model, random_window, singular_penrose, square }
@@ -129,4 +129,13 @@ test "a ribbon's panel may reach past the last lines, if the ribbon's part in it
   near = Panel(ring([(-10.0, 10.0), (10.0, -10.0), (10.0, 0.0), (0.0, 10.0)]))
   expect grid.panel_ribbon(path, wedge) == grid.panel_ribbon(path, near)
   expect not grid.panel_ribbon(path, near).is_empty()
+}
+
+test "a ribbon among many families is the same in a window and a panel" {
+  (grid, path) = (Multigrid.symmetric(22), line(0, 0))
+  window = Window { left: 0.0, bottom: 0.0, right: 30.0, top: 1.0 }
+  ribbon = grid.ribbon(path, window)
+  expect grid.tiles(window).size == 84 and ribbon.size == 7
+  expect ribbon[0].id == TileId(path, line(10, -1)) and ribbon[6].id == TileId(path, line(6, -6))
+  expect grid.panel_ribbon(path, Panel(box(0.0, 0.0, 30.0, 1.0))) == ribbon
 }

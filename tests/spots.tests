@@ -131,3 +131,13 @@ test "a ribbon between nearly parallel families is refused at the tip of a dista
   tip = Window.around(Point { x: -48424071.49552805, y: -8457.59493403246 }, 0.0, 0.0)
   expect refusal_of(() => grid.ribbon(line(0, 1), tip))?.lines == spot?.lines
 }
+
+test "moving one family leaves a spot of the other six, and moving all seven clears it" {
+  (grid, window) = (Multigrid.symmetric(7).with_offsets([0.0; 7]), square(0.0, 0.0, 1.0))
+  meeting = List.filled_by(7, family => line(family, 0))
+  expect refusal_of(() => grid.tiles(window))?.lines == meeting
+
+  one_moved = grid.with_offsets([0.0001, 0.0, 0.0, 0.0, 0.0, 0.0, 0.0])
+  expect refusal_of(() => one_moved.tiles(window))?.lines == copy meeting[1..]
+  expect grid.with_offsets([0.0001; 7]).tiles(window).size == 7
+}

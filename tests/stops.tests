@@ -5,7 +5,7 @@ import tasks
 import ./flips { make_flip, tiling, with_offset }
 import ./model { Model }
 import ./samples { grid_of, line, random_model, random_window, refusal_of, square }
-import ./shapes { box, loose_shape, room }
+import ./shapes { box, loose_shape, ring, room }
 
 fn uneven(offsets: [F64] = [0.1, 0.2, 0.4]) -> Multigrid {
   grid_of(Model { degrees: [0.0, 50.0, 110.0], offsets })
@@ -64,6 +64,29 @@ test "only the flips in a panel are counted" {
 
   around = uneven().slide(0, 0.5, Window { left: 0.0, bottom: 0.0, right: 20.0, top: 15.0 }, 4)
   expect_stop(around, 0, [0.1072, 0.1097, 0.1133, 0.1158], 0.1267)
+}
+
+test "a count stops a slide in a narrow, slanting panel" {
+  grid = Multigrid.symmetric(9)
+  panel = Panel(ring([(100.0, 0.0), (112.0, 9.0), (112.0, 9.5), (100.0, 0.5)]))
+  flips = grid.panel_slide(4, -0.1, panel).flips
+  offsets = flips.map(flip => flip.offset.round_to(4))
+  expect flips.size == 8 and offsets[0] == 0.1899 and offsets[7] == -0.0701
+  expect flips[0].lines == [line(4, -8), line(0, 0), line(6, 19)]
+
+  two = grid.panel_slide(4, -0.1, panel, count: 2)
+  expect two.flips == flips[..2]
+  expect_stop(two, 4, offsets[..2], 0.1638)
+}
+
+test "the grid where a count stops may be refused in a larger window" {
+  slide = Multigrid.symmetric(12).slide(0, 0.95, six_square(), count: 10)
+  expect slide.flips.size == 10 and slide.grid.offsets()[0].round_to(4) == 0.7811
+  expect slide.grid.tiles(six_square()).size == 58
+
+  spot = refusal_of(() => slide.grid.tiles(square(0.0, 0.0, 40.0))) else panic("it's refused")
+  expect spot.lines == [line(0, 0), line(1, 3), line(4, 4)]
+  expect (spot.center.x.round_to(2), spot.center.y.round_to(2)) == (-16.98, 2.05)
 }
 
 test "a count stops a slide a billion edges out" {
