@@ -5,9 +5,11 @@ pub module
 
 part src/tiles
 part src/regions
-part src/windows
+part src/aim
 part src/sieve
+part src/window_search
 part src/panel_search
+part src/windows
 part src/layouts
 part src/neighbors
 part src/ribbons

@@ -1,22 +1,22 @@
 // Proposes the crossings for a panel, in a time that doesn't depend on the rectangle around it.
 //
 // A ribbon keeps close to a straight track. So each line's track is cut down to the stretches that
-// are near the panel, and a window's search is aimed at each of those in turn.
+// are near the panel, and the search is aimed at each of those in turn.
 
 part of multigrid
 
 data PanelSearch {
   panel: read Panel,
-  reach: Point,    // How far outside the panel to look, along each axis.
-  search: Search,  // For the rectangle around all of that.
+  reach: Point,  // How far outside the panel to look, along each axis.
+  aim: Aim,      // For the rectangle around all of that.
   sieve: Sieve,
 }
 
 fn Multigrid.panel_search(self, panel: Panel, reach: F64) -> PanelSearch {
   both_ways = Point { x: reach, y: reach }
-  search = @search(plane.widened(panels.bounds_of(panel), both_ways))
-  sieve = @sieve(:panel(panel), reach, search.furthest)
-  PanelSearch { panel, reach: both_ways, search, sieve }
+  aim = @aim(plane.widened(panels.bounds_of(panel), both_ways))
+  sieve = @sieve(:panel(panel), reach, aim.furthest)
+  PanelSearch { panel, reach: both_ways, aim, sieve }
 }
 
 // The crossings whose tiles or spots may reach the panel, in order of their identities.
@@ -42,12 +42,12 @@ fn PanelSearch.ids(self) -> List<TileId> fails Refusal {
 fn PanelSearch.lines(self) -> List<Numbers> fails Refusal {
   var found =
     List.filled(@sieve.families.size, Numbers { first: lines.max_line, last: -lines.max_line })
-  var search = copy @search
+  var aim = copy @aim
   for point in panels.points_of(@panel) {
     window = plane.widened(Window.around(point, 0.0, 0.0), @reach)
-    search.area = area_for(window, search.shift, search.stray)
+    aim.area = area_for(window, aim.shift, aim.stray)
     for family, edit numbers in found {
-      own = search.lines_of(family)
+      own = aim.lines_of(family)
       numbers = Numbers { first: min(numbers.first, own.first), last: max(numbers.last, own.last) }
     }
   }
@@ -64,15 +64,15 @@ fn PanelSearch.lines_across(self, line: Line, first_family: Size) -> List<Line> 
       and every other in result { other.family >= first_family and other.family != line.family }
   }
 
-  (searches, sifted) = @stretches(line)
+  (aims, sifted) = @stretches(line)
   var found = List<Line>()
   for family in first_family..@sieve.families.size {
     if family == line.family { continue }
 
     // Two stretches may propose the same line.
     var next = -lines.max_line
-    for numbers in searches
-        .map(search => search.lines_across(line, family))
+    for numbers in aims
+        .map(aim => aim.lines_across(line, family))
         .sorted_by(numbers => numbers.first) {
       invariant are_all_before(found, family, next)
 
@@ -90,20 +90,20 @@ fn PanelSearch.lines_across(self, line: Line, first_family: Size) -> List<Line> 
   found
 }
 
-// A search for each stretch of a line's ribbon that's near the panel, and what's kept of them.
-fn PanelSearch.stretches(self, line: Line) -> (List<Search>, Sifted) fails Refusal {
+// An aim at each stretch of a line's ribbon that's near the panel, and what's kept of them.
+fn PanelSearch.stretches(self, line: Line) -> (List<Aim>, Sifted) fails Refusal {
   guide = @sieve.families[line.family].guide
-  Track { start, step, slack } = @search.track(line, guide)
-  reach = @search.stray + @reach + slack
-  spans = panels.stretches(@panel, start + @search.shift, step, reach)
-  searches = spans.map(((low, high)) => {
+  Track { start, step, slack } = @aim.track(line, guide)
+  reach = @aim.stray + @reach + slack
+  spans = panels.stretches(@panel, start + @aim.shift, step, reach)
+  aims = spans.map(((low, high)) => {
     // Far past the last lines, rounding could lose a stretch where it should be refused.
-    _ = @search.numbers_between(guide, low, high)
+    _ = @aim.numbers_between(guide, low, high)
     ends = Segment { from: start + step * low, to: start + step * high }
-    Search { ..@search, area: plane.widened(ends.bounds(), slack) }
+    Aim { ..@aim, area: plane.widened(ends.bounds(), slack) }
   })
 
-  (searches, @sieve.sift(line, spans))
+  (aims, @sieve.sift(line, spans))
 }
 
 // The claims are written in terms of these definitions, which are never built.

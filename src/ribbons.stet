@@ -22,7 +22,7 @@ pub fn Multigrid.ribbon(self, line: Line, window: Window) -> List<Tile> fails Re
   // No crossing that the search proposes leaves a hole, whether as a missing tile or as a spot.
   claim if succeeds {
     every other: Line {
-      if other.family != line.family and @search(window).proposes_across(line, other) {
+      if other.family != line.family and @aim(window).proposes_across(line, other) {
         @is_settled(:window(window), TileId(line, other), result)
       }
     }
@@ -38,13 +38,13 @@ pub fn Multigrid.ribbon(self, line: Line, window: Window) -> List<Tile> fails Re
   @check_family(line.family)
   if not window.is_valid() { fail :bad_window }
 
-  search = @search(window)
+  aim = @aim(window)
   var tiles = List<Tile>()
   for family in 0..@families.size {
     invariant @has_ribbon_up_to(window, line, tiles, family, -lines.max_line)
 
     if family == line.family { continue }
-    crossed = search.lines_across(line, family)
+    crossed = aim.lines_across(line, family)
     for number in crossed.first..crossed.last + 1 {
       invariant @has_ribbon_up_to(window, line, tiles, family, number)
 

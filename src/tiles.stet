@@ -309,3 +309,16 @@ spec fn Multigrid.sum_of_edges(self, corner: [Int], count: Int) -> (Int, Int) {
   direction = @families[count - 1].direction
   (x - direction.y * corner[count - 1], y + direction.x * corner[count - 1])
 }
+
+// Whether one identity comes before another, going by the first line and then the second.
+spec fn TileId.precedes(self, other: TileId) -> Bool {
+  if @first == other.first {
+    return @second.is_before(other.second.family, other.second.number)
+  }
+
+  @first.is_before(other.first.family, other.first.number)
+}
+
+spec fn Line.is_before(self, family: Int, number: Int) -> Bool {
+  @family < family or (@family == family and @number < number)
+}

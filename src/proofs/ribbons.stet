@@ -18,7 +18,7 @@ spec fn Multigrid.has_ribbon_up_to(
     and every other: Line {
       if other.family != line.family
           and other.is_before(family, number)
-          and @search(window).proposes_across(line, other) {
+          and @aim(window).proposes_across(line, other) {
         @is_settled(:window(window), TileId(line, other), tiles)
       }
     }

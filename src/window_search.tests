@@ -70,12 +70,12 @@ test "the search proposes a crossing for a window at any corner of its tile or s
     id = any_crossing(edit rng, loose.family_count())
     grid = crowded(edit rng, loose, id) else continue
     for point in points_around(grid, id) {
-      search = grid.search(Window.around(point, 0.0, 0.0))
+      aim = grid.aim(Window.around(point, 0.0, 0.0))
 
       // A ribbon can come to it along either line.
       for (line, other) in [(id.first, id.second), (id.second, id.first)] {
-        expect search.lines_of(line.family).has(line)
-        expect search.lines_across(line, other.family).has(other)
+        expect aim.lines_of(line.family).has(line)
+        expect aim.lines_across(line, other.family).has(other)
       }
     }
   }
@@ -91,7 +91,7 @@ test "the sieve keeps a crossing for a window at any corner of its tile or spot"
     var around = grid.window_search(Window.around(point, 0.0, 0.0), 0.0)
     around.sieve.is_on = true
     for (line, other) in [(id.first, id.second), (id.second, id.first)] {
-      expect around.sieve.keeps(around.search.sift(around.sieve, line), other)
+      expect around.sieve.keeps(around.aim.sift(around.sieve, line), other)
     }
   }
 }
@@ -129,7 +129,7 @@ test "a slanting panel has few more crossings proposed than an upright one, and 
   grid = Multigrid.symmetric(7)
   strip = [(0.0, 0.0), (300.0, 400.0), (296.0, 403.0), (-4.0, 3.0)].map(((x, y)) => Point { x, y })
   ids = grid.panel_search(Panel(strip), 0.0).ids()
-  upright = grid.search(Window { left: 0.0, bottom: 0.0, right: 500.0, top: 5.0 }).ids().count()
+  upright = grid.aim(Window { left: 0.0, bottom: 0.0, right: 500.0, top: 5.0 }).ids().count()
   expect ids.size < upright * 3 / 2 and Set.of(ids).size == ids.size
 }
 
