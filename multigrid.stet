@@ -5,6 +5,7 @@ pub module
 
 part src/tiles
 part src/regions
+part src/search
 part src/aim
 part src/sieve
 part src/window_search

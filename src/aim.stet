@@ -4,7 +4,7 @@
 // The crossing at p becomes a tile near M p + shift, where M is the sum of e eᵀ over the families'
 // edges e. The tile, or the spot, is never further from there than half of each edge put together.
 // So the window is widened by that much, to give the area where M p has to be. This uses floats,
-// since it only proposes crossings, and a few too many do no harm.
+// since it only proposes crossings.
 
 part of multigrid
 

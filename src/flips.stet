@@ -142,7 +142,9 @@ fn Multigrid.check_region(self, region: Region) fails Refusal {
 
   match region {
     :window(window) => @check_window(window)
-    :panel(panel) => for id in @panel_search(panel, 0.0).ids() { _ = @tile_unless_spot(region, id) }
+    :panel(panel) => for id in @search(:panel(panel)).panel_ids(panel) {
+      _ = @tile_unless_spot(region, id)
+    }
   }
 }
 
@@ -153,9 +155,9 @@ fn Multigrid.check_window(self, window: Window) fails Refusal {
   }
 
   if not window.is_valid() { fail :bad_window }
-  for id in @window_search(window, 0.0).ids() {
+  for id in @search(:window(window)).window_ids() {
     invariant every done: TileId {
-      if @window_search(window, 0.0).proposes(done) and not _rest.has_left(done) {
+      if @search(:window(window)).proposes_in_window(done) and not _rest.has_left(done) {
         @is_no_spot(:window(window), done)
       }
     }
@@ -282,10 +284,10 @@ fn Multigrid.add_passes(self, family: Size, to: Offset, region: Region, edit pas
 
   reach = from_steps(to - @families[family].offset).abs()
   match region {
-    :window(window) => for id in @window_search(window, reach).ids() {
+    :window(window) => for id in @search(:window(window), reach).window_ids() {
       @add_passes_over(id, family, to, region, edit passes)
     }
-    :panel(panel) => for id in @panel_search(panel, reach).ids() {
+    :panel(panel) => for id in @search(:panel(panel), reach).panel_ids(panel) {
       @add_passes_over(id, family, to, region, edit passes)
     }
   }

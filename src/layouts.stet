@@ -38,7 +38,7 @@ pub fn Multigrid.layout(self, panel: Panel) -> Layout fails Refusal {
 
   // No crossing that the search proposes leaves a hole, whether as a missing tile or as a spot.
   claim if succeeds {
-    @panel_search(panel, 0.0).ids() returns ids and every id in ids {
+    @search(:panel(panel)).panel_ids(panel) returns ids and every id in ids {
       @misses(:panel(panel), id) or any laid in result.tiles { laid.tile.id == id }
     }
   }
@@ -52,7 +52,7 @@ pub fn Multigrid.layout(self, panel: Panel) -> Layout fails Refusal {
   // Nobody orders too few tiles or too many.
   claim if succeeds { counts_each_once(result.cut_list, result.tiles) }
 
-  ids = @panel_search(panel, 0.0).ids()
+  ids = @search(:panel(panel)).panel_ids(panel)
   var tiles = List<PanelTile>()
   for index, id in ids {
     invariant every laid in tiles {

@@ -5,32 +5,19 @@
 
 part of multigrid
 
-data PanelSearch {
-  panel: read Panel,
-  reach: Point,  // How far outside the panel to look, along each axis.
-  aim: Aim,      // For the rectangle around all of that.
-  sieve: Sieve,
-}
-
-fn Multigrid.panel_search(self, panel: Panel, reach: F64) -> PanelSearch {
-  both_ways = Point { x: reach, y: reach }
-  aim = @aim(plane.widened(panels.bounds_of(panel), both_ways))
-  sieve = @sieve(:panel(panel), reach, aim.furthest)
-  PanelSearch { panel, reach: both_ways, aim, sieve }
-}
-
 // The crossings whose tiles or spots may reach the panel, in order of their identities.
-fn PanelSearch.ids(self) -> List<TileId> fails Refusal {
+fn Search.panel_ids(self, panel: Panel) -> List<TileId> fails Refusal {
   claim if fails { fails Refusal.too_far }
   claim if succeeds { are_in_order(result) }
 
   var ids = List<TileId>()
-  for family, numbers in @lines() {
+  for family, numbers in @panel_lines(panel) {
     for number in numbers.first..numbers.last + 1 {
       invariant are_in_order(ids) and every id in ids { id.first.is_before(family, number) }
 
       first = Line { family, number }
-      ids.append(@lines_across(first, family + 1).map(second => TileId { first, second }))
+      ids.append(@panel_lines_across(panel, first, family + 1)
+        .map(second => TileId { first, second }))
     }
   }
 
@@ -39,11 +26,11 @@ fn PanelSearch.ids(self) -> List<TileId> fails Refusal {
 
 // Each family's lines whose ribbons may reach the panel. The furthest of them pass by its points,
 // so a panel that's too far is refused here, before any time is spent on it.
-fn PanelSearch.lines(self) -> List<Numbers> fails Refusal {
+fn Search.panel_lines(self, panel: Panel) -> List<Numbers> fails Refusal {
   var found =
-    List.filled(@sieve.families.size, Numbers { first: lines.max_line, last: -lines.max_line })
+    List.filled(@aim.courses.size, Numbers { first: lines.max_line, last: -lines.max_line })
   var aim = copy @aim
-  for point in panels.points_of(@panel) {
+  for point in panels.points_of(panel) {
     window = plane.widened(Window.around(point, 0.0, 0.0), @reach)
     aim.area = area_for(window, aim.shift, aim.stray)
     for family, edit numbers in found {
@@ -57,16 +44,17 @@ fn PanelSearch.lines(self) -> List<Numbers> fails Refusal {
 
 // The lines that may cross this one in the panel, in order, from the families that aren't before
 // `first_family`.
-fn PanelSearch.lines_across(self, line: Line, first_family: Size) -> List<Line> fails Refusal {
+fn Search.panel_lines_across(self, panel: Panel, line: Line, first_family: Size) -> List<Line>
+    fails Refusal {
   claim if fails { fails Refusal.too_far }
   claim if succeeds {
-    are_all_before(result, max(first_family, @sieve.families.size), -lines.max_line)
+    are_all_before(result, max(first_family, @aim.courses.size), -lines.max_line)
       and every other in result { other.family >= first_family and other.family != line.family }
   }
 
-  (aims, sifted) = @stretches(line)
+  (aims, sifted) = @stretches(panel, line)
   var found = List<Line>()
-  for family in first_family..@sieve.families.size {
+  for family in first_family..@aim.courses.size {
     if family == line.family { continue }
 
     // Two stretches may propose the same line.
@@ -80,7 +68,7 @@ fn PanelSearch.lines_across(self, line: Line, first_family: Size) -> List<Line> 
         invariant are_all_before(found, family, number)
 
         other = Line { family, number }
-        if @sieve.keeps(sifted, other) { found.push(other) }
+        if sifted?.keeps(other) else true { found.push(other) }
       }
 
       next = max(next, numbers.last + 1)
@@ -90,12 +78,13 @@ fn PanelSearch.lines_across(self, line: Line, first_family: Size) -> List<Line> 
   found
 }
 
-// An aim at each stretch of a line's ribbon that's near the panel, and what's kept of them.
-fn PanelSearch.stretches(self, line: Line) -> (List<Aim>, Sifted) fails Refusal {
-  guide = @sieve.families[line.family].guide
+// An aim at each stretch of a line's ribbon that's near the panel, and what the sieve keeps of
+// them, if there's a sieve.
+fn Search.stretches(self, panel: Panel, line: Line) -> (List<Aim>, Sifted?) fails Refusal {
+  guide = @guides[line.family]
   Track { start, step, slack } = @aim.track(line, guide)
   reach = @aim.stray + @reach + slack
-  spans = panels.stretches(@panel, start + @aim.shift, step, reach)
+  spans = panels.stretches(panel, start + @aim.shift, step, reach)
   aims = spans.map(((low, high)) => {
     // Far past the last lines, rounding could lose a stretch where it should be refused.
     _ = @aim.numbers_between(guide, low, high)
@@ -103,7 +92,7 @@ fn PanelSearch.stretches(self, line: Line) -> (List<Aim>, Sifted) fails Refusal 
     Aim { ..@aim, area: plane.widened(ends.bounds(), slack) }
   })
 
-  (aims, @sieve.sift(line, spans))
+  (aims, @sieve.map(sieve => sieve.sift(line, guide, spans)))
 }
 
 // The claims are written in terms of these definitions, which are never built.

@@ -4,6 +4,13 @@ part of multigrid
 
 type Region = window(Window) | panel(read Panel)
 
+fn Region.bounds(self) -> Window {
+  match self {
+    :window(window) => window
+    :panel(panel) => panels.bounds_of(panel)
+  }
+}
+
 // Whether it meets a shape's inside, by more than rounding could account for.
 fn Region.overlaps(self, shape: Zonogon) -> Bool {
   match self {
@@ -91,9 +98,9 @@ spec fn Multigrid.misses(self, region: Region, id: TileId) -> Bool {
 spec fn Multigrid.has_no_spot(self, region: Region) -> Bool {
   match region {
     :window(window) => every id: TileId {
-      if @window_search(window, 0.0).proposes(id) { @is_no_spot(region, id) }
+      if @search(:window(window)).proposes_in_window(id) { @is_no_spot(region, id) }
     }
-    :panel(panel) => @panel_search(panel, 0.0).ids() returns ids
+    :panel(panel) => @search(:panel(panel)).panel_ids(panel) returns ids
       and every id in ids { @is_no_spot(region, id) }
   }
 }

@@ -73,7 +73,7 @@ pub fn Multigrid.panel_ribbon(self, line: Line, panel: Panel) -> List<Tile> fail
   }
 
   claim if succeeds {
-    @panel_search(panel, 0.0).lines_across(line, 0) returns crossed
+    @search(:panel(panel)).panel_lines_across(panel, line, 0) returns crossed
       and every other in crossed { @is_settled(:panel(panel), TileId(line, other), result) }
   }
 
@@ -84,7 +84,7 @@ pub fn Multigrid.panel_ribbon(self, line: Line, panel: Panel) -> List<Tile> fail
 
   @check_family(line.family)
 
-  crossed = @panel_search(panel, 0.0).lines_across(line, 0)
+  crossed = @search(:panel(panel)).panel_lines_across(panel, line, 0)
   var tiles = List<Tile>()
   for index, other in crossed {
     invariant tiles.all_distinct(tile => tile.id)

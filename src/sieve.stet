@@ -13,13 +13,9 @@ data Sieve {
   spare: F64,  // How far outside the region a tile is still kept.
   families: List<FloatFamily>,
   least_sine: F64,  // Between any two families.
-
-  // It's off for a few families, and near the last lines, where any crossing may be too far.
-  is_on: Bool,
 }
 
-// Its guide is the family that crosses it most squarely, and so gives its truest track.
-data FloatFamily { edge: Point, offset: F64, guide: Size }
+data FloatFamily { edge: Point, offset: F64 }
 
 // The parts of a line whose crossings are kept. A place on it goes by d, which is how far from the
 // origin the guide's line would be that crossed there.
@@ -48,9 +44,6 @@ data Mark {
   blur: F64,      // How far out those may be, for lines that cross too near to call.
 }
 
-// With no more than this many, a tile strays so little that sifting costs more than it saves.
-const few_families = 6
-
 // A piece isn't halved if it has just one crossing, whose edge goes at most √2 along the two axes.
 const one_edge = 1.5
 
@@ -61,21 +54,11 @@ const least_share = 1e-6
 const most_rounding = 0.01
 
 // A line that slides by up to `reach` moves a tile by a whole edge, or not at all.
-fn Multigrid.sieve(self, region: Region, reach: F64, furthest: F64) -> Sieve {
+fn Multigrid.sieve(self, region: Region, reach: F64) -> Sieve {
   var families = List<FloatFamily>(), least_sine = lines.sine_unit
   for family, own in @families {
-    var guide: Size = 0, most = 0
-    for other in 0..@families.size {
-      sine = @sine(family, other).abs()
-      if sine > most { (guide, most) = (other, sine) }
-      if other != family { least_sine = min(least_sine, sine) }
-    }
-
-    families.push(FloatFamily {
-      edge: @edge(family).point(),
-      offset: from_steps(own.offset),
-      guide,
-    })
+    families.push(FloatFamily { edge: @edge(family).point(), offset: from_steps(own.offset) })
+    for other in 0..family { least_sine = min(least_sine, @sine(family, other).abs()) }
   }
 
   Sieve {
@@ -83,21 +66,18 @@ fn Multigrid.sieve(self, region: Region, reach: F64, furthest: F64) -> Sieve {
     spare: reach.ceil() + most_rounding,
     families,
     least_sine: F64(least_sine) / F64(lines.sine_unit),
-    is_on: @families.size > few_families and furthest < 0.999 * F64(lines.max_line),
   }
 }
 
 // The spans are the ranges of d, in order, outside which the line's ribbon can't reach the region.
-fn Sieve.sift(self, line: Line, spans: [(F64, F64)]) -> Sifted {
+fn Sieve.sift(self, line: Line, guide: Size, spans: [(F64, F64)]) -> Sifted {
   claim result.line == line
 
-  if not @is_on { return Sifted { line, levels: [], doubt: 0.0, kept: [] } }
-
   own = @families[line.family]
-  (guide, distance) = (@families[own.guide].edge, F64(line.number) + own.offset)
+  (across, distance) = (@families[guide].edge, F64(line.number) + own.offset)
   along = Point { x: -own.edge.y, y: own.edge.x }
-  sine = plane.level(guide, along)
-  (start, step) = (Point { x: guide.y, y: -guide.x } * (distance / sine), along / sine)
+  sine = plane.level(across, along)
+  (start, step) = (Point { x: across.y, y: -across.x } * (distance / sine), along / sine)
   var levels = @families.map(family => {
     FloatFamily { edge, offset, .. } = family
     slope = plane.level(edge, step)
@@ -171,12 +151,10 @@ fn bounds_between(from: Mark, to: Mark, width: Point) -> Window {
   Window.around((from.middle + to.middle) / 2.0, size.x + blur, size.y + blur)
 }
 
-// Whether the crossing of a sifted line and another may reach the region.
-fn Sieve.keeps(self, sifted: Sifted, other: Line) -> Bool {
-  if not @is_on { return true }
-
-  Level { start, slope, .. } = sifted.levels[other.family]
-  (at, blur) = ((F64(other.number) - start) / slope, sifted.doubt / slope.abs())
-  next = sifted.kept.partition_point(range => range.1 < at - blur)
-  next < sifted.kept.size and sifted.kept[next].0 <= at + blur
+// Whether the line's crossing with another may reach the region.
+fn Sifted.keeps(self, other: Line) -> Bool {
+  Level { start, slope, .. } = @levels[other.family]
+  (at, blur) = ((F64(other.number) - start) / slope, @doubt / slope.abs())
+  next = @kept.partition_point(range => range.1 < at - blur)
+  next < @kept.size and @kept[next].0 <= at + blur
 }

@@ -88,10 +88,10 @@ test "the sieve keeps a crossing for a window at any corner of its tile or spot"
     id = any_crossing(edit rng, loose.family_count())
     grid = crowded(edit rng, loose, id) else continue
     point = one_of(edit rng, points_around(grid, id))
-    var around = grid.window_search(Window.around(point, 0.0, 0.0), 0.0)
-    around.sieve.is_on = true
+    region = Region.window(Window.around(point, 0.0, 0.0))
+    (search, sieve) = (grid.search(region), grid.sieve(region, 0.0))
     for (line, other) in [(id.first, id.second), (id.second, id.first)] {
-      expect around.sieve.keeps(around.aim.sift(around.sieve, line), other)
+      expect search.sift(sieve, line).keeps(other)
     }
   }
 }
@@ -114,13 +114,12 @@ test "the search proposes a crossing for a panel at any corner of its tile or sp
     grid = crowded(edit rng, loose, id) else continue
     points = points_around(grid, id)
     panel = panel_touching(edit rng, one_of(edit rng, points)) else continue
-    var search = grid.panel_search(panel, 0.0)
-    search.sieve.is_on = true
+    search = Search { ..grid.search(:panel(panel)), sieve: grid.sieve(:panel(panel), 0.0) }
     for (line, other) in [(id.first, id.second), (id.second, id.first)] {
-      expect search.lines()[line.family].has(line)
-      (parts, sifted) = search.stretches(line)
+      expect search.panel_lines(panel)[line.family].has(line)
+      (parts, sifted) = search.stretches(panel, line)
       expect parts.any(part => part.lines_across(line, other.family).has(other))
-      expect search.sieve.keeps(sifted, other)
+      expect sifted?.keeps(other) == true
     }
   }
 }
@@ -128,8 +127,10 @@ test "the search proposes a crossing for a panel at any corner of its tile or sp
 test "a slanting panel has few more crossings proposed than an upright one, and none twice" {
   grid = Multigrid.symmetric(7)
   strip = [(0.0, 0.0), (300.0, 400.0), (296.0, 403.0), (-4.0, 3.0)].map(((x, y)) => Point { x, y })
-  ids = grid.panel_search(Panel(strip), 0.0).ids()
-  upright = grid.aim(Window { left: 0.0, bottom: 0.0, right: 500.0, top: 5.0 }).ids().count()
+  panel = Panel(strip)
+  ids = grid.search(:panel(panel)).panel_ids(panel)
+  window = Window { left: 0.0, bottom: 0.0, right: 500.0, top: 5.0 }
+  upright = Search { ..grid.search(:window(window)), sieve: none }.window_ids().count()
   expect ids.size < upright * 3 / 2 and Set.of(ids).size == ids.size
 }
 
@@ -142,7 +143,7 @@ test "at a high order, a window or panel of any shape has few crossings proposed
 
   window =
     one_of(edit rng, [Window.around(corner, length, width), Window.around(corner, width, length)])
-  expect grid.window_search(window, 0.0).ids().count() <= 2 * grid.tiles(window).size + 20
+  expect grid.search(:window(window)).window_ids().count() <= 2 * grid.tiles(window).size + 20
 
   // A frame has a narrow border all round, and a ribbon may cross it twice.
   along = Point { x: radians.cos(), y: radians.sin() }
@@ -154,7 +155,7 @@ test "at a high order, a window or panel of any shape has few crossings proposed
     ways.map(way => corner + way * (length / 4.0)),
   ])
   panel = one_of(edit rng, [strip, frame])
-  expect grid.panel_search(panel, 0.0).ids().size <= 3 * grid.layout(panel).tiles.size + 20
+  expect grid.search(:panel(panel)).panel_ids(panel).size <= 3 * grid.layout(panel).tiles.size + 20
 }
 
 // Seven or more families, whose offsets often make spots and flips that happen at once.
@@ -174,19 +175,19 @@ test "a crossing that's sifted out has no tile, spot or flip in the region" (see
   to = grid.families[family].offset
     + (to_steps(reach) else panic("it's small")) * one_of(edit rng, [-1, 1])
 
-  var search = grid.window_search(window, reach)
-  kept = Set.of(grid.window_search(window, reach).ids().list())
-  search.sieve.is_on = false
-  for id in search.ids() {
+  var search = grid.search(:window(window), reach)
+  kept = Set.of(grid.search(:window(window), reach).window_ids().list())
+  search.sieve = none
+  for id in search.window_ids() {
     if not kept.has(id) { expect_unseen(grid, id, family, to, :window(window)) }
   }
 
   corners = List.filled_by(3, _ => center + Point { x: rng.float(), y: rng.float() } * 6.0)
   panel = Panel(corners)
-  var around = grid.panel_search(panel, reach)
-  left = Set.of(around.ids())
-  around.sieve.is_on = false
-  for id in around.ids() {
+  var around = grid.search(:panel(panel), reach)
+  left = Set.of(around.panel_ids(panel))
+  around.sieve = none
+  for id in around.panel_ids(panel) {
     if not left.has(id) { expect_unseen(grid, id, family, to, :panel(panel)) }
   }
 }

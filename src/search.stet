@@ -1,0 +1,38 @@
+// Proposes the crossings whose tiles or spots may reach a region. Exact arithmetic then decides
+// about each, so a few too many do no harm.
+//
+// An aim gives the line numbers that can reach the rectangle around the region. At a high order
+// that's far too many, so a sieve then thins them out.
+
+part of multigrid
+
+data Search {
+  region: Region,
+  reach: Point,  // How far outside the region to look, along each axis.
+  aim: Aim,      // At the rectangle around all of that.
+
+  // For each family, the one that crosses it most squarely, and so gives its truest track.
+  guides: List<Size>,
+  sieve: Sieve?,
+}
+
+// With no more than this many, a tile strays so little that sifting costs more than it saves.
+const few_families = 6
+
+// It allows for one family's lines sliding by up to `reach`.
+fn Multigrid.search(self, region: Region, reach: F64 = 0.0) -> Search {
+  both_ways = Point { x: reach, y: reach }
+  aim = @aim(plane.widened(region.bounds(), both_ways))
+  guides = List.filled_by(@families.size, family => @guide_of(family))
+
+  // Near the last lines any crossing may be too far, so none can be passed over.
+  can_sift = @families.size > few_families and aim.furthest < 0.999 * F64(lines.max_line)
+  sieve: Sieve? = if can_sift { @sieve(region, reach) } else { none }
+  Search { region, reach: both_ways, aim, guides, sieve }
+}
+
+fn Multigrid.guide_of(self, family: Size) -> Size {
+  own = @families[family].direction
+  guide = @families.find_max_by(other => lines.sine(own, other.direction).abs())
+  guide else panic("a grid has families")
+}
