@@ -136,36 +136,6 @@ fn Multigrid.moved(self, family: Size, offset: Offset) -> Multigrid {
   Multigrid { families }
 }
 
-// Refuses the region if `tiles` or `layout` would.
-fn Multigrid.check_region(self, region: Region) fails Refusal {
-  claim if succeeds { @has_no_spot(region) }
-
-  match region {
-    :window(window) => @check_window(window)
-    :panel(panel) => for id in @search(:panel(panel)).panel_ids(panel) {
-      _ = @tile_unless_spot(region, id)
-    }
-  }
-}
-
-fn Multigrid.check_window(self, window: Window) fails Refusal {
-  claim if succeeds { @has_no_spot(:window(window)) }
-  claim if fails Refusal.too_close(spot) {
-    any id: TileId { @is_refused_at(:window(window), id, spot) }
-  }
-
-  if not window.is_valid() { fail :bad_window }
-  for id in @search(:window(window)).window_ids() {
-    invariant every done: TileId {
-      if @search(:window(window)).proposes_in_window(done) and not _rest.has_left(done) {
-        @is_no_spot(:window(window), done)
-      }
-    }
-
-    _ = @tile_in(:window(window), id)
-  }
-}
-
 // The flips in a region as a family slides to an offset, in no particular order.
 fn Multigrid.passes_to(self, family: Size, end: Offset, region: Region) -> List<Pass>
     fails Refusal {
@@ -283,14 +253,7 @@ fn Multigrid.add_passes(self, family: Size, to: Offset, region: Region, edit pas
   }
 
   reach = from_steps(to - @families[family].offset).abs()
-  match region {
-    :window(window) => for id in @search(:window(window), reach).window_ids() {
-      @add_passes_over(id, family, to, region, edit passes)
-    }
-    :panel(panel) => for id in @search(:panel(panel), reach).panel_ids(panel) {
-      @add_passes_over(id, family, to, region, edit passes)
-    }
-  }
+  for id in @search(region, reach).ids() { @add_passes_over(id, family, to, region, edit passes) }
 }
 
 // The same, for just one crossing.

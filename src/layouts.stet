@@ -38,8 +38,8 @@ pub fn Multigrid.layout(self, panel: Panel) -> Layout fails Refusal {
 
   // No crossing that the search proposes leaves a hole, whether as a missing tile or as a spot.
   claim if succeeds {
-    @search(:panel(panel)).panel_ids(panel) returns ids and every id in ids {
-      @misses(:panel(panel), id) or any laid in result.tiles { laid.tile.id == id }
+    every id: TileId {
+      if @search(:panel(panel)).proposes(id) { @is_laid_out(panel, id, result.tiles) }
     }
   }
 
@@ -52,16 +52,18 @@ pub fn Multigrid.layout(self, panel: Panel) -> Layout fails Refusal {
   // Nobody orders too few tiles or too many.
   claim if succeeds { counts_each_once(result.cut_list, result.tiles) }
 
-  ids = @search(:panel(panel)).panel_ids(panel)
   var tiles = List<PanelTile>()
-  for index, id in ids {
+  for id in @search(:panel(panel)).ids() {
     invariant every laid in tiles {
-      every later in index..ids.size { laid.tile.id.precedes(ids[later]) }
+      every later: TileId {
+        if _rest.has_left(later) { laid.tile.id.precedes(later) }
+      }
     }
 
-    invariant every done in ids[..index] {
-      @is_no_spot(:panel(panel), done)
-        and (@misses(:panel(panel), done) or any laid in tiles { laid.tile.id == done })
+    invariant every done: TileId {
+      if @search(:panel(panel)).proposes(done) and not _rest.has_left(done) {
+        @is_laid_out(panel, done, tiles) and @is_no_spot(:panel(panel), done)
+      }
     }
 
     tile = @tile_unless_spot(:panel(panel), id) else continue
@@ -123,6 +125,13 @@ fn Multigrid.rows_by_families(self, tiles: [PanelTile]) -> List<CutRow> {
   }
 
   rows.values()
+}
+
+// The claims are written in terms of these definitions, which are never built.
+
+// Whether a crossing's tile is listed, unless it has no part in the panel.
+spec fn Multigrid.is_laid_out(self, panel: Panel, id: TileId, tiles: [PanelTile]) -> Bool {
+  @misses(:panel(panel), id) or any laid in tiles { laid.tile.id == id }
 }
 
 // Whether some rows count every whole tile once as whole, and every other once as cut.

@@ -5,6 +5,17 @@
 
 part of multigrid
 
+// A panel's crossings are all found before any is tried. So one that's too far is refused for that,
+// whatever spots it has.
+type PanelIds { ids: List<TileId>, given: Size }
+  claim are_in_order(@ids)
+
+fn PanelIds.next(edit self) -> TileId? {
+  id = try @ids.get(@given)
+  @given += 1
+  id
+}
+
 // The crossings whose tiles or spots may reach the panel, in order of their identities.
 fn Search.panel_ids(self, panel: Panel) -> List<TileId> fails Refusal {
   claim if fails { fails Refusal.too_far }
@@ -96,6 +107,10 @@ fn Search.stretches(self, panel: Panel, line: Line) -> (List<Aim>, Sifted?) fail
 }
 
 // The claims are written in terms of these definitions, which are never built.
+
+spec fn PanelIds.has_left(self, id: TileId) -> Bool {
+  any i in @given..@ids.size { @ids[i] == id }
+}
 
 spec fn are_in_order(ids: [TileId]) -> Bool {
   every j in 0..ids.size {

@@ -34,6 +34,23 @@ fn Region.place_of(self, bounds: Window) -> Place {
   }
 }
 
+// Refuses the region if `tiles` or `layout` would, without the time or the room for their answer.
+fn Multigrid.check_region(self, region: Region) fails Refusal {
+  claim if succeeds { @has_no_spot(region) }
+  claim if fails Refusal.too_close(spot) {
+    any id: TileId { @is_refused_at(region, id, spot) }
+  }
+
+  if region is :window(window) and not window.is_valid() { fail :bad_window }
+  for id in @search(region).ids() {
+    invariant every done: TileId {
+      if @search(region).proposes(done) and not _rest.has_left(done) { @is_no_spot(region, done) }
+    }
+
+    _ = @tile_unless_spot(region, id)
+  }
+}
+
 // The tile with this identity, if it overlaps the region.
 fn Multigrid.tile_in(self, region: Region, id: TileId) -> Tile? fails Refusal {
   claim if succeeds and result is some(tile) {
@@ -96,12 +113,8 @@ spec fn Multigrid.misses(self, region: Region, id: TileId) -> Bool {
 
 // Whether no crossing that the search proposes is a spot that reaches the region.
 spec fn Multigrid.has_no_spot(self, region: Region) -> Bool {
-  match region {
-    :window(window) => every id: TileId {
-      if @search(:window(window)).proposes_in_window(id) { @is_no_spot(region, id) }
-    }
-    :panel(panel) => @search(:panel(panel)).panel_ids(panel) returns ids
-      and every id in ids { @is_no_spot(region, id) }
+  @search(region).ids() succeeds and every id: TileId {
+    if @search(region).proposes(id) { @is_no_spot(region, id) }
   }
 }
 

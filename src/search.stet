@@ -36,3 +36,57 @@ fn Multigrid.guide_of(self, family: Size) -> Size {
   guide = @families.find_max_by(other => lines.sine(own, other.direction).abs())
   guide else panic("a grid has families")
 }
+
+// The crossings whose tiles or spots may reach the region, in order of their identities.
+fn Search.ids(take self) -> Proposals fails Refusal {
+  claim if fails { fails Refusal.too_far }
+  claim if succeeds {
+    every id: TileId { result.has_left(id) == @proposes(id) }
+  }
+
+  match @region {
+    :window(_) => :window(@window_ids())
+    :panel(panel) => :panel(PanelIds { ids: @panel_ids(panel), given: 0 })
+  }
+}
+
+type Proposals = window(WindowIds) | panel(PanelIds)
+
+Proposals is Iterator {
+  fn next(edit self) -> TileId? fails Refusal {
+    claim if fails { fails Refusal.too_far }
+    claim if succeeds {
+      every id: TileId { (old self).has_left(id) == (result == id or @has_left(id)) }
+    }
+
+    claim if succeeds {
+      every id: TileId {
+        if @has_left(id) { result is some(given) and given.precedes(id) }
+      }
+    }
+
+    match edit self {
+      :window(ids) => ids.next()
+      :panel(ids) => ids.next()
+    }
+  }
+}
+
+// The claims are written in terms of these definitions, which are never built.
+
+// Whether the search tries a crossing. That it tries all those that reach the region is only
+// tested.
+spec fn Search.proposes(self, id: TileId) -> Bool {
+  match @region {
+    :window(_) => @aim.proposes(id) and @is_kept(id)
+    :panel(panel) => @panel_ids(panel) returns ids and ids.has(id)
+  }
+}
+
+// Whether a crossing is still to come.
+spec fn Proposals.has_left(self, id: TileId) -> Bool {
+  match self {
+    :window(ids) => ids.has_left(id)
+    :panel(ids) => ids.has_left(id)
+  }
+}

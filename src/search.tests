@@ -127,10 +127,9 @@ test "the search proposes a crossing for a panel at any corner of its tile or sp
 test "a slanting panel has few more crossings proposed than an upright one, and none twice" {
   grid = Multigrid.symmetric(7)
   strip = [(0.0, 0.0), (300.0, 400.0), (296.0, 403.0), (-4.0, 3.0)].map(((x, y)) => Point { x, y })
-  panel = Panel(strip)
-  ids = grid.search(:panel(panel)).panel_ids(panel)
+  ids = grid.search(:panel(Panel(strip))).ids().list()
   window = Window { left: 0.0, bottom: 0.0, right: 500.0, top: 5.0 }
-  upright = Search { ..grid.search(:window(window)), sieve: none }.window_ids().count()
+  upright = Search { ..grid.search(:window(window)), sieve: none }.ids().count()
   expect ids.size < upright * 3 / 2 and Set.of(ids).size == ids.size
 }
 
@@ -143,7 +142,7 @@ test "at a high order, a window or panel of any shape has few crossings proposed
 
   window =
     one_of(edit rng, [Window.around(corner, length, width), Window.around(corner, width, length)])
-  expect grid.search(:window(window)).window_ids().count() <= 2 * grid.tiles(window).size + 20
+  expect grid.search(:window(window)).ids().count() <= 2 * grid.tiles(window).size + 20
 
   // A frame has a narrow border all round, and a ribbon may cross it twice.
   along = Point { x: radians.cos(), y: radians.sin() }
@@ -155,7 +154,7 @@ test "at a high order, a window or panel of any shape has few crossings proposed
     ways.map(way => corner + way * (length / 4.0)),
   ])
   panel = one_of(edit rng, [strip, frame])
-  expect grid.search(:panel(panel)).panel_ids(panel).size <= 3 * grid.layout(panel).tiles.size + 20
+  expect grid.search(:panel(panel)).ids().count() <= 3 * grid.layout(panel).tiles.size + 20
 }
 
 // Seven or more families, whose offsets often make spots and flips that happen at once.
@@ -175,27 +174,16 @@ test "a crossing that's sifted out has no tile, spot or flip in the region" (see
   to = grid.families[family].offset
     + (to_steps(reach) else panic("it's small")) * one_of(edit rng, [-1, 1])
 
-  var search = grid.search(:window(window), reach)
-  kept = Set.of(grid.search(:window(window), reach).window_ids().list())
-  search.sieve = none
-  for id in search.window_ids() {
-    if not kept.has(id) { expect_unseen(grid, id, family, to, :window(window)) }
+  panel = Panel(List.filled_by(3, _ => center + Point { x: rng.float(), y: rng.float() } * 6.0))
+  for region in [Region.window(window), Region.panel(panel)] {
+    kept = Set.of(grid.search(region, reach).ids().list())
+    for id in (Search { ..grid.search(region, reach), sieve: none }).ids() {
+      if kept.has(id) { continue }
+      var passes = List<Pass>()
+      grid.add_passes_over(id, family, to, region, edit passes)
+      expect passes.is_empty() and grid.tile_in(region, id) is none
+    }
   }
-
-  corners = List.filled_by(3, _ => center + Point { x: rng.float(), y: rng.float() } * 6.0)
-  panel = Panel(corners)
-  var around = grid.search(:panel(panel), reach)
-  left = Set.of(around.panel_ids(panel))
-  around.sieve = none
-  for id in around.panel_ids(panel) {
-    if not left.has(id) { expect_unseen(grid, id, family, to, :panel(panel)) }
-  }
-}
-
-fn expect_unseen(grid: Multigrid, id: TileId, family: Size, to: Offset, region: Region) {
-  var passes = List<Pass>()
-  grid.add_passes_over(id, family, to, region, edit passes)
-  expect passes.is_empty() and grid.tile_in(region, id) is none
 }
 
 test "a vast strip is refused for its first spot, without sifting all of it" {

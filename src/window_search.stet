@@ -5,7 +5,7 @@ part of multigrid
 
 // The crossings whose tiles or spots may reach the aim's window, in order of their identities.
 fn Search.window_ids(take self) -> WindowIds {
-  claim every id: TileId { result.has_left(id) == @proposes_in_window(id) }
+  claim every id: TileId { result.has_left(id) == (@aim.proposes(id) and @is_kept(id)) }
 
   WindowIds {
     first: Cursor { family: -1, number: 0, last: 0 },
@@ -31,43 +31,41 @@ fn Cursor.before(family: Size, numbers: Numbers) -> Cursor {
 
 fn Cursor.line(self) -> Line { Line { family: @family, number: @number } }
 
-WindowIds is Iterator {
-  // It counts like an odometer, whose fastest wheel is the second line's number.
-  fn next(edit self) -> TileId? fails Refusal {
-    claim if fails { fails Refusal.too_far }
-    claim identical(@search, old @search)
-    claim if succeeds {
-      every id: TileId { (old self).has_left(id) == (result == id or @has_left(id)) }
+// It counts like an odometer, whose fastest wheel is the second line's number.
+fn WindowIds.next(edit self) -> TileId? fails Refusal {
+  claim if fails { fails Refusal.too_far }
+  claim identical(@search, old @search)
+  claim if succeeds {
+    every id: TileId { (old self).has_left(id) == (result == id or @has_left(id)) }
+  }
+
+  claim if succeeds {
+    every id: TileId {
+      if @has_left(id) { result is some(given) and given.precedes(id) }
     }
+  }
 
-    claim if succeeds {
-      every id: TileId {
-        if @has_left(id) { result is some(given) and given.precedes(id) }
-      }
-    }
+  loop {
+    // It only skips crossings that the sieve doesn't keep.
+    invariant every id: TileId { @has_left(id) == (old self).has_left(id) }
 
-    loop {
-      // It only skips crossings that the sieve doesn't keep.
-      invariant every id: TileId { @has_left(id) == (old self).has_left(id) }
-
-      if @second.number < @second.last {
-        @second.number += 1
-        id = TileId { first: @first.line(), second: @second.line() }
-        sieve = @search.sieve else return id
-        if @latest?.line != id.first { @latest = @search.sift(sieve, id.first) }
-        if @latest is some(sifted) and sifted.keeps(id.second) { return id }
-      } else if @second.family + 1 < @search.aim.courses.size {
-        family = @second.family + 1
-        @second = Cursor.before(family, @search.aim.lines_across(@first.line(), family))
-      } else if @first.number < @first.last {
-        @first.number += 1
-        @second.family = @first.family
-      } else if @first.family + 1 < @search.aim.courses.size {
-        family = @first.family + 1
-        @first = Cursor.before(family, @search.aim.lines_of(family))
-      } else {
-        return none
-      }
+    if @second.number < @second.last {
+      @second.number += 1
+      id = TileId { first: @first.line(), second: @second.line() }
+      sieve = @search.sieve else return id
+      if @latest?.line != id.first { @latest = @search.sift(sieve, id.first) }
+      if @latest is some(sifted) and sifted.keeps(id.second) { return id }
+    } else if @second.family + 1 < @search.aim.courses.size {
+      family = @second.family + 1
+      @second = Cursor.before(family, @search.aim.lines_across(@first.line(), family))
+    } else if @first.number < @first.last {
+      @first.number += 1
+      @second.family = @first.family
+    } else if @first.family + 1 < @search.aim.courses.size {
+      family = @first.family + 1
+      @first = Cursor.before(family, @search.aim.lines_of(family))
+    } else {
+      return none
     }
   }
 }
@@ -81,10 +79,7 @@ fn Search.sift(self, sieve: Sieve, line: Line) -> Sifted {
 
 // The claims are written in terms of these definitions, which are never built.
 
-// Whether the search tries a crossing. That it tries all those that reach the window is only
-// tested.
-spec fn Search.proposes_in_window(self, id: TileId) -> Bool { @aim.proposes(id) and @is_kept(id) }
-
+// Whether the sieve lets a window's crossing through.
 spec fn Search.is_kept(self, id: TileId) -> Bool {
   sieve = @sieve else return true
   @sift(sieve, id.first) returns _

@@ -20,9 +20,7 @@ pub fn Multigrid.tiles(self, window: Window) -> List<Tile> fails Refusal {
   // No crossing that the search proposes leaves a hole, whether as a missing tile or as a spot.
   claim if succeeds {
     every id: TileId {
-      if @search(:window(window)).proposes_in_window(id) {
-        @is_settled(:window(window), id, result)
-      }
+      if @search(:window(window)).proposes(id) { @is_settled(:window(window), id, result) }
     }
   }
 
@@ -37,7 +35,7 @@ pub fn Multigrid.tiles(self, window: Window) -> List<Tile> fails Refusal {
   if not window.is_valid() { fail :bad_window }
 
   var tiles = List<Tile>()
-  for id in @search(:window(window)).window_ids() {
+  for id in @search(:window(window)).ids() {
     invariant every j in 0..tiles.size {
       every i in 0..j { tiles[i].id.precedes(tiles[j].id) }
     }
@@ -49,7 +47,7 @@ pub fn Multigrid.tiles(self, window: Window) -> List<Tile> fails Refusal {
     }
 
     invariant every done: TileId {
-      if @search(:window(window)).proposes_in_window(done) and not _rest.has_left(done) {
+      if @search(:window(window)).proposes(done) and not _rest.has_left(done) {
         @is_settled(:window(window), done, tiles) and @is_no_spot(:window(window), done)
       }
     }
