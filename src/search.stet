@@ -23,18 +23,25 @@ const few_families = 6
 fn Multigrid.search(self, region: Region, reach: F64 = 0.0) -> Search {
   both_ways = Point { x: reach, y: reach }
   aim = @aim(plane.widened(region.bounds(), both_ways))
-  guides = List.filled_by(@families.size, family => @guide_of(family))
 
   // Near the last lines any crossing may be too far, so none can be passed over.
   can_sift = @families.size > few_families and aim.furthest < 0.999 * F64(lines.max_line)
   sieve: Sieve? = if can_sift { @sieve(region, reach) } else { none }
-  Search { region, reach: both_ways, aim, guides, sieve }
+  Search { region, reach: both_ways, aim, guides: @guides(), sieve }
 }
 
-fn Multigrid.guide_of(self, family: Size) -> Size {
-  own = @families[family].direction
-  guide = @families.find_max_by(other => lines.sine(own, other.direction).abs())
-  guide else panic("a grid has families")
+// A sine has the same size either way round, so each pair of families is only tried once.
+fn Multigrid.guides(self) -> List<Size> {
+  var guides = List<Size>.filled(@families.size, 0), best = List.filled(@families.size, 0)
+  for second in 0..@families.size {
+    for first in 0..second {
+      sine = @sine(first, second).abs()
+      if sine > best[first] { (guides[first], best[first]) = (second, sine) }
+      if sine > best[second] { (guides[second], best[second]) = (first, sine) }
+    }
+  }
+
+  guides
 }
 
 // The crossings whose tiles or spots may reach the region, in order of their identities.

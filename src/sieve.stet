@@ -55,10 +55,13 @@ const most_rounding = 0.01
 
 // A line that slides by up to `reach` moves a tile by a whole edge, or not at all.
 fn Multigrid.sieve(self, region: Region, reach: F64) -> Sieve {
-  var families = List<FloatFamily>(), least_sine = lines.sine_unit
-  for family, own in @families {
-    families.push(FloatFamily { edge: @edge(family).point(), offset: from_steps(own.offset) })
-    for other in 0..family { least_sine = min(least_sine, @sine(family, other).abs()) }
+  families = List.filled_by(@families.size, family => {
+    FloatFamily { edge: @edge(family).point(), offset: from_steps(@families[family].offset) }
+  })
+
+  var least_sine = lines.sine_unit
+  for second in 0..@families.size {
+    for first in 0..second { least_sine = min(least_sine, @sine(first, second).abs()) }
   }
 
   Sieve {
