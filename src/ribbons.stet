@@ -38,6 +38,8 @@ pub fn Multigrid.ribbon(self, line: Line, window: Window) -> List<Tile> fails Re
   @check_family(line.family)
   if not window.is_valid() { fail :bad_window }
 
+  // This doesn't sift. A ribbon has just one stretch near a window, and the crossings there that
+  // miss only cost a few times what the aim does.
   aim = @aim(window)
   var tiles = List<Tile>()
   for family in 0..@families.size {
@@ -84,6 +86,7 @@ pub fn Multigrid.panel_ribbon(self, line: Line, panel: Panel) -> List<Tile> fail
 
   @check_family(line.family)
 
+  // This sifts, since it would pay for the crossings that miss each time that it met the border.
   crossed = @search(:panel(panel)).panel_lines_across(panel, line, 0)
   var tiles = List<Tile>()
   for index, other in crossed {
