@@ -14,11 +14,14 @@ part src/windows
 part src/layouts
 part src/neighbors
 part src/ribbons
+part src/slides
+part src/passes
 part src/flips
 part src/stops
 part src/proofs/tiles
 part src/proofs/neighbors
 part src/proofs/ribbons
+part src/proofs/passes
 part src/proofs/flips
 part src/proofs/stops
 
