@@ -55,8 +55,7 @@ fn Multigrid.flip_of(self, pass: Pass, is_rising: Bool) -> Flip {
   flip
 }
 
-// A corner beside a pass's crossing, but with 0 for its own three families. The moving family isn't
-// looked at, since this grid may have it far from there.
+// A corner beside a pass's crossing, but for the moving family's number.
 fn Multigrid.corner_beside(self, trio: [Line; 3]) -> Corner {
   proved require @is_trio(trio)
 
@@ -64,16 +63,12 @@ fn Multigrid.corner_beside(self, trio: [Line; 3]) -> Corner {
     is_among(family, trio) or @is_next_left(crossing_of(trio, 0), family, result[family])
   }
 
-  (first, second) = (@placed(trio[1]), @placed(trio[2]))
-  var corner = List.filled(@families.size, 0)
-  for family in 0..@families.size {
-    if family == trio[0].family or family == trio[1].family or family == trio[2].family { continue }
-    strip = lines.locate(first, second, @families[family]) else panic("a pass isn't too far")
-    if strip.too_close is not none { panic("a pass isn't at a spot") }
-    corner[family] = strip.next
-  }
-
-  corner
+  // `pass_in` made the same survey, and only gave a pass if it was clear. Its grid differed from
+  // this one in just the moving family, which the survey leaves out.
+  id = TileId { first: trio[1], second: trio[2] }
+  crossing = @survey(id, moving: trio[0].family) catch _ { panic("a pass isn't too far") }
+  if not crossing.too_close.is_empty() { panic("a pass isn't at a spot") }
+  take crossing.base
 }
 
 // The corner for the small triangle among three lines, given which side of the first line the other
@@ -100,20 +95,26 @@ fn Multigrid.tiles_around(self, corner: [Int], trio: [Line; 3]) -> [Tile; 3] {
 
   claim has_ids_of(result, trio) and every index in 0..3 { @is_laid_at(result[index], corner) }
 
-  [a, b, c] = trio
-  [@tile_at(corner, b, c), @tile_at(corner, a, b), @tile_at(corner, a, c)]
+  [a, b, c] = ids_of(trio)
+  [@tile_at(corner, a), @tile_at(corner, b), @tile_at(corner, c)]
 }
 
-// The tile of two lines that has this corner.
-fn Multigrid.tile_at(self, corner: [Int], a: Line, b: Line) -> Tile {
-  proved require a.family != b.family and @is_in_range(corner)
+// The identities of the tiles that three lines make, in the order that a flip has them.
+fn ids_of(trio: [Line; 3]) -> [TileId; 3] {
+  [a, b, c] = trio
+  [TileId(b, c), TileId(a, b), TileId(a, c)]
+}
 
-  claim result.id == TileId(a, b) and @is_laid_at(result, corner)
+// The tile with this identity that has this corner.
+fn Multigrid.tile_at(self, corner: [Int], id: TileId) -> Tile {
+  proved require @is_in_range(corner)
+
+  claim result.id == id and @is_laid_at(result, corner)
 
   var base = copy corner
-  base[a.family] = a.number
-  base[b.family] = b.number
-  @lay_tile(TileId(a, b), base)
+  base[id.first.family] = id.first.number
+  base[id.second.family] = id.second.number
+  @lay_tile(id, base)
 }
 
 // The claims are written in terms of these definitions, which are never built.

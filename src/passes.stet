@@ -10,10 +10,7 @@ data Pass { lines: [Line; 3], offset: Int, doubt: Int }
     and lines[1].family != lines[2].family
 
 // The identities of the tiles that it moves.
-fn Pass.ids(self) -> [TileId; 3] {
-  [a, b, c] = @lines
-  [TileId(b, c), TileId(a, b), TileId(a, c)]
-}
+fn Pass.ids(self) -> [TileId; 3] { ids_of(@lines) }
 
 // The passes that show in a region during a whole slide, in the order that they happen. Whatever
 // can refuse a slide on its way is checked here.
@@ -130,8 +127,7 @@ fn Multigrid.pass_in(self, region: Region, line: Line, id: TileId, is_rising: Bo
       and @is_timed(pass, @families[line.family].offset, is_rising)
   }
 
-  var crossing = @survey(id)
-  crossing.too_close.retain(near => near.family != line.family)
+  var crossing = @survey(id, moving: line.family)
   if not crossing.too_close.is_empty() {
     crossing.too_close.push(line)
     @refuse_if_reached(region, @spot(crossing))

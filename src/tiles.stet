@@ -120,14 +120,20 @@ fn Multigrid.check_family(self, family: Int) fails Refusal {
 // the number of the first line to the left as far as the arithmetic can tell.
 data Crossing { id: TileId, base: Corner, too_close: List<Line> }
 
-fn Multigrid.survey(self, id: TileId) -> Crossing fails Refusal {
+// A third family that's moving is left out, and gets 0, since its lines may be anywhere.
+fn Multigrid.survey(self, id: TileId, moving: Size? = none) -> Crossing fails Refusal {
   require id.second.family < @families.size
+
+  // This always holds, but stating it here saves `locate` from testing it for each third family.
+  require @families.size == 2
+    or lines.can_cross(@placed(id.first).direction, @placed(id.second).direction)
 
   claim if fails { fails Refusal.too_far }
   claim if succeeds { result.id == id and @is_in_range(result.base) }
   claim if succeeds {
     every family in 0..@families.size {
-      @is_next_left(id, family, result.base[family])
+      family == moving
+        or @is_next_left(id, family, result.base[family])
         or any line in result.too_close { line.family == family }
     }
   }
@@ -143,7 +149,7 @@ fn Multigrid.survey(self, id: TileId) -> Crossing fails Refusal {
       base[family] = id.first.number
     } else if family == id.second.family {
       base[family] = id.second.number
-    } else {
+    } else if family != moving {
       strip = lines.locate(first, second, @families[family]) else fail :too_far
       base[family] = strip.next
       if strip.too_close is some(number) { too_close.push(Line { family, number }) }
