@@ -26,11 +26,14 @@ part src/proofs/flips
 part src/proofs/stops
 
 import ./src/direction
+import ./src/extents { Extent }
+import ./src/fits
 import ./src/lines { Family, Offset, Placed }
 import ./src/panels
 import ./src/pieces
-import ./src/plane { Place, Zonogon }
+import ./src/plane { Zonogon }
 import ./src/segments { Segment }
+import ./src/stretches
 
 pub type Direction = direction.Direction
 pub type BadAngle = direction.BadAngle

@@ -41,8 +41,8 @@ fn Search.panel_lines(self, panel: Panel) -> List<Numbers> fails Refusal {
   var found =
     List.filled(@aim.courses.size, Numbers { first: lines.max_line, last: -lines.max_line })
   var aim = copy @aim
-  for point in panels.points_of(panel) {
-    window = plane.widened(Window.around(point, 0.0, 0.0), @reach)
+  for side in panels.border_of(panel).sides {
+    window = plane.widened(Window.around(side.from, 0.0, 0.0), @reach)
     aim.area = area_for(window, aim.shift, aim.stray)
     for family, edit numbers in found {
       own = aim.lines_of(family)
@@ -95,7 +95,7 @@ fn Search.stretches(self, panel: Panel, line: Line) -> (List<Aim>, Sifted?) fail
   guide = @guides[line.family]
   Track { start, step, slack } = @aim.track(line, guide)
   reach = @aim.stray + @reach + slack
-  spans = panels.stretches(panel, start + @aim.shift, step, reach)
+  spans = stretches.find(panels.border_of(panel), start + @aim.shift, step, reach)
   aims = spans.map(((low, high)) => {
     // Far past the last lines, rounding could lose a stretch where it should be refused.
     _ = @aim.numbers_between(guide, low, high)

@@ -149,8 +149,8 @@ fn Multigrid.is_in_view(self, region: Region, trio: [Line; 3], base: [Int]) -> B
   [a, b, c] = trio
   edges = [@edge(a.family).point(), @edge(b.family).point(), @edge(c.family).point()]
   hexagon = Zonogon { center: @position(one).plus(@position(other)).point() / 2.0, edges }
-  if region.overlaps(hexagon) { return true }
-  if not region.touches(hexagon) { return false }
+  if region.extent().meets_inside(hexagon) { return true }
+  if not region.extent().touches(hexagon) { return false }
 
   // Rounding isn't quite the same for a tile, and none that's in the region may move unlisted.
   @tiles_around(one, trio).any(tile => @overlaps(region, tile))

@@ -4,33 +4,10 @@ part of multigrid
 
 type Region = window(Window) | panel(read Panel)
 
-fn Region.bounds(self) -> Window {
+fn Region.extent(self) -> Extent {
   match self {
-    :window(window) => window
-    :panel(panel) => panels.bounds_of(panel)
-  }
-}
-
-// Whether it meets a shape's inside, by more than rounding could account for.
-fn Region.overlaps(self, shape: Zonogon) -> Bool {
-  match self {
-    :window(window) => shape.overlaps(window)
-    :panel(panel) => panels.overlaps(panel, shape)
-  }
-}
-
-// Whether it overlaps a shape or touches its border, or may do but for rounding.
-fn Region.touches(self, shape: Zonogon) -> Bool {
-  match self {
-    :window(window) => shape.touches(window)
-    :panel(panel) => panels.touches(panel, shape)
-  }
-}
-
-fn Region.place_of(self, bounds: Window) -> Place {
-  match self {
-    :window(window) => plane.place_in(window, bounds)
-    :panel(panel) => panels.place_in(panel, bounds)
+    :window(window) => :window(window)
+    :panel(panel) => panels.extent_of(panel)
   }
 }
 
@@ -82,7 +59,7 @@ fn Multigrid.overlaps(self, region: Region, tile: Tile) -> Bool {
 }
 
 fn Multigrid.fit(self, panel: Panel, tile: Tile) -> Fit? {
-  panels.fit(panel, Zonogon { center: tile.center(), edges: @edges_of(tile) }, tile.outline)
+  fits.fit(panel, Zonogon { center: tile.center(), edges: @edges_of(tile) }, tile.outline)
 }
 
 fn Multigrid.edges_of(self, tile: Tile) -> [Point; 2] {
@@ -95,7 +72,7 @@ fn Multigrid.refuse_if_reached(self, region: Region, spot: Spot) fails Refusal {
 
 fn Multigrid.reaches(self, region: Region, spot: Spot) -> Bool {
   edges = spot.lines.map(line => @edge(line.family).point())
-  region.touches(Zonogon { center: spot.center, edges })
+  region.extent().touches(Zonogon { center: spot.center, edges })
 }
 
 // The claims are written in terms of these definitions, which are never built.

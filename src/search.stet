@@ -22,7 +22,7 @@ const few_families = 6
 // It allows for one family's lines sliding by up to `reach`.
 fn Multigrid.search(self, region: Region, reach: F64 = 0.0) -> Search {
   both_ways = Point { x: reach, y: reach }
-  aim = @aim(plane.widened(region.bounds(), both_ways))
+  aim = @aim(plane.widened(region.extent().bounds(), both_ways))
 
   // Near the last lines any crossing may be too far, so none can be passed over.
   can_sift = @families.size > few_families and aim.furthest < 0.999 * F64(lines.max_line)

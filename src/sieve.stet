@@ -9,7 +9,7 @@
 part of multigrid
 
 data Sieve {
-  region: Region,
+  extent: Extent,
   spare: F64,  // How far outside the region a tile is still kept.
   families: List<FloatFamily>,
   least_sine: F64,  // Between any two families.
@@ -65,7 +65,7 @@ fn Multigrid.sieve(self, region: Region, reach: F64) -> Sieve {
   }
 
   Sieve {
-    region,
+    extent: region.extent(),
     spare: reach.ceil() + most_rounding,
     families,
     least_sine: F64(least_sine) / F64(lines.sine_unit),
@@ -109,7 +109,7 @@ fn Sieve.sift(self, line: Line, guide: Size, spans: [(F64, F64)]) -> Sifted {
     var from = sifted.mark(low)
     ahead.push(sifted.mark(high))
     while ahead.last() is some(to) {
-      place = @region.place_of(bounds_between(from, to, width))
+      place = @extent.place_of(bounds_between(from, to, width))
       is_long = plane.magnitude(to.travel - from.travel) > one_edge and to.d - from.d > least
       if place is :on_border and is_long {
         ahead.push(sifted.mark((from.d + to.d) / 2.0))

@@ -15,7 +15,7 @@ fn tile_in(panel: Panel, height: F64 = 1.0) -> (Text, Bool) {
     some(:cut(pieces)) => "cut in {pieces.size}"
   }
 
-  (name, touches(panel, tile))
+  (name, panels.extent_of(panel).touches(tile))
 }
 
 // A panel whose right side is at x, and that isn't a rectangle.
