@@ -26,7 +26,9 @@ const same_angle = 1e-9
 pub fn Multigrid.layout(self, panel: Panel) -> Layout fails Refusal {
   // A tile is the same in every panel and window, since it's the one that its identity alone gives.
   claim if succeeds {
-    every laid in result.tiles { @has_tile(laid.tile) and @overlaps(:panel(panel), laid.tile) }
+    every laid in result.tiles {
+      @has_tile(laid.tile) and @is_tile_of(:panel(panel), laid.tile)
+    }
   }
 
   // The order is strict, so no tile is listed twice.

@@ -153,8 +153,8 @@ fn Multigrid.is_in_view(self, region: Region, trio: [Line; 3], base: [Int]) -> B
   if not region.extent().touches(hexagon) { return false }
 
   // Rounding isn't quite the same for a tile, and none that's in the region may move unlisted.
-  @tiles_around(one, trio).any(tile => @overlaps(region, tile))
-    or @tiles_around(other, trio).any(tile => @overlaps(region, tile))
+  @tiles_around(one, trio).any(tile => @is_tile_of(region, tile))
+    or @tiles_around(other, trio).any(tile => @is_tile_of(region, tile))
 }
 
 fn sort_from(start: Offset, edit passes: List<Pass>) {

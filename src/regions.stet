@@ -28,10 +28,10 @@ fn Multigrid.check_region(self, region: Region) fails Refusal {
   }
 }
 
-// The tile with this identity, if it overlaps the region.
+// The tile with this identity, if it's one of the region's.
 fn Multigrid.tile_in(self, region: Region, id: TileId) -> Tile? fails Refusal {
   claim if succeeds and result is some(tile) {
-    tile.id == id and @has_tile(tile) and @overlaps(region, tile)
+    tile.id == id and @has_tile(tile) and @is_tile_of(region, tile)
   }
 
   claim if succeeds and result is none { @misses(region, id) }
@@ -40,7 +40,7 @@ fn Multigrid.tile_in(self, region: Region, id: TileId) -> Tile? fails Refusal {
   claim never fails Refusal.bad_window
 
   tile = try @tile_unless_spot(region, id)
-  if @overlaps(region, tile) { tile } else { none }
+  if @is_tile_of(region, tile) { tile } else { none }
 }
 
 // The tile with this identity, or none if it's part of a spot that doesn't reach the region.
@@ -51,7 +51,9 @@ inline fn Multigrid.tile_unless_spot(self, region: Region, id: TileId) -> Tile? 
   }
 }
 
-fn Multigrid.overlaps(self, region: Region, tile: Tile) -> Bool {
+// Whether `tiles` or `layout` lists a tile. That's not quite whether the region meets its inside,
+// since a panel leaves out a tile that has only slivers in it.
+fn Multigrid.is_tile_of(self, region: Region, tile: Tile) -> Bool {
   match region {
     :window(window) => Zonogon { center: tile.center(), edges: @edges_of(tile) }.overlaps(window)
     :panel(panel) => @fit(panel, tile) is not none
@@ -84,7 +86,7 @@ spec fn Multigrid.is_settled(self, region: Region, id: TileId, tiles: [Tile]) ->
 
 // Whether a crossing makes a tile that's outside a region, or else a spot that doesn't reach it.
 spec fn Multigrid.misses(self, region: Region, id: TileId) -> Bool {
-  (@tile(id) returns tile and not @overlaps(region, tile))
+  (@tile(id) returns tile and not @is_tile_of(region, tile))
     or (@tile(id) fails :too_close(spot) and not @reaches(region, spot))
 }
 

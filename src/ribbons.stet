@@ -8,7 +8,7 @@ part of multigrid
 pub fn Multigrid.ribbon(self, line: Line, window: Window) -> List<Tile> fails Refusal {
   claim if succeeds {
     every tile in result {
-      @has_tile(tile) and @overlaps(:window(window), tile) and tile.id.is_on(line)
+      @has_tile(tile) and @is_tile_of(:window(window), tile) and tile.id.is_on(line)
     }
   }
 
@@ -64,7 +64,7 @@ pub fn Multigrid.ribbon(self, line: Line, window: Window) -> List<Tile> fails Re
 pub fn Multigrid.panel_ribbon(self, line: Line, panel: Panel) -> List<Tile> fails Refusal {
   claim if succeeds {
     every tile in result {
-      @has_tile(tile) and @overlaps(:panel(panel), tile) and tile.id.is_on(line)
+      @has_tile(tile) and @is_tile_of(:panel(panel), tile) and tile.id.is_on(line)
     }
   }
 

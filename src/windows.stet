@@ -7,7 +7,7 @@ part of multigrid
 pub fn Multigrid.tiles(self, window: Window) -> List<Tile> fails Refusal {
   // A tile is the same in every window, since it's the one that its identity alone gives.
   claim if succeeds {
-    every tile in result { @has_tile(tile) and @overlaps(:window(window), tile) }
+    every tile in result { @has_tile(tile) and @is_tile_of(:window(window), tile) }
   }
 
   // The order is strict, so no tile is listed twice.
