@@ -45,10 +45,12 @@ BadPanel is Shown {
 // Each ring may run either way round. A point that repeats the one before it, or a last that
 // repeats the first, is ignored.
 pub fn Panel.new(outline: [Point], holes: [List<Point>] = []) -> Panel fails BadPanel {
-  var rings: List<List<Segment>> = [sides_of(:outline, outline)]
-  for number, hole in holes { rings.push(sides_of(:hole(number), hole)) }
+  var rings: List<Sides> = [sides_of(:outline, outline, 0)]
+  for number, hole in holes {
+    rings.push(sides_of(:hole(number), hole, rings[rings.size - 1].end()))
+  }
 
-  border = Border(rings.flat_map(ring => ring))
+  border = Border(rings.flat_map(own => own.sides))
   check_meetings(border, rings)
   check_nesting(border, rings)
   bounds = border.bounds()
@@ -72,7 +74,15 @@ fn runs_along(side: Segment, window: Window) -> Bool {
 }
 
 // An outline's sides run counterclockwise, and a hole's clockwise.
-fn sides_of(ring: Ring, given: [Point]) -> List<Segment> fails BadPanel {
+data Sides {
+  ring: Ring,
+  sides: List<Segment>,
+  start: Size,  // Where they are among the border's.
+}
+
+fn Sides.end(self) -> Size { @start + @sides.size }
+
+fn sides_of(ring: Ring, given: [Point], start: Size) -> Sides fails BadPanel {
   if not given.all(point => point.x.is_finite() and point.y.is_finite()) { fail :not_finite(ring) }
 
   var points = segments.without_repeats(given)
@@ -81,58 +91,70 @@ fn sides_of(ring: Ring, given: [Point]) -> List<Segment> fails BadPanel {
   }
 
   if segments.is_counterclockwise(points) != (ring is :outline) { points.reverse() }
-  segments.sides_of(points)
+  Sides { ring, sides: segments.sides_of(points), start }
 }
 
 // Refuses any two sides that share a point, apart from the corner between one and the next.
-fn check_meetings(border: Border, rings: [List<Segment>]) fails BadPanel {
-  var places = List<(Size, Size)>()  // Each side's ring, and its number there.
-  for ring, sides in rings {
-    for number in 0..sides.size { places.push((ring, number)) }
-  }
+fn check_meetings(border: Border, rings: [Sides]) fails BadPanel {
+  var owners = List<read Sides>()  // Each side's ring.
+  for own in rings { owners.grow_by(own.sides.size, own) }
 
-  var fault: (Bool, Size, Size)? = none
+  var found: Meeting? = none
   for group in border.groups() {
     for index, earlier in group {
-      (side, (a, i), after) = (border.sides[earlier], places[earlier], group[index + 1..])
-
-      // Every two sides may meet, so it only tries those that would make a lesser fault.
-      least = fault else (true, rings.size, 0)
-      for later in after[..after.partition_point(other => rank(a, places[other].0) < least)] {
+      // Every two sides may meet, so it only tries those that would be reported sooner.
+      (side, own) = (border.sides[earlier], owners[earlier])
+      limit = found?.limit_for(own) else border.sides.size
+      after = group[index + 1..]
+      for later in after[..after.partition_point(other => other < limit)] {
         if not side.meets(border.sides[later]) { continue }
-        (b, j) = places[later]
-        if a != b or segments.clash(rings[a], i, j) {
-          fault = rank(a, b)
+        if later >= own.end() or segments.clash(own.sides, earlier - own.start, later - own.start) {
+          found = Meeting { first: own, second: owners[later] }
           break
         }
       }
     }
   }
 
-  (_, first, second) = fault else return
-  if first == second {
-    fail :meets_itself(if first == 0 { :outline } else { :hole(first - 1) })
-  }
-
-  if first == 0 { fail :hole_not_inside(second - 1) }
-  fail :holes_meet(first - 1, second - 1)
+  if found is some(meeting) { fail meeting.fault() }
 }
 
-// The least of these is reported, so a ring that meets itself comes before two that meet.
-fn rank(first: Size, second: Size) -> (Bool, Size, Size) { (first != second, first, second) }
+// Two rings that share a point, in the order that they were given, or twice one that meets itself.
+data Meeting { first: read Sides, second: read Sides }
+
+// A ring that meets itself is reported before two that meet, and otherwise they go in order. So to
+// be reported sooner than this, a ring has to meet a side that's before this limit, if there's one.
+fn Meeting.limit_for(self, own: Sides) -> Size? {
+  is_sooner = own.start < @first.start
+  if @first.ring == @second.ring {
+    return if is_sooner { own.end() } else { 0 }
+  }
+
+  if is_sooner { return none }
+  if own.ring == @first.ring { @second.start } else { own.end() }
+}
+
+fn Meeting.fault(self) -> BadPanel {
+  if @first.ring == @second.ring { return :meets_itself(@first.ring) }
+  :hole(second) = @second.ring else panic("the outline is given first")
+  match @first.ring {
+    :outline => :hole_not_inside(second)
+    :hole(first) => :holes_meet(first, second)
+  }
+}
 
 // Refuses a hole that's outside the outline or inside another hole. No two rings meet, so any one
 // of its points tells where it is.
-fn check_nesting(border: Border, rings: [List<Segment>]) fails BadPanel {
+fn check_nesting(border: Border, rings: [Sides]) fails BadPanel {
   holes = rings[1..]
   for number, hole in holes {
     // If every hole is in an odd number of other rings, then each is in the outline alone.
-    point = hole[0].from
-    if border.contains(point) != segments.encloses(hole, point) { continue }
+    point = hole.sides[0].from
+    if border.contains(point) != segments.encloses(hole.sides, point) { continue }
 
-    if not segments.encloses(rings[0], point) { fail :hole_not_inside(number) }
+    if not segments.encloses(rings[0].sides, point) { fail :hole_not_inside(number) }
     for other, around in holes {
-      if other != number and segments.encloses(around, point) {
+      if other != number and segments.encloses(around.sides, point) {
         fail :holes_meet(min(number, other), max(number, other))
       }
     }
