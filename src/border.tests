@@ -1,4 +1,5 @@
 import random
+import ./rings { sides_of }
 
 // On a small lattice, sides often run along the cells' borders and through their corners.
 fn lattice_point(edit rng: random.Rng, scale: F64) -> Point {
@@ -7,7 +8,7 @@ fn lattice_point(edit rng: random.Rng, scale: F64) -> Point {
 
 fn tangle(edit rng: random.Rng, scale: F64) -> List<Segment> {
   ring = List.filled_by(10 + rng.below(20), _ => lattice_point(edit rng, scale))
-  segments.sides_of(ring).filter(side => side.from != side.to)
+  sides_of(ring).filter(side => side.from != side.to)
 }
 
 test "a border answers as a search of all its sides does" (seed: u64) {
@@ -45,7 +46,7 @@ test "long sides that run close together are only filed so many times" {
   })
 
   // The last halving can double the count.
-  cells = Border(segments.sides_of(zigzag)).cells
+  cells = Border(sides_of(zigzag)).cells
   filed = cells.sum(cell => if cell.content is :sides(members) { members.size } else { 0 })
   expect F64(filed) <= 2.0 * most_copies * 40.0
 }

@@ -1,14 +1,8 @@
 // Parts a ring that touches or crosses itself into loops that don't.
 
-import ./border { Border }
 import ./plane { Point }
+import ./rings { clashes_in, sides_of, without_repeats }
 import ./segments { Segment }
-
-// Whether a ring would do as a panel's outline.
-pub fn is_simple(ring: [Point]) -> Bool {
-  points = segments.without_repeats(ring)
-  points.size >= 3 and clashes_in(segments.sides_of(points)).is_empty()
-}
 
 // Each loop runs the way that its part of the ring did, and a part that only runs out and back is
 // left out. The ring is parted at one of its own points, if that's within `near` of the place.
@@ -18,10 +12,10 @@ pub fn loops_of(ring: [Point], near: F64) -> List<List<Point>> {
   // A new point is rounded, so it may make another clash. But each part has fewer points than the
   // ring that it came from, so this ends.
   while pending.pop() is some(next) {
-    points = segments.without_repeats(next)
+    points = without_repeats(next)
     if points.size < 3 { continue }
 
-    sides = segments.sides_of(points)
+    sides = sides_of(points)
     clashes = clashes_in(sides)
     if clashes.is_empty() {
       loops.push(points)
@@ -44,27 +38,6 @@ pub fn loops_of(ring: [Point], near: F64) -> List<List<Point>> {
   }
 
   loops
-}
-
-// Pairs of sides that clash, each pair wholly after the one before, so that a ring with many
-// whiskers loses them all at once. It's only empty if no sides clash.
-fn clashes_in(sides: [Segment]) -> List<(Size, Size)> {
-  border = Border(copy sides)
-  var found = List<(Size, Size)>()
-  for group in border.groups() {
-    for index, later in group {
-      nearest = group[..index].last_where(earlier => segments.clash(sides, earlier, later))
-      if nearest is some(earlier) { found.push((earlier, later)) }
-    }
-  }
-
-  found.sort_by(((earlier, later)) => (later, -earlier))
-  var apart = List<(Size, Size)>()
-  for pair in found {
-    if pair.0 > (apart.last()?.1 else -1) { apart.push(pair) }
-  }
-
-  apart
 }
 
 // A point that two sides share, or one of their ends that's near to that.

@@ -1,8 +1,8 @@
 import random
+import ./rings { area_of, encloses, is_simple }
 import ./panels { Panel }
-import ./pieces { area_of }
 
-fn holds(ring: [Point], point: Point) -> Bool { segments.encloses(segments.sides_of(ring), point) }
+fn holds(ring: [Point], point: Point) -> Bool { encloses(sides_of(ring), point) }
 
 test "any ring is parted into outlines that enclose what it did" (seed: u64) {
   // On a small lattice, sides often overlap and pass through each other's ends.
@@ -15,7 +15,7 @@ test "any ring is parted into outlines that enclose what it did" (seed: u64) {
   found = loops_of(ring, 1e-15)
   for part in found { expect Panel(part) succeeds }
   expect found.sum(part => area_of(part)).is_near(area_of(ring), 1e-12)
-  expect is_simple(ring) == (found == [segments.without_repeats(ring)])
+  expect is_simple(ring) == (found == [without_repeats(ring)])
 
   point = Point { x: rng.float(), y: rng.float() } * (scale * F64(span))
   expect (found.count(part => holds(part, point)) % 2 == 1) == holds(ring, point)

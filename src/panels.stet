@@ -3,6 +3,7 @@
 import ./border { Border }
 import ./extents { Extent }
 import ./plane { Point, Window }
+import ./rings { clash, encloses, is_counterclockwise, sides_of, without_repeats }
 import ./segments { Segment }
 
 pub type Panel {
@@ -45,9 +46,9 @@ BadPanel is Shown {
 // Each ring may run either way round. A point that repeats the one before it, or a last that
 // repeats the first, is ignored.
 pub fn Panel.new(outline: [Point], holes: [List<Point>] = []) -> Panel fails BadPanel {
-  var rings: List<Sides> = [sides_of(:outline, outline, 0)]
+  var rings: List<Sides> = [checked_sides(:outline, outline, 0)]
   for number, hole in holes {
-    rings.push(sides_of(:hole(number), hole, rings[rings.size - 1].end()))
+    rings.push(checked_sides(:hole(number), hole, rings[rings.size - 1].end()))
   }
 
   border = Border(rings.flat_map(own => own.sides))
@@ -82,16 +83,16 @@ data Sides {
 
 fn Sides.end(self) -> Size { @start + @sides.size }
 
-fn sides_of(ring: Ring, given: [Point], start: Size) -> Sides fails BadPanel {
+fn checked_sides(ring: Ring, given: [Point], start: Size) -> Sides fails BadPanel {
   if not given.all(point => point.x.is_finite() and point.y.is_finite()) { fail :not_finite(ring) }
 
-  var points = segments.without_repeats(given)
+  var points = without_repeats(given)
   if points.size < 3 or points.all(point => point == points[0] or point == points[1]) {
     fail :too_few_points(ring)
   }
 
-  if segments.is_counterclockwise(points) != (ring is :outline) { points.reverse() }
-  Sides { ring, sides: segments.sides_of(points), start }
+  if is_counterclockwise(points) != (ring is :outline) { points.reverse() }
+  Sides { ring, sides: sides_of(points), start }
 }
 
 // Refuses any two sides that share a point, apart from the corner between one and the next.
@@ -108,7 +109,7 @@ fn check_meetings(border: Border, rings: [Sides]) fails BadPanel {
       after = group[index + 1..]
       for later in after[..after.partition_point(other => other < limit)] {
         if not side.meets(border.sides[later]) { continue }
-        if later >= own.end() or segments.clash(own.sides, earlier - own.start, later - own.start) {
+        if later >= own.end() or clash(own.sides, earlier - own.start, later - own.start) {
           found = Meeting { first: own, second: owners[later] }
           break
         }
@@ -150,11 +151,11 @@ fn check_nesting(border: Border, rings: [Sides]) fails BadPanel {
   for number, hole in holes {
     // If every hole is in an odd number of other rings, then each is in the outline alone.
     point = hole.sides[0].from
-    if border.contains(point) != segments.encloses(hole.sides, point) { continue }
+    if border.contains(point) != encloses(hole.sides, point) { continue }
 
-    if not segments.encloses(rings[0].sides, point) { fail :hole_not_inside(number) }
+    if not encloses(rings[0].sides, point) { fail :hole_not_inside(number) }
     for other, around in holes {
-      if other != number and segments.encloses(around.sides, point) {
+      if other != number and encloses(around.sides, point) {
         fail :holes_meet(min(number, other), max(number, other))
       }
     }

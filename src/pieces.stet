@@ -7,6 +7,9 @@
 
 import ./loops
 import ./plane { Point }
+import ./rings {
+  area_of, depth_in, is_counterclockwise, is_simple, length_of, perimeter_of, without_repeats,
+}
 import ./segments { Segment }
 
 // A connected part of a tile that's in a panel. None of its rings touches or crosses itself.
@@ -93,7 +96,7 @@ fn Cutter.parts(self, rounding: F64) -> List<Part> {
   (chains, rings) = @trace()
   var parts = @link(chains), holes = List<List<Point>>()
   for ring in take rings {
-    if segments.is_counterclockwise(ring) {
+    if is_counterclockwise(ring) {
       parts.push(part_in(ring, perimeter_of(ring)))
     } else {
       holes.push(ring)
@@ -114,6 +117,7 @@ fn finished(take given: List<Part>, take holes: List<List<Point>>, rounding: F64
   var parts = given
   for hole in take holes {
     // A part may be in another's hole, so of those that are around this one, the least has it.
+    // A hole may be just outside its own part, which moved when it was drawn out to the edges.
     edit owner = parts.max_by(part => {
       depth = hole.sum(point => depth_in(part.piece.outline, point))
       if depth > 0.0 { (true, -part.piece.area) } else { (false, depth) }
@@ -137,7 +141,7 @@ fn finished(take given: List<Part>, take holes: List<List<Point>>, rounding: F64
 fn pieces_of(take parts: List<Part>, rounding: F64) -> List<Piece> {
   var pieces = List<Piece>()
   for part in take parts {
-    if loops.is_simple(part.piece.outline) and part.piece.holes.all(loops.is_simple) {
+    if is_simple(part.piece.outline) and part.piece.holes.all(is_simple) {
       pieces.push(take part.piece)
     } else {
       for own in untangled(part, rounding) { pieces.push(own.piece) }
@@ -153,7 +157,7 @@ fn untangled(part: Part, rounding: F64) -> List<Part> {
   var parts = List<Part>(), holes = List<List<Point>>()
   for ring in rings.flat_map(tangled => loops.loops_of(tangled, rounding / 2.0)) {
     perimeter = perimeter_of(ring)
-    if segments.is_counterclockwise(ring) {
+    if is_counterclockwise(ring) {
       parts.push(part_in(ring, min(part.cut, perimeter)))
     } else if not is_sliver(-area_of(ring), perimeter, most_crossed * rounding) {
       holes.push(ring)
@@ -213,7 +217,7 @@ fn Cutter.landing(self, gate: Gate) -> Point {
   if side.from.distance_to(edge.from) <= @margin { return edge.from }
   if side.from.distance_to(edge.to) <= @margin { return edge.to }
   is_outside = 4.any_below(index => @edge(index).turn(side.from) < 0)
-  if not is_outside or distance_from(edge, side.from) <= @margin { return side.from }
+  if not is_outside or edge.distance_to(side.from) <= @margin { return side.from }
 
   (left, right) = (side.height(edge.from), -side.height(edge.to))
   if left <= @margin { return edge.from }
@@ -265,37 +269,9 @@ fn Cutter.link(self, chains: [Chain]) -> List<Part> {
       for edge in exit.edge..last_edge { outline.push(@corners[(edge + 1) % 4]) }
     }
 
-    outline = segments.without_repeats(outline)
+    outline = without_repeats(outline)
     parts.push(Part { piece: Piece { area: area_of(outline), outline, holes }, cut })
   }
 
   parts
-}
-
-// A ring's area, which is negative if it runs clockwise.
-pub fn area_of(ring: [Point]) -> F64 {
-  var twice = 0.0
-  for i in 2..ring.size { twice += (ring[i - 1] - ring[0]).cross(ring[i] - ring[0]) }
-  twice / 2.0
-}
-
-fn length_of(path: [Point]) -> F64 {
-  var length = 0.0
-  for i in 1..path.size { length += path[i].distance_to(path[i - 1]) }
-  length
-}
-
-fn perimeter_of(ring: [Point]) -> F64 { length_of(ring) + ring[0].distance_to(ring[ring.size - 1]) }
-
-// How far a point is inside a ring, which is negative if it's outside. A hole's points may be just
-// outside their own piece, since drawing it out to the tile's edges moves it a little.
-fn depth_in(ring: [Point], point: Point) -> F64 {
-  sides = segments.sides_of(ring)
-  nearest = sides.map(side => distance_from(side, point)).min() else F64.infinity()
-  if segments.encloses(sides, point) { nearest } else { -nearest }
-}
-
-fn distance_from(side: Segment, point: Point) -> F64 {
-  (along, reach) = (side.direction(), point - side.from)
-  reach.distance_to(along * along.dot(reach).clamp(0.0, side.from.distance_to(side.to)))
 }

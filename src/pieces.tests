@@ -1,3 +1,5 @@
+import ./rings { sides_of }
+
 const rounding = 1e-12
 
 fn ring(points: [(F64, F64)]) -> List<Point> { points.map(((x, y)) => Point { x, y }) }
@@ -9,7 +11,7 @@ fn box(left: F64, bottom: F64, right: F64, top: F64) -> List<Point> {
 // The pieces of the unit square that are to the left of some rings, smallest first.
 fn cut(rings: [List<Point>]) -> List<Piece> {
   [a, b, c, d] = box(0.0, 0.0, 1.0, 1.0) else panic("it has four corners")
-  sides = rings.flat_map(points => segments.sides_of(points))
+  sides = rings.flat_map(points => sides_of(points))
   cutter = Cutter([a, b, c, d], sides, rounding) else panic("a side enters the square")
   cutter.pieces(rounding).sorted_by(piece => piece.area)
 }
@@ -78,7 +80,7 @@ test "a sliver across the middle isn't a piece or a hole" {
 test "a tile that's no thicker than its margins has no core" {
   [a, b, c, d] =
     ring([(0.0, 0.0), (1.0, 0.0), (2.0, 1e-5), (1.0, 1e-5)]) else panic("there are four")
-  sides = segments.sides_of(box(-1.0, -1.0, 1.0, 1.0))
+  sides = sides_of(box(-1.0, -1.0, 1.0, 1.0))
   expect Cutter([a, b, c, d], sides, 4e-6) is not none
   expect Cutter([a, b, c, d], sides, each(6e-6, 1.0)) is none
 }

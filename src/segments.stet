@@ -26,6 +26,12 @@ pub fn Segment.height(self, point: Point) -> F64 {
   (F64(area.digits) / length).ldexp(area.exponent - exponent - shrunk)
 }
 
+// How far a point is from the nearest of the segment's own.
+pub fn Segment.distance_to(self, point: Point) -> F64 {
+  (along, reach) = (@direction(), point - @from)
+  reach.distance_to(along * along.dot(reach).clamp(0.0, @from.distance_to(@to)))
+}
+
 // The unit vector along it.
 pub fn Segment.direction(self) -> Point {
   (step, _) = @step()
@@ -81,46 +87,6 @@ fn Segment.nudged_turn(self, point: Point, nudge: Int) -> Int {
   turn = @turn(point)
   if turn != 0 { return turn }
   if @to.y < @from.y or (@to.y == @from.y and @to.x > @from.x) { nudge } else { -nudge }
-}
-
-// A ring without each point that repeats the one before it, or a last that repeats the first.
-pub fn without_repeats(ring: [Point]) -> List<Point> {
-  var points = copy ring
-  points.dedup()
-  if points.size > 1 and points.last() == points[0] { _ = points.pop() }
-  points
-}
-
-// The sides of a ring, in order.
-pub fn sides_of(ring: [Point]) -> List<Segment> {
-  List.filled_by(ring.size, i => Segment { from: ring[i], to: ring[(i + 1) % ring.size] })
-}
-
-// Whether two sides of a ring share a point, apart from the corner between one and the next.
-pub fn clash(ring: [Segment], earlier: Size, later: Size) -> Bool {
-  if later == earlier + 1 { return folds_back(ring[earlier], ring[later]) }
-  if later == earlier + ring.size - 1 { return folds_back(ring[later], ring[earlier]) }
-  ring[earlier].meets(ring[later])
-}
-
-// Whether a side runs back along the one before it.
-fn folds_back(side: Segment, next: Segment) -> Bool {
-  precedes(side.from, side.to) != precedes(next.from, next.to) and side.turn(next.to) == 0
-}
-
-fn precedes(a: Point, b: Point) -> Bool { (a.x, a.y) < (b.x, b.y) }
-
-// At its leftmost point, a ring turns the way that it runs.
-pub fn is_counterclockwise(ring: [Point]) -> Bool {
-  tip = ring.find_min_by(point => (point.x, point.y)) else panic("a ring has points")
-  (before, after) = (ring[(tip + ring.size - 1) % ring.size], ring[(tip + 1) % ring.size])
-  Segment { from: before, to: ring[tip] }.turn(after) > 0
-}
-
-// Whether a point is inside a ring. One that's on a side counts as nudged off it.
-pub fn encloses(ring: [Segment], point: Point) -> Bool {
-  outside = Point { x: F64.max_value(), y: point.y }
-  ring.count(side => side.is_crossed(point, outside)) % 2 == 1
 }
 
 // The number digits * 2^exponent.

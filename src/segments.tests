@@ -1,5 +1,6 @@
 import big { Integer, Nat }
 import random
+import ./rings { sides_of }
 
 fn at(x: F64, y: F64) -> Point { Point { x, y } }
 
