@@ -1,9 +1,10 @@
 // Says whether a tile is out of a panel, cut or whole.
 
 import ./border { Border }
+import ./cutter { Cutter }
 import ./nearby { Nearby }
 import ./panels { Panel }
-import ./pieces { Cutter, Fit }
+import ./pieces { Fit }
 import ./plane { Point, Zonogon }
 
 // How much of a tile is in a panel, or none if it at most touches it. The tile is given both as a
@@ -40,5 +41,5 @@ fn cutter_for(near: Nearby, tile: Zonogon, corners: [Point; 4]) -> Cutter? {
 // piece. A rectangle that's thinner than that has none.
 fn least_fit(near: Nearby, corners: [Point; 4]) -> Fit {
   cutter = Cutter(corners, near.sides, 0.0) else return :cut([])
-  :cut(cutter.pieces(near.rounding / 2.0))
+  :cut(cutter.left_pieces(near.rounding / 2.0))
 }

@@ -1,3 +1,4 @@
+import ./cutter { Cutter }
 import ./rings { sides_of }
 
 const rounding = 1e-12
@@ -13,7 +14,7 @@ fn cut(rings: [List<Point>]) -> List<Piece> {
   [a, b, c, d] = box(0.0, 0.0, 1.0, 1.0) else panic("it has four corners")
   sides = rings.flat_map(points => sides_of(points))
   cutter = Cutter([a, b, c, d], sides, rounding) else panic("a side enters the square")
-  cutter.pieces(rounding).sorted_by(piece => piece.area)
+  cutter.left_pieces(rounding).sorted_by(piece => piece.area)
 }
 
 // Each piece's area to nine places, how many points its outline has, and how many holes.
@@ -88,7 +89,7 @@ test "a tile that's no thicker than its margins has no core" {
 // Each piece's area and how many holes it has, once some rings are untangled.
 fn untangled_summary(outline: List<Point>, holes: List<List<Point>> = []) -> List<(F64, Int)> {
   part = Part { piece: Piece { area: area_of(outline), outline, holes }, cut: 4.0 }
-  pieces_of([part], rounding).map(piece => (piece.area.round_to(9), piece.holes.size)).sorted()
+  untangled([part], rounding).map(piece => (piece.area.round_to(9), piece.holes.size)).sorted()
 }
 
 test "a piece is split where its outline is pinched, and each half keeps its holes" {
