@@ -37,8 +37,8 @@ fn cutter_for(near: Nearby, tile: Zonogon, corners: [Point; 4]) -> Cutter? {
 }
 
 // For a tile that a rectangle only just reaches into. A square corner that's one rounding deep
-// makes a part that's at least 0.7 roundings thick, so with half the usual limit it's still a
-// piece. A rectangle that's thinner than that has none.
+// makes a part that's at least 0.7 roundings thick. So the limit on slivers is halved, to keep that
+// as a piece. If the rectangle is itself thinner than that limit, the tile has no pieces.
 fn least_fit(near: Nearby, corners: [Point; 4]) -> Fit {
   cutter = Cutter(corners, near.sides, 0.0) else return :cut([])
   :cut(cutter.left_pieces(near.rounding / 2.0))

@@ -40,12 +40,16 @@ const most_blur = 0.001
 // How far the rounding of a slanting side's ends may have moved it, near a point. That matters
 // where a long side passes closer to the origin than its ends are.
 fn blur_of(side: Segment, point: Point) -> F64 {
-  along = side.direction()
-  to_end = min(
+  // This is a quarter of the way to the nearer end, since the whole of it could overflow.
+  quarter = min(
     plane.magnitude(side.from / 4.0 - point / 4.0),
     plane.magnitude(side.to / 4.0 - point / 4.0),
   )
-  min(16.0 * F64.epsilon() * (along.x * along.y).abs() * to_end, most_blur)
+
+  // So 16 epsilons of it are 4 of the whole, as in a shape's own rounding. A level or upright side
+  // stays so when it's rounded, and the product of its direction's parts is then 0.
+  along = side.direction()
+  min(16.0 * F64.epsilon() * (along.x * along.y).abs() * quarter, most_blur)
 }
 
 // How far a shape would have to move to be clear of a side, which is negative if it already is.

@@ -81,8 +81,9 @@ pub fn untangled(take parts: List<Part>, rounding: F64) -> List<Piece> {
 
 // Parts its rings into loops, and takes those through the first two steps again.
 fn Part.split(self, rounding: F64) -> List<Part> {
-  // The place where two sides meet is itself rounded, by about a quarter of a rounding. A point of
-  // the ring that's within twice that is used in its place, and moves a side by less than a sliver.
+  // The place where two sides meet is itself rounded, by up to a quarter of a rounding or so. A
+  // point of the ring that's within twice that stands in for it, which moves a side by less than a
+  // sliver's thickness.
   near = rounding / 2.0
 
   var draft = Draft { parts: [], holes: [] }

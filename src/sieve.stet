@@ -50,6 +50,10 @@ const one_edge = 1.5
 // Nor is it if it's this much of its span, or a vast region would take forever to be refused.
 const least_share = 1e-6
 
+// More than the steps that round a piece's rectangle, apart from the adding up: making an edge a
+// float, multiplying it, and the few from two marks to the rectangle's sides.
+const other_steps = 16.0
+
 // More than a tile can be clear of a region and still be said to touch it.
 const most_rounding = 0.01
 
@@ -98,9 +102,13 @@ fn Sieve.sift(self, line: Line, guide: Size, spans: [(F64, F64)]) -> Sifted {
   doubt = (1e-11 + 1e-17 * size) / @least_sine + 1e-14 * size
   var sifted = Sifted { line, levels, doubt, kept: [] }
 
-  // A mark's sums are rounded too, and the ribbon has a width.
+  // A mark's sums have a term for each family, so they can reach `count` times the size. Each term
+  // that's added may round that by an epsilon, as may each other step, at both ends of a piece.
   count = F64(@families.size)
-  spare = @spare + 2.0 * count * (count + 16.0) * F64.epsilon() * (size + F64(lines.max_offset))
+  steps = count + other_steps
+  spare = @spare + 2.0 * count * steps * F64.epsilon() * (size + F64(lines.max_offset))
+
+  // The ribbon has a width too.
   width = Point { x: own.edge.x.abs() + 2.0 * spare, y: own.edge.y.abs() + 2.0 * spare }
 
   var ahead = List<Mark>()
