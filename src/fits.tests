@@ -1,8 +1,4 @@
-fn ring(points: [(F64, F64)]) -> List<Point> { points.map(((x, y)) => Point { x, y }) }
-
-fn box(left: F64, bottom: F64, right: F64, top: F64) -> List<Point> {
-  ring([(left, bottom), (right, bottom), (right, top), (left, top)])
-}
+import /test/helpers/figures { box, ring }
 
 // A tile that runs from (0, 0) along the x axis, and whose other edges rise to `height`.
 fn tile_in(panel: Panel, height: F64 = 1.0) -> (Text, Bool) {

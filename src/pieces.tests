@@ -1,13 +1,8 @@
+import /test/helpers/figures { box, ring }
 import ./cutter { Cutter }
 import ./rings { sides_of }
 
 const rounding = 1e-12
-
-fn ring(points: [(F64, F64)]) -> List<Point> { points.map(((x, y)) => Point { x, y }) }
-
-fn box(left: F64, bottom: F64, right: F64, top: F64) -> List<Point> {
-  ring([(left, bottom), (right, bottom), (right, top), (left, top)])
-}
 
 // The pieces of the unit square that are to the left of some rings, smallest first.
 fn cut(rings: [List<Point>]) -> List<Piece> {

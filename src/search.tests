@@ -1,6 +1,7 @@
 // The claims about windows, ribbons and slides stop at the crossings that the search proposes.
 // These tests ask it about one crossing at a time, which is cheap enough to try on many odd grids.
 import random
+import /test/helpers/figures { box, ring }
 
 fn one_of<T: Copy>(edit rng: random.Rng, choices: [T]) -> T { choices[rng.below(choices.size)] }
 
@@ -101,8 +102,7 @@ fn panel_touching(edit rng: random.Rng, point: Point) -> Panel? {
   (radians, size) = (6.3 * rng.float(), one_of(edit rng, [0.01, 1.0, 1000.0]))
   tip = [point]
     + [radians, radians + 0.2].map(angle => point + Point { x: angle.cos(), y: angle.sin() } * size)
-  corners = [(-2.0, -2.0), (2.0, -2.0), (2.0, 2.0), (-2.0, 2.0)]
-  square = corners.map(((x, y)) => point + Point { x, y } * size)
+  square = box(-2.0, -2.0, 2.0, 2.0).map(corner => point + corner * size)
   (if rng.below(2) == 0 { Panel(tip) } else { Panel(square, [tip]) }) catch _ { none }
 }
 
@@ -126,7 +126,7 @@ test "the search proposes a crossing for a panel at any corner of its tile or sp
 
 test "a slanting panel has few more crossings proposed than an upright one, and none twice" {
   grid = Multigrid.symmetric(7)
-  strip = [(0.0, 0.0), (300.0, 400.0), (296.0, 403.0), (-4.0, 3.0)].map(((x, y)) => Point { x, y })
+  strip = ring([(0.0, 0.0), (300.0, 400.0), (296.0, 403.0), (-4.0, 3.0)])
   ids = grid.search(:panel(Panel(strip))).ids().list()
   window = Window { left: 0.0, bottom: 0.0, right: 500.0, top: 5.0 }
   upright = Search { ..grid.search(:window(window)), sieve: none }.ids().count()

@@ -1,8 +1,7 @@
 import big { Integer, Nat }
 import random
+import /test/helpers/figures { at }
 import ./rings { sides_of }
-
-fn at(x: F64, y: F64) -> Point { Point { x, y } }
 
 fn between(x0: F64, y0: F64, x1: F64, y1: F64) -> Segment {
   Segment { from: at(x0, y0), to: at(x1, y1) }

@@ -1,8 +1,7 @@
 // Asking for the next flip with a far target works out millions of flips, in under 1 GB.
 import multigrid { Line, Multigrid, Window }
 import unix
-
-data Wrong { what: Text }
+import ./helpers/scripts { Wrong }
 
 fn main() {
   (grid, window) =

@@ -1,7 +1,6 @@
 // A million tiles a billion edges from the origin, and slides with a few hundred thousand flips.
 import multigrid { Multigrid, Point, Window }
-
-data Wrong { what: Text }
+import ./helpers/scripts { Wrong }
 
 fn main() {
   grid = Multigrid.symmetric(7)

@@ -1,8 +1,8 @@
 // Large panels take seconds, whatever the rectangle around them and however their sides run.
 import math { tau }
 import multigrid { Multigrid, Panel, Point }
-
-data Wrong { panel: Text, what: Text }
+import ./helpers/figures { at, circle, ring }
+import ./helpers/scripts { Wrong }
 
 // Many times what any of them needs.
 const time_limit = 45s
@@ -14,11 +14,11 @@ fn main() {
     [],
     300_000.0,
   )
-  check("round table", circle(2000, 500.0, 0.0), [], 785_396.87)
+  check("round table", circle(2000, 500.0, at(0.0, 0.0)), [], 785_396.87)
   check(
     "distant hoop",
-    circle(2000, 30_001.0, 1e9),
-    [circle(2000, 30_000.0, 1e9)],
+    circle(2000, 30_001.0, at(1e9, 0.0)),
+    [circle(2000, 30_000.0, at(1e9, 0.0))],
     1000.0 * (tau / 2000.0).sin() * 60_001.0,
   )
 
@@ -48,15 +48,6 @@ fn check(name: Str, outline: [Point], holes: [List<Point>], area: F64) {
   covered = layout.cut_list.sum(row => row.area)
   Console.print("{name}: {layout.tiles.size} tiles cover {covered.to_fixed(4)}, in {took}")
 
-  if not covered.is_near(area, 0.005) { fail Wrong { panel: name, what: "its area is {covered}" } }
-  if took > time_limit { fail Wrong { panel: name, what: "it took {took}" } }
-}
-
-fn ring(points: [(F64, F64)]) -> List<Point> { points.map(((x, y)) => Point { x, y }) }
-
-fn circle(count: Size, radius: F64, center_x: F64) -> List<Point> {
-  List.filled_by(count, i => {
-    radians = tau * F64(i) / F64(count)
-    Point { x: center_x + radius * radians.cos(), y: radius * radians.sin() }
-  })
+  if not covered.is_near(area, 0.005) { fail Wrong { what: "{name}: its area is {covered}" } }
+  if took > time_limit { fail Wrong { what: "{name}: it took {took}" } }
 }

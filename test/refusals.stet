@@ -1,16 +1,14 @@
 // A panel is refused at once, however many of its sides meet.
-import math { tau }
 import multigrid { BadPanel, Panel, Point }
 import random
-import unix
-
-data Wrong { panel: Text, what: Text }
+import ./helpers/figures { at, box, circle, ring }
+import ./helpers/scripts { Wrong, time_used }
 
 const time_limit = 1s
 
 fn main() {
-  floor = box(0.0, 0.0, 200.0, 200.0)
-  (rectangle, round) = (box(3.0, 3.0, 6.0, 5.0), circle(20, 2.0))
+  (floor, hub) = (box(0.0, 0.0, 200.0, 200.0), at(10.0, 10.0))
+  (rectangle, round) = (box(3.0, 3.0, 6.0, 5.0), circle(20, 2.0, hub))
   check("repeated rectangle", floor, List.filled(1000, rectangle), :holes_meet(0, 1))
   check("repeated circle", floor, List.filled(200, round), :holes_meet(0, 1))
 
@@ -20,7 +18,7 @@ fn main() {
   check("retraced hole", floor, [round, retraced], :meets_itself(:hole(1)))
   check("repeated outline", floor, List.filled(1000, floor), :hole_not_inside(0))
 
-  diamond = [(50.0, 25.0), (75.0, 50.0), (50.0, 75.0), (25.0, 50.0)].map(((x, y)) => Point { x, y })
+  diamond = ring([(50.0, 25.0), (75.0, 50.0), (50.0, 75.0), (25.0, 50.0)])
   check("repeated diamond", floor, List.filled(500, diamond), :holes_meet(0, 1))
 
   copies = List.filled(1000, rectangle)
@@ -30,15 +28,14 @@ fn main() {
   apart = List.filled_by(500, i => box(20.0, 0.25 * F64(i + 1), 21.0, 0.25 * F64(i + 1) + 0.1))
   check("late copies", floor, apart + copies, :holes_meet(500, 501))
 
-  creeping = List.filled_by(1000, i => rectangle.map(at => at + Point { x: 1e-9 * F64(i), y: 0.0 }))
+  creeping = List.filled_by(1000, i => rectangle.map(point => point + at(1e-9 * F64(i), 0.0)))
   check("creeping hole", floor, creeping, :holes_meet(0, 1))
 
-  hub = Point { x: 10.0, y: 10.0 }
-  rim = circle(2000, 5.0)
+  rim = circle(2000, 5.0, hub)
   fan: List<List<Point>> = List.filled_by(1000, i => [hub, rim[2 * i], rim[2 * i + 1]])
   check("fan", floor, fan, :holes_meet(0, 1))
 
-  var shuffled = circle(10_000, 5.0), rng = random.new(1)
+  var shuffled = circle(10_000, 5.0, hub), rng = random.new(1)
   rng.shuffle(edit shuffled)
   check("shuffled outline", shuffled, [], :meets_itself(:outline))
 }
@@ -48,28 +45,10 @@ fn check(name: Str, outline: [Point], holes: [List<Point>], expected: BadPanel) 
   _ = Panel(outline, holes) catch reason {
     took = time_used() - start
     Console.print("{name}: {reason}, in {took}")
-    if reason != expected { fail Wrong { panel: name, what: "{reason}" } }
-    if took > time_limit { fail Wrong { panel: name, what: "it took {took}" } }
+    if reason != expected { fail Wrong { what: "{name}: {reason}" } }
+    if took > time_limit { fail Wrong { what: "{name}: it took {took}" } }
     return
   }
 
-  fail Wrong { panel: name, what: "it's accepted" }
-}
-
-// This leaves out whatever else the machine was doing.
-fn time_used() -> Duration {
-  :ok(micros, _, _) = Process.resource_usage() else panic("a process can read its own time")
-  Duration.from_ms(micros / 1000)
-}
-
-fn box(left: F64, bottom: F64, right: F64, top: F64) -> List<Point> {
-  [(left, bottom), (right, bottom), (right, top), (left, top)].map(((x, y)) => Point { x, y })
-}
-
-// It's around (10, 10).
-fn circle(count: Size, radius: F64) -> List<Point> {
-  List.filled_by(count, i => {
-    radians = tau * F64(i) / F64(count)
-    Point { x: 10.0 + radius * radians.cos(), y: 10.0 + radius * radians.sin() }
-  })
+  fail Wrong { what: "{name}: it's accepted" }
 }

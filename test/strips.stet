@@ -1,12 +1,11 @@
 // A narrow strip takes at most three times as long as a square with as many tiles.
-import multigrid { Multigrid, Panel, Point, Window }
-import unix
-
-data Wrong { what: Text }
+import multigrid { Multigrid, Panel, Window }
+import ./helpers/figures { box, ring }
+import ./helpers/scripts { Wrong, time_used }
 
 fn main() {
   grid = Multigrid.symmetric(101)
-  (square, level, slanting) = (box(150.0, 150.0), box(10_000.0, 1.0), slanting_strip())
+  (square, level, slanting) = (rectangle(150.0, 150.0), rectangle(10_000.0, 1.0), slanting_strip())
   check_layout(grid, square, 28_290, 791, 22_500.0)
   check_layout(grid, level, 594, 28_400, 10_000.0)
   check_layout(grid, slanting, 723, 28_568, 10_500.0)
@@ -31,8 +30,13 @@ fn check_times(order: Int) {
   windows = [window(10_000.0, 1.0), window(1.0, 10_000.0)]
   compare("windows at order {order}", window(150.0, 150.0), windows, own => grid.tiles(own).size)
 
-  panels = [box(10_000.0, 1.0), box(1.0, 10_000.0), slanting_strip()]
-  compare("panels at order {order}", box(150.0, 150.0), panels, own => grid.layout(own).tiles.size)
+  panels = [rectangle(10_000.0, 1.0), rectangle(1.0, 10_000.0), slanting_strip()]
+  compare(
+    "panels at order {order}",
+    rectangle(150.0, 150.0),
+    panels,
+    own => grid.layout(own).tiles.size,
+  )
 }
 
 // `lay` returns the number of tiles. The machine's speed wanders, so the strips have a few tries.
@@ -48,24 +52,15 @@ fn compare<T, E>(name: Str, square: T, strips: [T], lay: fn(T) -> Int fails E) {
 }
 
 fn time_per_tile<E>(lay: fn() -> Int fails E) -> F64 {
-  start = micros_used()
+  start = time_used()
   tiles = lay()
-  F64(micros_used() - start) / F64(tiles)
-}
-
-fn micros_used() -> Int {
-  :ok(user, kernel, _) = Process.resource_usage() else panic("a process can read its own time")
-  user + kernel
+  (time_used() - start).float_seconds() / F64(tiles)
 }
 
 fn window(right: F64, top: F64) -> Window { Window { left: 0.0, bottom: 0.0, right, top } }
 
-fn box(right: F64, top: F64) -> Panel {
-  panel_of([(0.0, 0.0), (right, 0.0), (right, top), (0.0, top)])
-}
+fn rectangle(right: F64, top: F64) -> Panel { Panel(box(0.0, 0.0, right, top)) }
 
 fn slanting_strip() -> Panel {
-  panel_of([(0.0, 0.0), (7000.0, 7000.0), (7000.0, 7001.5), (0.0, 1.5)])
+  Panel(ring([(0.0, 0.0), (7000.0, 7000.0), (7000.0, 7001.5), (0.0, 1.5)]))
 }
-
-fn panel_of(points: [(F64, F64)]) -> Panel { Panel(points.map(((x, y)) => Point { x, y })) }

@@ -1,11 +1,12 @@
 // Layouts of drawn panels, compared with a plain model and with windows.
 import multigrid { Layout, Multigrid, Panel, PanelTile, Point, Spot, Tile, TileId, Window }
 import random
+import /test/helpers/figures { at, box }
 import ./model { Model, area, distance_from, middle, sides }
 import ./samples {
   expect_spot, grid_of, line, random_id, random_model, random_spot, refusal_of, square,
 }
-import ./shapes { Shape, at, box, loose_shape, random_shape, ring_around }
+import ./shapes { Shape, loose_shape, random_shape, ring_around }
 
 fn parts_of(laid: PanelTile) -> List<Shape> {
   match laid.fit {

@@ -1,11 +1,12 @@
 import multigrid { Flip, Multigrid, Panel, Point, Tile, TileId, Window }
 import random
+import /test/helpers/figures { at, box, ring }
 import ./model { Model, area_inside, middle, sides, turn }
 import ./samples {
   expect_spot, grid_of, line, random_model, random_spot, random_window, refusal_of,
   singular_penrose, square,
 }
-import ./shapes { at, box, loose_shape, ring, ring_around, room }
+import ./shapes { loose_shape, ring_around, room }
 
 pub fn with_offset(grid: Multigrid, family: Int, offset: F64) -> Multigrid {
   var offsets = grid.offsets()

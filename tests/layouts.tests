@@ -1,8 +1,9 @@
 // Layouts of particular panels.
 import multigrid { Layout, Multigrid, Panel, Piece, TileId, Window }
+import /test/helpers/figures { at, box, ring }
 import ./model { Model }
 import ./samples { expect_spot, grid_of, line, refusal_of, square }
-import ./shapes { at, box, ring, room }
+import ./shapes { room }
 
 fn on_squares(panel: Panel) -> Layout { Multigrid.symmetric(4).layout(panel) }
 

@@ -1,8 +1,8 @@
 // Which panels are refused, and why.
 import multigrid { BadPanel, Panel, Point }
 import random
+import /test/helpers/figures { at, box, ring }
 import ./model { dot, sides, turn, winds_around }
-import ./shapes { at, box, ring }
 
 fn floor() -> List<Point> { box(0.0, 0.0, 10.0, 10.0) }
 

@@ -1,8 +1,9 @@
 import multigrid { Multigrid, Panel, Point, TileId, Window }
 import random
+import /test/helpers/figures { box, ring }
 import ./model { Model }
 import ./samples { grid_of, line, random_model, random_window, singular_penrose, square }
-import ./shapes { box, loose_shape, ring }
+import ./shapes { loose_shape }
 
 test "a ribbon has just the window's tiles that are on its line" (seed: u64) {
   var rng = random.new(seed)

@@ -1,15 +1,8 @@
 // Rings and panels that the tests share.
 import multigrid { Panel, Point, Tile, Window }
 import random
+import /test/helpers/figures { at, box, ring }
 import ./model { area, area_shared, distance_from, sides, winds_around }
-
-pub fn at(x: F64, y: F64) -> Point { Point { x, y } }
-
-pub fn ring(points: [(F64, F64)]) -> List<Point> { points.map(((x, y)) => at(x, y)) }
-
-pub fn box(left: F64, bottom: F64, right: F64, top: F64) -> List<Point> {
-  ring([(left, bottom), (right, bottom), (right, top), (left, top)])
-}
 
 // The ring around some tiles, if they make one patch with no hole or pinch.
 pub fn ring_around(tiles: [Tile]) -> List<Point>? {

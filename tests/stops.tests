@@ -2,10 +2,11 @@
 import multigrid { Flip, Multigrid, Panel, Refusal, Slide, Window }
 import random
 import tasks
+import /test/helpers/figures { box, ring }
 import ./flips { make_flip, tiling, with_offset }
 import ./model { Model }
 import ./samples { grid_of, line, random_model, random_window, refusal_of, square }
-import ./shapes { box, loose_shape, ring, room }
+import ./shapes { loose_shape, room }
 
 fn uneven(offsets: [F64] = [0.1, 0.2, 0.4]) -> Multigrid {
   grid_of(Model { degrees: [0.0, 50.0, 110.0], offsets })
