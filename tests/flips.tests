@@ -1,92 +1,13 @@
-import multigrid { Flip, Multigrid, Panel, Point, Tile, TileId, Window }
+import multigrid { Flip, Multigrid, Panel, Point, TileId, Window }
 import random
 import /test/helpers/figures { at, box, ring }
-import ./model { Model, area_inside, middle, sides, turn }
+import ./model { Model, middle, sides, turn }
+import ./replay { View, expect_replay }
 import ./samples {
   expect_spot, grid_of, line, random_model, random_spot, random_window, refusal_of,
-  singular_penrose, square,
+  singular_penrose, square, with_offset,
 }
 import ./shapes { loose_shape, ring_around, room }
-
-pub fn with_offset(grid: Multigrid, family: Int, offset: F64) -> Multigrid {
-  var offsets = grid.offsets()
-  offsets[family] = offset
-  grid.with_offsets(offsets)
-}
-
-pub fn tiling(grid: Multigrid, window: Window) -> Map<TileId, Tile> {
-  Map.of(grid.tiles(window), tile => (tile.id, tile))
-}
-
-pub fn make_flip(edit tiles: Map<TileId, Tile>, flip: Flip, window: Window) {
-  in_view = flip.before.filter(tile => area_inside(tile.outline, window) > 0.0)
-  expect not in_view.is_empty()
-  for tile in in_view { expect tiles.swap_remove(tile.id) == tile }
-  for tile in flip.after {
-    if area_inside(tile.outline, window) > 0.0 { tiles[tile.id] = tile }
-  }
-}
-
-// Makes the flips one by one, and compares with the window's own tiles between them and at the end.
-fn expect_replay(grid: Multigrid, family: Int, to: F64, window: Window) -> List<Flip> {
-  slide = grid.slide(family, to, window)
-  start = grid.offsets()[family]
-  var tiles = tiling(grid, window), offset = start
-  for flip in slide.flips {
-    expect (flip.offset - offset) * (to - start) >= 0.0
-    if (flip.offset - offset).abs() > 1e-3 {
-      expect tiles == tiling(with_offset(grid, family, (offset + flip.offset) / 2.0), window)
-    }
-
-    make_flip(edit tiles, flip, window)
-    offset = flip.offset
-  }
-
-  expect slide.grid == with_offset(grid, family, to)
-  expect tiles == tiling(slide.grid, window)
-  slide.flips
-}
-
-// The same for a distant window, where rounding blurs the border. So only the tiles that reach the
-// inner window are followed. Returns how many tiles that moved.
-fn expect_distant_replay(grid: Multigrid, family: Int, to: F64, inner: Window) -> Int {
-  window = Window {
-    left: inner.left - 0.02,
-    bottom: inner.bottom - 0.02,
-    right: inner.right + 0.02,
-    top: inner.top + 0.02,
-  }
-
-  start = grid.offsets()[family]
-  var tiles = inner_tiling(grid, window, inner), offset = start, moved = 0
-  for flip in grid.slide(family, to, window).flips {
-    expect (flip.offset - offset) * (to - start) >= 0.0
-    if (flip.offset - offset).abs() > 1e-3 {
-      between = with_offset(grid, family, (offset + flip.offset) / 2.0)
-      expect tiles == inner_tiling(between, window, inner)
-    }
-
-    for tile in flip.before.filter(tile => area_inside(tile.outline, inner) > 0.0) {
-      expect tiles.swap_remove(tile.id) == tile
-      moved += 1
-    }
-
-    for tile in flip.after.filter(tile => area_inside(tile.outline, inner) > 0.0) {
-      tiles[tile.id] = tile
-    }
-
-    offset = flip.offset
-  }
-
-  expect tiles == inner_tiling(with_offset(grid, family, to), window, inner)
-  moved
-}
-
-fn inner_tiling(grid: Multigrid, window: Window, inner: Window) -> Map<TileId, Tile> {
-  var tiles = tiling(grid, window)
-  tiles.retain((_, tile) => area_inside(tile.outline, inner) > 0.0)
-  tiles
-}
 
 test "a line that passes over a crossing flips one hexagon" {
   grid = grid_of(Model { degrees: [0.0, 90.0, 40.0], offsets: [0.0, 0.0, -0.01] })
@@ -112,13 +33,14 @@ test "a slide replays a billion edges out" (seed: u64) {
   model = random_model(edit rng)
   family = rng.below(model.degrees.size)
   to = model.offsets[family] + 5.0 * rng.float() - 2.5
-  _ = expect_distant_replay(grid_of(model), family, to, random_window(edit rng, 1e9))
+  _ = expect_replay(grid_of(model), family, to, random_window(edit rng, 1e9), blur: 0.02)
 }
 
 test "a slide replays a trillion edges out" {
   (order, family) = each((5, 0), (7, 3), (12, 5))
   window = each(square(1e12, 3e11, 4.0), square(-7e11, -9e11, 4.0))
-  expect expect_distant_replay(Multigrid.symmetric(order), family, each(-1.37, 1.61), window) > 20
+  flips = expect_replay(Multigrid.symmetric(order), family, each(-1.37, 1.61), window, blur: 0.02)
+  expect flips.sum(flip => flip.before.count(tile => View { window }.shows(tile))) > 20
 }
 
 test "a flip's offset is the one that puts its line through the model's crossing" (seed: u64) {

@@ -9,6 +9,12 @@ pub fn grid_of(model: Model) -> Multigrid {
   Multigrid.new(model.degrees.map(angle => Direction.degrees(angle)), model.offsets)
 }
 
+pub fn with_offset(grid: Multigrid, family: Int, offset: F64) -> Multigrid {
+  var offsets = grid.offsets()
+  offsets[family] = offset
+  grid.with_offsets(offsets)
+}
+
 // Two to seven families, in any order and facing either way, and at least 5 degrees apart.
 pub fn random_model(edit rng: random.Rng) -> Model {
   var slots = List.filled_by(18, slot => slot)

@@ -3,9 +3,9 @@ import multigrid { Flip, Multigrid, Panel, Refusal, Slide, Window }
 import random
 import tasks
 import /test/helpers/figures { box, ring }
-import ./flips { make_flip, tiling, with_offset }
 import ./model { Model }
-import ./samples { grid_of, line, random_model, random_window, refusal_of, square }
+import ./replay { View }
+import ./samples { grid_of, line, random_model, random_window, refusal_of, square, with_offset }
 import ./shapes { loose_shape, room }
 
 fn uneven(offsets: [F64] = [0.1, 0.2, 0.4]) -> Multigrid {
@@ -157,12 +157,13 @@ fn changes(flips: [Flip]) -> List<(List<Int>, List<Int>)> {
 
 // Steps to the target, making the flips, and compares with the window's own tiles at each stop.
 fn expect_steps(start: Multigrid, family: Int, to: F64, window: Window, count: Int) {
-  var grid = start, tiles = tiling(start, window), made = List<Flip>()
+  view = View { window }
+  var grid = start, tiles = view.tiling(start), made = List<Flip>()
   loop {
     step = grid.slide(family, to, window, count)
     expect_first_of(grid.slide(family, to, window), step, family, count)
-    for flip in step.flips { make_flip(edit tiles, flip, window) }
-    expect tiles == tiling(step.grid, window)
+    for flip in step.flips { view.make_flip(edit tiles, flip) }
+    expect tiles == view.tiling(step.grid)
     made.extend(step.flips)
     grid = step.grid
     if step.is_at_target { break }
