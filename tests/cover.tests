@@ -243,6 +243,15 @@ test "of several spots, a panel reports the one that its window does" {
   expect spot is not none and spot == refusal_of(() => grid.tiles(window))
 }
 
+// A tile's parts run counterclockwise, and add up to its share of a shape, to within a rounding for
+// each side.
+fn expect_share(parts: [Shape], shape: Shape, tile: Tile, rounding: F64) {
+  expect parts.all(part => area(part.outline) > 0.0)
+  side_count = shape.outline.size + shape.holes.sum(hole => hole.size)
+  missed = parts.sum(part => part.area()) - shape.area_of(tile.outline)
+  expect missed.abs() < rounding * F64(4 + side_count)
+}
+
 test "a border that's a few roundings off the tiles' edges is covered to within rounding" (
   seed: u64,
 ) {
@@ -261,12 +270,10 @@ test "a border that's a few roundings off the tiles' edges is covered to within 
   })
 
   laid = Map.of(grid.layout(shape.panel()).tiles, placed => (placed.tile.id, placed))
-  side_count = shape.outline.size + shape.holes.sum(hole => hole.size)
   for tile in grid.tiles(shape.surroundings()) {
     parts = laid.get(tile.id).map(parts_of) else []
-    expect parts.all(part => area(part.outline) > 0.0) and parts.is_empty() != laid.has(tile.id)
-    missed = parts.sum(part => part.area()) - shape.area_of(tile.outline)
-    expect missed.abs() < rounding * F64(4 + side_count)
+    expect parts.is_empty() != laid.has(tile.id)
+    expect_share(parts, shape, tile, rounding)
   }
 }
 
@@ -290,7 +297,7 @@ test "each ring of a piece is a sound outline, however near the border runs to e
     laid = grid.layout(shape.panel()).tiles.filter(own => own.tile == tile)
     parts = laid.flat_map(parts_of)
     for part in parts {
-      expect area(part.outline) > 0.0 and part.holes.all(hole => area(hole) < 0.0)
+      expect part.holes.all(hole => area(hole) < 0.0)
       for ring in [part.outline] + part.holes {
         expect Panel(ring) succeeds
         for point in ring {
@@ -301,9 +308,7 @@ test "each ring of a piece is a sound outline, however near the border runs to e
     }
 
     // They still cover the tile's share of the panel, and none of it twice.
-    side_count = shape.outline.size + shape.holes.sum(hole => hole.size)
-    missed = parts.sum(part => part.area()) - shape.area_of(tile.outline)
-    expect missed.abs() < rounding * F64(4 + side_count)
+    expect_share(parts, shape, tile, rounding)
     for _ in 0..5 {
       [base, along, _, up] = tile.outline
       point = base + ((along - base) * rng.float() + (up - base) * rng.float())
