@@ -3,7 +3,7 @@
 // panel instead, with its cut tiles picked out, or print the panel's cut list.
 import cli
 import markup
-import multigrid { Flip, Line, Multigrid, Panel, PanelTile, Point, Tile, Window }
+import multigrid { Flip, Line, Multigrid, Panel, PanelTile, Point, Slide, Tile, Window }
 
 // Prints a tiling as an SVG picture.
 data Options {
@@ -56,46 +56,66 @@ fn main() -> u8 {
 }
 
 fn output(options: Options) -> Text {
-  outline = options.outline else return picture(options).text()
+  outline = options.outline else return picture(options, window_scene(options)).text()
   panel = Panel(outline.ring, options.holes.map(hole => hole.ring))
   if options.cut_list { return cut_list(Multigrid.symmetric(options.order), panel) }
-  panel_picture(options, panel, frame_around(outline.ring)).text()
+  picture(options, panel_scene(panel, outline.ring)).text()
 }
 
-fn picture(options: Options) -> Html {
-  grid = Multigrid.symmetric(options.order)
-  window = Window.around(Point { x: options.x, y: options.y }, options.width, options.height)
-  tiles = grid.tiles(window)
-  var shapes = tiles.map(tile => rhombus(tile, window, color(grid.sharp_angle(tile.id))))
+// What's drawn, which is the panel if there is one, and otherwise the whole frame.
+data Scene { panel: Panel?, frame: Window, center: Point, width: F64, height: F64 }
 
-  if options.slide is some(offset) {
-    if central_line(tiles, Point { x: options.x, y: options.y }) is some(line) {
-      for tile in grid.ribbon(line, window) { shapes.push(rhombus(tile, window, "#d1495b")) }
-    }
-
-    slide = grid.slide(0, offset, window, options.count)
-    for flip in slide.flips { shapes.push(marker(flip, window)) }
-  }
-
-  svg(shapes, options.width, options.height)
+fn window_scene(options: Options) -> Scene {
+  (center, width, height) = (Point { x: options.x, y: options.y }, options.width, options.height)
+  Scene { panel: none, frame: Window.around(center, width, height), center, width, height }
 }
 
-fn panel_picture(options: Options, panel: Panel, frame: Window) -> Html {
-  grid = Multigrid.symmetric(options.order)
-  tiles = grid.layout(panel).tiles
-  var shapes = tiles.map(laid => panel_tile(laid, frame, color(grid.sharp_angle(laid.tile.id))))
+fn panel_scene(take panel: Panel, outline: [Point]) -> Scene {
+  frame = frame_around(outline)
+  center = Point { x: frame.left + frame.right, y: frame.bottom + frame.top } / 2.0
+  Scene { panel, frame, center, width: frame.right - frame.left, height: frame.top - frame.bottom }
+}
+
+fn picture(options: Options, scene: Scene) -> Html {
+  (grid, frame) = (Multigrid.symmetric(options.order), scene.frame)
+  (tile_shapes, central) = scene.drawn(grid)
+  var shapes = tile_shapes
 
   if options.slide is some(offset) {
-    center = Point { x: frame.left + frame.right, y: frame.bottom + frame.top } / 2.0
-    if central_line(tiles.map(laid => laid.tile), center) is some(line) {
-      for tile in grid.panel_ribbon(line, panel) { shapes.push(rhombus(tile, frame, "#d1495b")) }
+    if central is some(line) and line.family == 0 {
+      for tile in scene.ribbon(grid, line) { shapes.push(rhombus(tile, frame, "#d1495b")) }
     }
 
-    slide = grid.panel_slide(0, offset, panel, options.count)
-    for flip in slide.flips { shapes.push(marker(flip, frame)) }
+    for flip in scene.slide(grid, offset, options.count).flips { shapes.push(marker(flip, frame)) }
   }
 
-  svg(shapes, frame.right - frame.left, frame.top - frame.bottom)
+  svg(shapes, scene.width, scene.height)
+}
+
+// A shape for each tile, and the line that passes nearest to the center, of family 0 if it has any.
+fn Scene.drawn(self, grid: Multigrid) -> (List<Html>, Line?) {
+  if @panel is some(panel) {
+    tiles = grid.layout(panel).tiles
+    shapes = tiles.map(laid => panel_tile(laid, @frame, color(grid.sharp_angle(laid.tile.id))))
+    return (shapes, tiles.min_by(laid => @remoteness(laid.tile))?.tile.id.first)
+  }
+
+  tiles = grid.tiles(@frame)
+  shapes = tiles.map(tile => rhombus(tile, @frame, color(grid.sharp_angle(tile.id))))
+  (shapes, tiles.min_by(tile => @remoteness(tile))?.id.first)
+}
+
+fn Scene.remoteness(self, tile: Tile) -> F64 {
+  if tile.id.first.family == 0 { tile.center().distance_to(@center) } else { F64.infinity() }
+}
+
+fn Scene.ribbon(self, grid: Multigrid, line: Line) -> List<Tile> {
+  if @panel is some(panel) { grid.panel_ribbon(line, panel) } else { grid.ribbon(line, @frame) }
+}
+
+fn Scene.slide(self, grid: Multigrid, to: F64, count: Int?) -> Slide {
+  panel = @panel else return grid.slide(0, to, @frame, count)
+  grid.panel_slide(0, to, panel, count)
 }
 
 // It leaves room for the tiles that stick out of the panel.
@@ -144,12 +164,6 @@ fn svg(shapes: [Html], edges_across: F64, edges_up: F64) -> Html {
     <g stroke="#1d2b36" stroke-linejoin="round">{shapes}</g>
     </svg>
     """
-}
-
-// The line of family 0 that passes nearest to the middle of the picture.
-fn central_line(tiles: [Tile], center: Point) -> Line? {
-  candidates = tiles.filter(tile => tile.id.first.family == 0)
-  candidates.min_by(tile => tile.center().distance_to(center))?.id.first
 }
 
 // From deep blue for the thinnest tiles to sand for squares.
