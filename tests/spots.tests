@@ -2,7 +2,7 @@
 import multigrid { Multigrid, Point, TileId, Window }
 import random
 import ./model { Model, area_inside, middle }
-import ./samples { expect_spot, grid_of, line, random_spot, refusal_of, square }
+import ./samples { expect_spot, grid_of, line, random_spot, refusal_of, square, with_offset }
 
 // Each crossing of the first three families is a spot: lines k, k + m and m meet.
 fn honeycomb() -> Model {
@@ -140,4 +140,34 @@ test "moving one family leaves a spot of the other six, and moving all seven cle
   one_moved = grid.with_offsets([0.0001, 0.0, 0.0, 0.0, 0.0, 0.0, 0.0])
   expect refusal_of(() => one_moved.tiles(window))?.lines == copy meeting[1..]
   expect grid.with_offsets([0.0001; 7]).tiles(window).size == 7
+}
+
+// README.md's advice for getting past a spot.
+fn nudged(edit rng: random.Rng, grid: Multigrid) -> Multigrid {
+  grid.with_offsets(grid.offsets().map(offset => offset + 0.0001 * rng.float()))
+}
+
+test "moving each offset by its own small amount gets a window past a spot" {
+  var rng = random.new(each(0..20))
+  (model, meeting) = random_spot(edit rng)
+  center = middle(model.hole(meeting))
+  bunched = grid_of(Model { degrees: [0.0, 0.002, 0.004, 90.0], offsets: [0.0, 0.0, 0.0, 0.3] })
+  (grid, window) = each(
+    (grid_of(model), square(center.x, center.y, 4.0)),
+    (Multigrid.symmetric(7).with_offsets([0.0; 7]), square(0.0, 0.0, 10.0)),
+    (grid_of(honeycomb()), square(0.0, 0.0, 10.0)),
+    (bunched, square(0.0, 0.0, 4.0)),
+  )
+
+  expect grid.tiles(window) fails :too_close(_)
+  expect nudged(edit rng, grid).tiles(window) succeeds
+}
+
+test "that gets a slide past a spot on its way, though moving the sliding family doesn't" {
+  var rng = random.new(each(0..20))
+  grid = grid_of(Model { degrees: [0.0, 50.0, 110.0, 155.0], offsets: [-2.5, 0.0, 0.0, 0.0] })
+  window = square(0.0, 0.0, 0.2)
+  expect grid.slide(0, 2.5, window) fails :too_close(_)
+  expect with_offset(grid, 0, -2.4999).slide(0, 2.5001, window) fails :too_close(_)
+  expect nudged(edit rng, grid).slide(0, 2.5, window) succeeds
 }
