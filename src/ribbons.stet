@@ -90,12 +90,14 @@ pub fn Multigrid.panel_ribbon(self, line: Line, panel: Panel) -> List<Tile> fail
   crossed = @search(:panel(panel)).panel_lines_across(panel, line, 0)
   var tiles = List<Tile>()
   for index, other in crossed {
+    // No crossing comes twice, so no tile does.
     invariant tiles.all_distinct(tile => tile.id)
     invariant every tile in tiles {
       tile.id.is_on(line)
         and every later in index..crossed.size { tile.id.across(line) != crossed[later] }
     }
 
+    // None that has been tried leaves a hole.
     invariant every done in crossed[..index] {
       @is_settled(:panel(panel), TileId(line, done), tiles)
     }

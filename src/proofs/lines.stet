@@ -201,7 +201,6 @@ pub proof fn line_is_passing(
   guess_gives_side(a, b, family, before, number)
   guess_gives_side(a, b, moved, after, number)
   gap_follows_offset(a, b, line, to)
-  gap_at_own_offset(a, b, moved.line(number))
 }
 
 proof fn guess_gives_side(a: Placed, b: Placed, family: Family, next: Int, number: LineNumber) {

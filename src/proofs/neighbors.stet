@@ -78,6 +78,7 @@ proof fn exit_is_ahead(grid: Multigrid, tile: Tile, side: Side, exit: Exit) {
   families_cross(grid, path, other)
   families_cross(grid, path, exit.line)
   if exit.line.family == other.family {
+    // The tile's own other line is the one that the walk has just left.
     prove exit.behind() == other.number
   } else {
     strip_of(grid, tile, path, other, exit.line.family)
@@ -105,7 +106,6 @@ proof fn strip_is_kept(
   claim next.base[exit.line.family] == tile.corner(side)[exit.line.family]
 
   families_cross(grid, path, other)
-  families_cross(grid, path, first.line)
   exit_is_ahead(grid, tile, side, first)
   exit_is_ahead(grid, tile, side, exit)
   strip_of(grid, next, path, first.line, exit.line.family)

@@ -51,6 +51,7 @@ proof fn spot_is_complete(grid: Multigrid, crossing: Crossing, meeting: [Line]) 
       } else if line.family == id.second.family {
         only_line_through(grid, id, line, id.second)
       } else {
+        // The survey found this family clear, so none of its lines passes through.
         side_of_line(grid, id, line, crossing.base[line.family])
       }
     }
@@ -65,7 +66,8 @@ proof fn only_line_through(grid: Multigrid, id: TileId, line: Line, near: Line) 
   claim near == line
 
   (a, b, family) = (grid.placed(id.first), grid.placed(id.second), grid.families[line.family])
-  families_cross(grid, id.first, id.second)
+
+  // A crossing's own two lines pass through it.
   lines.own_gaps_are_zero(a, b)
 
   // Any other line of the family is at least a whole spacing away, on one side or the other.
@@ -88,7 +90,6 @@ proof fn side_of_line(grid: Multigrid, id: TileId, line: Line, next: Int) {
   claim (grid.exact_gap(id, line) == 0) == (is_own and line.number == next)
 
   (a, b, family) = (grid.placed(id.first), grid.placed(id.second), grid.families[line.family])
-  families_cross(grid, id.first, id.second)
   if line.number > next { lines.exact_gaps_grow(a, b, family, next, line.number) }
   if line.number < next - 1 { lines.exact_gaps_grow(a, b, family, line.number, next - 1) }
 }
